@@ -1,0 +1,90 @@
+// The drawing, which says how the cabinet should be wired. The other modules name a wire, its
+// output and its input by the wire's position in the drawing.
+import csv
+
+pub type Milliamps = Int where it >= 0, "can't be negative"
+pub type Milliseconds = Int where it >= 0, "can't be negative"
+
+pub data Wire {
+  output: Text,
+  input: Text,
+  current: Milliamps,
+  settle: Duration,               // how long its relay may take to pull in or to drop out
+  never_with: Set<Size> = Set(),  // as declared, so the other wire needn't name this one
+}
+
+// A mistake on a line of one of the user's files.
+pub data Mistake { line: Int, problem: Text }
+
+pub Mistake is Shown {
+  fn text(self) -> Text { "line {@line}: {@problem}" }
+}
+
+type Name = Text where is_name(it), "has to be a name, with no spaces or control characters"
+
+fn is_name(text: Str) -> Bool {
+  not text.is_empty() and text.chars.all(c => not c.is_space() and not c.is_unsafe_to_print())
+}
+
+// Every column is required, so that a misspelled heading can't silently drop a safety rule.
+data Row {
+  output: Name,
+  input: Name,
+  current_ma: Milliamps,
+  settle_ms: Milliseconds,
+  never_with: Text,
+}
+
+Row is csv.Csv
+
+// Returns each row with the number of its line.
+fn read_rows(text: Str) -> List<(Int, Row)> {
+  var reader = csv.named_reader(text, ','), rows = List<(Int, Row)>()
+  while reader.next() {
+    rows.push((reader.line, reader.decode<Row>(csv.RecordOptions { trim_cells: true })))
+  }
+
+  rows
+}
+
+pub fn parse(text: Str) -> List<Wire> {
+  rows = read_rows(text)
+  if rows.is_empty() {
+    fail Mistake { line: 1, problem: "the drawing has no wires" }
+  }
+
+  var outputs = Map<Text, Size>(), inputs = Set<Text>()
+  for wire, (line, row) in rows {
+    if outputs.has(row.output) {
+      fail Mistake { line, problem: "output {row.output} is drawn twice" }
+    }
+
+    if not inputs.add(row.input) {
+      fail Mistake { line, problem: "input {row.input} is drawn twice" }
+    }
+
+    outputs[row.output] = wire
+  }
+
+  rows.map(((line, row)) => row.wire(line, outputs))
+}
+
+fn Row.wire(self, line: Int, outputs: Map<Text, Size>) -> Wire {
+  var never_with = Set<Size>()
+  for name in @never_with.words() {
+    if name == @output {
+      fail Mistake { line, problem: "{name} is incompatible with itself" }
+    }
+
+    other = outputs.get(name) else fail Mistake { line, problem: "there's no output {name}" }
+    never_with.add(other)
+  }
+
+  Wire {
+    output: @output,
+    input: @input,
+    current: @current_ma,
+    settle: Duration.from_ms(@settle_ms),
+    never_with,
+  }
+}

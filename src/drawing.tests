@@ -1,0 +1,36 @@
+const heading = "output,input,current_ma,settle_ms,never_with\n"
+
+fn refusal(text: Str) -> Text {
+  _ = parse(text) catch e { return "{e}" }
+  "accepted"
+}
+
+test "reads each wire, with incompatible outputs from any line" {
+  expect parse(heading + "Q0, I0 ,120,15,Q2 Q1\r\n\nQ1,I1,0,0,\nQ2,I2,5,80,Q1") == [
+    Wire { output: "Q0", input: "I0", current: 120, settle: 15ms, never_with: Set.of([1, 2]) },
+    Wire { output: "Q1", input: "I1", current: 0, settle: 0ms },
+    Wire { output: "Q2", input: "I2", current: 5, settle: 80ms, never_with: Set.of([1]) },
+  ]
+}
+
+test "refuses a drawing that contradicts itself" {
+  expect refusal("") == "line 1: the drawing has no wires"
+  expect refusal(heading) == "line 1: the drawing has no wires"
+  expect refusal(heading + "Q0,I0,1,1,\nQ0,I1,1,1,") == "line 3: output Q0 is drawn twice"
+  expect refusal(heading + "Q0,I0,1,1,\nQ1,I0,1,1,") == "line 3: input I0 is drawn twice"
+  expect refusal(heading + "Q0,I0,1,1,Q9") == "line 2: there's no output Q9"
+  expect refusal(heading + "Q0,I0,1,1,Q0") == "line 2: Q0 is incompatible with itself"
+}
+
+test "refuses a bad cell, and names its column" {
+  expect refusal(heading + "Q0,I0,-1,1,").contains("current_ma")
+  expect refusal(heading + "Q0,I0,,1,").contains("current_ma")
+  expect refusal(heading + "Q0,I0,1,soon,").contains("settle_ms")
+  expect refusal(heading + "Q 0,I0,1,1,").contains("output")
+  expect refusal(heading + "Q0,,1,1,").contains("input")
+}
+
+test "an incompatibility isn't lost to a misspelled heading or a stray comma" {
+  expect refusal("output,input,current_ma,settle_ms,neverwith\nQ0,I0,1,1,").contains("never_with")
+  expect refusal(heading + "Q0,I0,1,1,Q1,Q2\nQ1,I1,1,1,\nQ2,I2,1,1,").contains("line 2")
+}

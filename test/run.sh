@@ -1,0 +1,4 @@
+#!/bin/sh
+set -e
+
+"$PROGRAM" --help | grep -q DRAWING

@@ -1,0 +1,48 @@
+import ./samples { Limit, Sketch, expect_safe, plain_wires, sketched_wires }
+
+fn expect_good_plan(wires: [Wire], limit: Milliamps) {
+  rounds = plan(wires, limit)
+  for round in rounds { expect_safe(wires, limit, round) }
+
+  var patterns = List.filled(wires.size, Set<Size>())
+  for number, round in rounds {
+    for output in round { expect patterns[output].add(number) }
+  }
+
+  for output, pattern in patterns {
+    expect pattern.is_empty() == (wires[output].current > limit)
+
+    // No other output is on in all the rounds that this one is.
+    if not pattern.is_empty() { expect patterns.count(other => other.has_all(pattern)) == 1 }
+  }
+}
+
+test "rounds are safe, and no pattern contains another" (sketches: List<Sketch>, limit: Limit) {
+  expect_good_plan(sketched_wires(sketches), limit)
+}
+
+test "hundreds of wires with incompatible pairs get a good plan at any limit" {
+  var wires = plain_wires(300)
+  for n in 0..300 by 2 { wires[n].never_with.add(n + 1) }
+  expect_good_plan(wires, each(99, 100, 250, 2_000, 30_000))
+}
+
+test "nine outputs are switched by rows, and then by columns" {
+  expect plan(plain_wires(9), 900)
+    == [[0, 1, 2], [3, 4, 5], [6, 7, 8], [0, 3, 6], [1, 4, 7], [2, 5, 8]]
+}
+
+test "a higher limit needs fewer rounds" {
+  expect plan(plain_wires(400), 100).size == 400
+  expect plan(plain_wires(400), 2_000).size == 40
+  expect plan(plain_wires(400), 40_000).size == 17
+}
+
+test "outputs that are all incompatible take turns" {
+  var wires = plain_wires(10)
+  for n in 0..10 {
+    for earlier in 0..n { wires[n].never_with.add(earlier) }
+  }
+
+  expect plan(wires, 1_000).map(round => round.size) == [1; 10]
+}

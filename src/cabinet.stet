@@ -1,0 +1,159 @@
+// A simulated cabinet: the drawing as it was really built, mistakes and all.
+import random
+import ./drawing { Milliseconds, Mistake, Wire }
+
+// An input that's wrong more than half of the time is inverted, rather than flickering.
+pub type FlickerPercent = Int where 0 <= it <= 50
+
+pub type Defect =
+  | open(Size)                     // the output reaches nothing
+  | swap(Size, Size)               // two outputs' wires trade inputs
+  | bridge(Size, Size)             // two outputs' wires touch
+  | invert(Size)                   // the input reads the opposite of its wire
+  | flicker(Size, FlickerPercent)  // that share of the input's samples is wrong
+  | slow(Size, Duration)           // the output's relay takes that long to pull in and to drop out
+  | sticky(Size, Duration)         // the output's relay takes that long to drop out
+
+type Relay {
+  pull_in: Duration,
+  drop_out: Duration,
+  is_commanded: Bool = false,
+  commanded_at: MonotonicTime = MonotonicTime.distant_past(),
+  was_closed: Bool = false,
+}
+
+fn Relay.is_closed(self, now: MonotonicTime) -> Bool {
+  delay = if @is_commanded { @pull_in } else { @drop_out }
+  if now - @commanded_at >= delay { @is_commanded } else { @was_closed }
+}
+
+fn Relay.command(edit self, is_on: Bool, now: MonotonicTime) {
+  if is_on == @is_commanded { return }
+  @was_closed = @is_closed(now)
+  @is_commanded = is_on
+  @commanded_at = now
+}
+
+// Wires that touch have the same net.
+type Output { relay: Relay, net: Size, lands_on: Size, is_open: Bool = false }
+type Input { is_inverted: Bool = false, flicker: FlickerPercent = 0 }
+
+pub type Cabinet { outputs: List<Output>, inputs: List<Input>, noise: random.Rng }
+
+pub fn Cabinet.new(wires: [Wire], defects: [Defect]) -> Cabinet {
+  var cabinet = Cabinet {
+    outputs: List.filled_by(wires.size, n => {
+      relay = Relay { pull_in: wires[n].settle, drop_out: wires[n].settle }
+      Output { relay, net: n, lands_on: n }
+    }),
+    inputs: List.filled(wires.size, Input {}),
+    noise: random.new(1),
+  }
+
+  for defect in defects { cabinet.plant(defect) }
+  cabinet
+}
+
+fn Cabinet.plant(edit self, defect: Defect) {
+  match defect {
+    :open(output) => @outputs[output].is_open = true
+    :swap(one, other) => {
+      input = @outputs[one].lands_on
+      @outputs[one].lands_on = @outputs[other].lands_on
+      @outputs[other].lands_on = input
+    }
+    :bridge(one, other) => {
+      (kept, merged) = (@outputs[one].net, @outputs[other].net)
+      for edit output in @outputs {
+        if output.net == merged { output.net = kept }
+      }
+    }
+    :invert(input) => @inputs[input].is_inverted = true
+    :flicker(input, percent) => @inputs[input].flicker = percent
+    :slow(output, delay) => @outputs[output].relay = Relay { pull_in: delay, drop_out: delay }
+    :sticky(output, delay) => @outputs[output].relay.drop_out = delay
+  }
+}
+
+pub fn Cabinet.switch_on(edit self, outputs: [Size], now: MonotonicTime) {
+  for output in outputs { @outputs[output].relay.command(true, now) }
+}
+
+pub fn Cabinet.switch_all_off(edit self, now: MonotonicTime) {
+  for edit output in @outputs { output.relay.command(false, now) }
+}
+
+pub fn Cabinet.is_relay_closed(self, output: Size, now: MonotonicTime) -> Bool {
+  @outputs[output].relay.is_closed(now)
+}
+
+pub fn Cabinet.sample(edit self, now: MonotonicTime) -> List<Bool> {
+  var is_live = List.filled(@outputs.size, false), levels = List.filled(@inputs.size, false)
+  for n, output in @outputs {
+    if @is_relay_closed(n, now) and not output.is_open { is_live[output.net] = true }
+  }
+
+  for output in @outputs { levels[output.lands_on] = is_live[output.net] }
+  for n, input in @inputs {
+    if input.is_inverted { levels[n] = not levels[n] }
+    if input.flicker > 0 and @noise.below(100) < input.flicker { levels[n] = not levels[n] }
+  }
+
+  levels
+}
+
+// Reads a defect from each line, such as "swap Q1 Q2". A # begins a line of comment.
+pub fn parse_defects(text: Str, wires: [Wire]) -> List<Defect> {
+  var defects = List<Defect>()
+  for index, line in text.lines() {
+    if line.is_blank() or line.trim().starts_with("#") { continue }
+    defect = parse_defect(line, wires) catch e {
+      fail Mistake { line: index + 1, problem: e.problem }
+    }
+
+    defects.push(defect)
+  }
+
+  defects
+}
+
+type BadLine { problem: Text }
+
+fn parse_defect(line: Str, wires: [Wire]) -> Defect {
+  match line.words().list() {
+    ["open", name] => :open(find_output(wires, name))
+    ["swap", one, other] => :swap(find_output(wires, one), find_output(wires, other))
+    ["bridge", one, other] => :bridge(find_output(wires, one), find_output(wires, other))
+    ["invert", name] => :invert(find_input(wires, name))
+    ["flicker", name, percent] => :flicker(find_input(wires, name), parse_percent(percent))
+    ["slow", name, ms] => :slow(find_output(wires, name), parse_delay(ms))
+    ["sticky", name, ms] => :sticky(find_output(wires, name), parse_delay(ms))
+    else => fail BadLine { problem: "expected {defect_forms}" }
+  }
+}
+
+const defect_forms = "open OUT, swap OUT OUT, bridge OUT OUT, invert IN, flicker IN PERCENT, "
+  + "slow OUT MS or sticky OUT MS"
+
+fn find_output(wires: [Wire], name: Str) -> Size {
+  wires.find_where(wire => wire.output == name)
+    else fail BadLine { problem: "there's no output {name}" }
+}
+
+fn find_input(wires: [Wire], name: Str) -> Size {
+  wires.find_where(wire => wire.input == name)
+    else fail BadLine { problem: "there's no input {name}" }
+}
+
+fn parse_percent(word: Str) -> FlickerPercent {
+  if word.to_int() is some(number) and FlickerPercent.of(number) is some(percent) { return percent }
+  fail BadLine { problem: "{word} isn't a percentage from 0 to 50" }
+}
+
+fn parse_delay(word: Str) -> Duration {
+  if word.to_int() is some(number) and Milliseconds.of(number) is some(ms) {
+    return Duration.from_ms(ms)
+  }
+
+  fail BadLine { problem: "{word} isn't a number of milliseconds" }
+}

@@ -1,0 +1,74 @@
+import ./samples { plain_wires }
+
+// The inputs of a cabinet of three wires, once these outputs' relays have had their time.
+fn inputs_after(defects: [Defect], outputs: [Size]) -> Text {
+  var cabinet = Cabinet.new(plain_wires(3), defects)
+  start = Clock.monotonic()
+  cabinet.switch_on(outputs, start)
+  cabinet.sample(start + 10ms).map(is_on => if is_on { "1" } else { "0" }).join("")
+}
+
+test "each defect changes which inputs answer" {
+  expect inputs_after([], [0, 2]) == "101"
+  expect inputs_after([:open(0)], [0, 2]) == "001"
+  expect inputs_after([:swap(0, 1)], [0]) == "010"
+  expect inputs_after([:bridge(0, 1), :bridge(2, 1)], [0]) == "111"
+  expect inputs_after([:invert(0), :invert(1)], [0]) == "010"
+  expect inputs_after([:slow(0, 11ms)], [0, 1]) == "010"
+}
+
+test "a relay takes its time both ways, and ignores a pulse that's too short" {
+  var cabinet = Cabinet.new(plain_wires(3), [:sticky(1, 50ms), :slow(2, 30ms)])
+  start = Clock.monotonic()
+  cabinet.switch_on([0, 1, 2], start)
+  expect cabinet.sample(start + 9ms) == [false, false, false]
+  cabinet.switch_all_off(start + 20ms)
+  expect cabinet.sample(start + 29ms) == [true, true, false]
+  expect cabinet.sample(start + 30ms) == [false, true, false]
+  expect cabinet.sample(start + 70ms) == [false, false, false]
+}
+
+test "flicker spoils its share of the samples" {
+  var cabinet = Cabinet.new(plain_wires(1), [:flicker(0, 20)]), wrong = 0
+  for _ in 0..1000 {
+    if cabinet.sample(Clock.monotonic())[0] { wrong += 1 }
+  }
+
+  expect 150 < wrong < 250
+}
+
+test "reads every kind of defect" {
+  text = """
+    # Planted on Monday
+    open Q0
+    swap Q0  Q1
+
+    bridge Q1 Q2
+    invert I2
+    flicker I1 50
+    slow Q2 80
+    sticky Q0 500
+    """
+  expect parse_defects(text, plain_wires(3)) == [
+    :open(0),
+    :swap(0, 1),
+    :bridge(1, 2),
+    :invert(2),
+    :flicker(1, 50),
+    :slow(2, 80ms),
+    :sticky(0, 500ms),
+  ]
+}
+
+fn refusal(text: Str) -> Text {
+  _ = parse_defects(text, plain_wires(3)) catch e { return "{e}" }
+  "accepted"
+}
+
+test "refuses a defect that makes no sense" {
+  expect refusal("\nopen I0") == "line 2: there's no output I0"
+  expect refusal("invert Q0") == "line 1: there's no input Q0"
+  expect refusal("flicker I0 51") == "line 1: 51 isn't a percentage from 0 to 50"
+  expect refusal("slow Q0 -1") == "line 1: -1 isn't a number of milliseconds"
+  expect refusal("swap Q0").starts_with("line 1: expected open OUT, swap OUT OUT")
+}

@@ -1,0 +1,61 @@
+// Pulses outputs, and finds which inputs answer.
+import tasks
+import ./rig { Rig }
+import ./scanner { Interrupted, Level }
+
+// How long a relay may be late in dropping out before it counts as stuck.
+const release_timeout = 2s
+
+// These inputs stayed changed with every output off, so a relay may still be closed.
+pub data Stuck { inputs: List<Size> }
+
+// Each input's level with every output off. An input that's ever found flickering is marked so
+// here for the rest of the run, since any of its readings may have looked steady by chance.
+pub type Probe { pub readonly at_rest: List<Level> }
+
+pub fn Probe.new(settle: Duration) -> Probe {
+  Rig.switch_all_off()
+  wait(settle)
+  Probe { at_rest: scanner.read(_ => true) }
+}
+
+// Switches the outputs on, gives their relays `settle`, and switches them off again. Returns the
+// inputs that answered, in order, once the cabinet is back at rest.
+pub fn Probe.pulse(edit self, outputs: [Size], settle: Duration) -> List<Size> {
+  start = Clock.monotonic()
+  Rig.switch_on(outputs)
+  wait(settle)
+  answers = @changed_inputs()
+  Rig.switch_all_off()
+
+  // A broken wire hides its relay, which may have needed all this time to pull in. Give it as long
+  // to drop out, or it could overlap the next outputs.
+  wait(Clock.monotonic() - start)
+  @wait_for_rest()
+  answers
+}
+
+fn Probe.wait_for_rest(edit self) {
+  deadline = Clock.monotonic() + release_timeout
+  loop {
+    is_last_chance = Clock.monotonic() >= deadline
+    inputs = @changed_inputs()
+    if inputs.is_empty() { return }
+    if is_last_chance { fail Stuck { inputs } }
+  }
+}
+
+fn Probe.changed_inputs(edit self) -> List<Size> {
+  levels = scanner.read(input => @at_rest[input] != :flickering)
+  var changed = List<Size>()
+  for input, level in levels {
+    if level == :flickering { @at_rest[input] = :flickering }
+    if @at_rest[input] != :flickering and level != @at_rest[input] { changed.push(input) }
+  }
+
+  changed
+}
+
+fn wait(time: Duration) {
+  if tasks.sleep(time) is not :woke { fail Interrupted {} }
+}

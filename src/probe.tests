@@ -1,0 +1,34 @@
+import sim
+import ./cabinet { Cabinet, Defect }
+import ./rig { SimulatedRig }
+import ./samples { plain_wires }
+import ./scanner { History, Scans }
+
+// Pulses the first and then the second of three outputs, and returns the answers to each.
+fn answers(defects: [Defect]) -> List<List<Size>> {
+  sim.set_max_delay(0ms)
+  cabinet = Cabinet.new(plain_wires(3), defects)
+  with Rig = SimulatedRig { cabinet }, Scans = History.new(3) {
+    tasks.cancel_when(() => pulse_in_turn(), () => scanner.keep_scanning())
+  }
+}
+
+fn pulse_in_turn() -> List<List<Size>> {
+  var probe = Probe.new(10ms)
+  first = probe.pulse([0], 10ms)
+  [first, probe.pulse([1], 10ms)]
+}
+
+test "an answer is a change from rest, either way" {
+  expect answers([]) == [[0], [1]]
+  expect answers([:invert(0)]) == [[0], [1]]
+  expect answers([:open(0), :bridge(1, 2)]) == [[], [1, 2]]
+}
+
+test "the next pulse waits for a relay that's late to drop out" {
+  expect answers([:sticky(0, 1500ms)]) == [[0], [1]]
+}
+
+test "nothing more is switched after a relay sticks" {
+  expect answers([:sticky(0, 1h)]) fails Stuck { inputs: [0] }
+}

@@ -1,0 +1,121 @@
+// Turns the evidence of a run into a verdict on each wire.
+import ./scanner { Level }
+
+// What's known about an output.
+pub type Evidence =
+  | over_limit             // it can't be switched at all
+  | pending                // it's waiting for the rounds to end, or for its retest
+  | cleared                // the rounds cast no doubt on it
+  | confirmed(List<Size>)  // switched alone, it moved these inputs twice in a row
+  | inconsistent           // switched alone, it never did the same twice in a row
+
+// The lists hold inputs, apart from the outputs in `shares_input`.
+pub type Fault =
+  | open
+  | swapped(List<Size>)       // it reaches these, and not its own input
+  | bridged(List<Size>)       // it reaches all of these
+  | shares_input(List<Size>)  // it reaches one input, and so do these other outputs
+  | strays(List<Size>)        // it reaches these, and flicker hides whether it reaches its own
+  | inverted(Size)            // this input is on at rest, and the output turns it off
+
+pub type Reason = over_limit | flickering | inconsistent | unfinished
+pub type Verdict = good | faulty(List<Fault>) | untested(Reason)
+
+// Both lists have an item for each wire.
+pub data Findings { evidence: List<Evidence>, at_rest: List<Level> }
+
+pub fn Findings.verdict(self, wire: Size) -> Verdict {
+  // A fault is only named once a retest has confirmed it.
+  claim if result is :faulty(faults) { @evidence[wire] is :confirmed(_) and not faults.is_empty() }
+
+  // A good wire's input is off at rest, and has answered as drawn.
+  claim if result is :good { @at_rest[wire] == :off }
+  claim if result is :good {
+    @evidence[wire] is :cleared or (@evidence[wire] is :confirmed(inputs) and inputs == [wire])
+  }
+
+  match @evidence[wire] {
+    :over_limit => return :untested(:over_limit)
+    :pending => return :untested(:unfinished)
+    :inconsistent => return :untested(:inconsistent)
+    :cleared => {}
+    :confirmed(inputs) => {
+      // An input may have been caught flickering since the retest, which has to be done again.
+      if @has_flickering(inputs) { return :untested(:unfinished) }
+      faults = @faults(wire, inputs)
+      if not faults.is_empty() { return :faulty(faults) }
+    }
+  }
+
+  match @at_rest[wire] {
+    :off => :good
+    :on => :untested(:unfinished)
+    :flickering => :untested(:flickering)
+  }
+}
+
+fn Findings.has_flickering(self, inputs: [Size]) -> Bool {
+  inputs.any(input => @at_rest[input] == :flickering)
+}
+
+fn Findings.faults(self, wire: Size, inputs: [Size]) -> List<Fault> {
+  var faults = List<Fault>()
+  reaches_own = inputs.has(wire)
+  if @at_rest[wire] == :flickering {
+    if not inputs.is_empty() { faults.push(:strays(copy inputs)) }
+  } else if not reaches_own {
+    faults.push(if inputs.is_empty() { :open } else { :swapped(copy inputs) })
+  }
+
+  if inputs.size > 1 { faults.push(:bridged(copy inputs)) }
+  if inputs is [input] {
+    others = @outputs_reaching(input).filter(output => output != wire)
+    if not others.is_empty() { faults.push(:shares_input(others)) }
+  }
+
+  // In a bridge, an inverted input is listed under its own wire alone.
+  for input in inputs {
+    if @at_rest[input] == :on and (input == wire or not reaches_own) {
+      faults.push(:inverted(input))
+    }
+  }
+
+  faults
+}
+
+fn Findings.outputs_reaching(self, input: Size) -> List<Size> {
+  var outputs = List<Size>()
+  for output, evidence in @evidence {
+    if evidence is :confirmed(inputs) and inputs.has(input) { outputs.push(output) }
+  }
+
+  outputs
+}
+
+// The next output to retest alone, if any.
+pub fn Findings.next_suspect(self) -> Size? {
+  for wire, evidence in @evidence {
+    needs_retest = match evidence {
+      :pending => true
+      :cleared => @at_rest[wire] != :off
+      :confirmed(inputs) => @has_flickering(inputs)
+      :over_limit | :inconsistent => false
+    }
+
+    if needs_retest { return wire }
+  }
+
+  none
+}
+
+// A relay that was too slow for the rounds may move an input that they cleared. That input's wire
+// then becomes a suspect too.
+pub fn Findings.add_retest(edit self, wire: Size, take evidence: Evidence) {
+  if evidence is :confirmed(inputs) {
+    for input in inputs {
+      if @evidence[input] is :cleared { @evidence[input] = :pending }
+    }
+  }
+
+  @evidence[wire] = evidence
+}

@@ -1,0 +1,54 @@
+fn verdicts(evidence: [Evidence], at_rest: [Level]) -> List<Verdict> {
+  findings = Findings { evidence: copy evidence, at_rest: copy at_rest }
+  List.filled_by(evidence.size, wire => findings.verdict(wire))
+}
+
+test "names each kind of fault" {
+  expect verdicts([:confirmed([]), :confirmed([1]), :cleared], [:off, :off, :off])
+    == [:faulty([:open]), :good, :good]
+  expect verdicts([:confirmed([1]), :confirmed([0])], [:off, :off])
+    == [:faulty([:swapped([1])]), :faulty([:swapped([0])])]
+  expect verdicts([:confirmed([0, 1]), :confirmed([0, 1])], [:off, :off])
+    == [:faulty([:bridged([0, 1])]), :faulty([:bridged([0, 1])])]
+  expect verdicts([:confirmed([0])], [:on]) == [:faulty([:inverted(0)])]
+}
+
+test "an input that's always on isn't called inverted" {
+  expect verdicts([:confirmed([])], [:on]) == [:faulty([:open])]
+}
+
+test "a wire can have several faults" {
+  expect verdicts([:confirmed([1]), :confirmed([0])], [:off, :on])
+    == [:faulty([:swapped([1]), :inverted(1)]), :faulty([:swapped([0])])]
+  expect verdicts([:confirmed([1]), :confirmed([1])], [:off, :off])
+    == [:faulty([:swapped([1]), :shares_input([1])]), :faulty([:shares_input([0])])]
+}
+
+test "without a retest, a doubtful wire is neither good nor faulty" {
+  expect verdicts([:pending, :cleared, :inconsistent, :over_limit], [:off, :on, :off, :off]) == [
+    :untested(:unfinished),
+    :untested(:unfinished),
+    :untested(:inconsistent),
+    :untested(:over_limit),
+  ]
+}
+
+test "a flickering input is no evidence of a fault" {
+  expect verdicts([:confirmed([])], [:flickering]) == [:untested(:flickering)]
+  expect verdicts([:confirmed([0, 1]), :cleared], [:off, :flickering])
+    == [:untested(:unfinished), :untested(:flickering)]
+  expect verdicts([:confirmed([1]), :confirmed([1])], [:flickering, :off])
+    == [:faulty([:strays([1]), :shares_input([1])]), :faulty([:shares_input([0])])]
+}
+
+test "a retest that moves a cleared input makes its wire a suspect" {
+  var findings = Findings { evidence: [:cleared, :pending], at_rest: [:off, :off] }
+  expect findings.next_suspect() == 1
+  findings.add_retest(1, :confirmed([0, 1]))
+  expect findings.next_suspect() == 0
+  findings.add_retest(0, :confirmed([0]))
+  expect findings.next_suspect() is none
+
+  findings.at_rest[0] = :flickering
+  expect findings.next_suspect() == 0
+}

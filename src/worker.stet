@@ -1,0 +1,115 @@
+// Runs the whole check: the coded rounds, and then each suspect alone.
+import tasks
+import ./diagnosis { Evidence, Findings }
+import ./drawing { Milliamps, Wire }
+import ./patterns { Round }
+import ./probe { Probe, Stuck }
+import ./rig { Rig }
+import ./safety { can_switch, is_safe }
+import ./scanner { History, Interrupted, Level, Scans }
+import ./screening
+
+const max_pulses_per_retest = 4
+
+pub data Job {
+  wires: List<Wire>,
+  limit: Milliamps,
+  grace: Duration,  // how much longer than drawn a relay may take in a retest
+}
+
+pub type Ending = finished | interrupted | stuck(inputs: List<Size>)
+pub data Outcome { findings: Findings, ending: Ending }
+
+// Fails only if a bug stops the check, and switches everything off even then.
+pub fn run(job: Job) -> Outcome {
+  claim never uses Rig.switch_on except [check]
+
+  tasks.isolated(() => check_while_scanning(job)) catch e {
+    Rig.switch_all_off()
+    fail e
+  }
+}
+
+fn check_while_scanning(job: Job) -> Outcome {
+  with Scans = History.new(job.wires.size) {
+    tasks.cancel_when(() => check(job), () => scanner.keep_scanning())
+  }
+}
+
+spec fn is_all_off() -> Bool {
+  after Rig.switch_on(_) returned _ { Rig.switch_all_off called }
+}
+
+fn check(job: Job) -> Outcome {
+  // Each set of outputs is safe, and is only switched on once all earlier ones are off.
+  claim before Rig.switch_on(outputs) { is_safe(job.wires, job.limit, outputs) }
+  claim before Rig.switch_on(_) { is_all_off() }
+
+  // Whether it finishes, gives up or is interrupted, everything has been commanded off.
+  claim is_all_off()
+
+  var findings = Findings {
+    evidence: job.wires.map(wire => initial_evidence(wire, job.limit)),
+    at_rest: List.filled(job.wires.size, Level.off),
+  }
+
+  var ending = Ending.finished
+  gather_evidence(job, edit findings) catch e {
+    ending = match e {
+      Interrupted(_) => :interrupted
+      Stuck(stuck) => :stuck(stuck.inputs)
+    }
+  }
+
+  Rig.switch_all_off()
+  Outcome { findings, ending }
+}
+
+fn initial_evidence(wire: Wire, limit: Milliamps) -> Evidence {
+  if can_switch(wire, limit) { :pending } else { :over_limit }
+}
+
+// Progress is only logged between pulses, so a stalled terminal can't hold an output on.
+fn gather_evidence(job: Job, edit findings: Findings) {
+  rounds = patterns.plan(job.wires, job.limit)
+  Log.line("switching {rounds.size} coded rounds")
+  var probe = Probe.new(slowest(job.wires.map(wire => wire.settle)) + job.grace)
+
+  var answers = List<List<Size>>()
+  for round in rounds {
+    answers.push(probe.pulse(round, slowest(round.map(output => job.wires[output].settle))))
+  }
+
+  suspects = screening.suspects(job.wires.size, rounds, answers)
+  for wire, edit evidence in findings.evidence {
+    if evidence is :pending and not suspects.has(wire) { evidence = :cleared }
+  }
+
+  loop {
+    findings.at_rest = probe.at_rest
+    suspect = findings.next_suspect() else return
+    wire = job.wires[suspect]
+    if not can_switch(wire, job.limit) { panic("an output over the limit is never a suspect") }
+    Log.line("retesting {wire.output} alone")
+    findings.add_retest(suspect, retest(edit probe, suspect, wire.settle + job.grace))
+  }
+}
+
+fn slowest(times: [Duration]) -> Duration { times.max() else 0s }
+
+fn retest(edit probe: Probe, output: Size, settle: Duration) -> Evidence {
+  // It switches nothing but this output, and needs two pulses to confirm anything.
+  claim before Rig.switch_on(outputs) { outputs == [output] }
+  claim if succeeds and result is :confirmed(inputs) {
+    Probe.pulse.calls.size >= 2 and last Probe.pulse returned inputs
+  }
+
+  var previous = probe.pulse([output], settle)
+  for _ in 1..max_pulses_per_retest {
+    inputs = probe.pulse([output], settle)
+    if inputs == previous { return :confirmed(inputs) }
+    previous = inputs
+  }
+
+  :inconsistent
+}

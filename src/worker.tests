@@ -1,7 +1,7 @@
 import sim
 import ./cabinet { Cabinet, Defect }
 import ./diagnosis { Verdict }
-import ./samples { expect_safe, plain_wires }
+import ./samples { Limit, Sketch, expect_safe, plain_wires, sketched_wires }
 
 // Fails the test as soon as a command breaks a safety rule, counting relays that are still closed.
 shared type WatchedRig {
@@ -103,4 +103,130 @@ test "an output over the limit is never switched, even if its input answers anot
 test "a stuck relay stops the run" with Rig = watched(small_job(), [:sticky(0, 1h)]) {
   expect run(small_job()).ending == :stuck([0])
   expect Rig.pulses.size == 1 and Rig.commanded.is_empty()
+}
+
+test "an interruption at any moment leaves everything off, and no verdict wrong" {
+  defects: [Defect] = [:swap(0, 1), :invert(4)]
+  whole = problems(small_job(), defects)
+  partial = problems(small_job(), defects, stop_after: 23ms * each(0..190))
+
+  expect partial.all(
+    ((wire, verdict)) => verdict == :untested(:unfinished) or whole.has((wire, verdict))
+  )
+  expect whole.all(faulty => partial.any(listed => listed.0 == faulty.0))
+}
+
+test "the order and lateness of the tasks change nothing"
+    with Rig = watched(small_job(), [:swap(0, 1)]) {
+  outcome = simulate(only: [], () => run(small_job()))
+  expect outcome.findings.evidence[..2] == [:confirmed([1]), :confirmed([0])]
+  expect outcome.findings.evidence[2..].all(evidence => evidence is :cleared)
+}
+
+// One wire with a loose terminal, which only makes contact in these pulses, counting from 1.
+shared type LooseRig { contact_in: List<Int>, pulses: Int = 0, is_on: Bool = false }
+
+LooseRig is Rig {
+  fn switch_on(edit self, _outputs: [Size]) {
+    @pulses += 1
+    @is_on = true
+  }
+
+  fn switch_all_off(edit self) { @is_on = false }
+  fn sample(self) -> List<Bool> { [@is_on and @contact_in.has(@pulses)] }
+}
+
+fn loose_verdict(contact_in: [Int]) -> Verdict {
+  with Rig = LooseRig { contact_in: copy contact_in } {
+    run(Job { ..small_job(), wires: plain_wires(1) }).findings.verdict(0)
+  }
+}
+
+test "a fault has to repeat in its retest" {
+  expect loose_verdict([]) == :faulty([:open])
+  expect loose_verdict([3, 4]) == :good
+  expect loose_verdict([2, 4]) == :untested(:inconsistent)
+}
+
+// Once an output is on, it makes the scanner panic by reporting too many inputs.
+shared type BrokenRig { is_on: Bool = false }
+
+BrokenRig is Rig {
+  fn switch_on(edit self, _outputs: [Size]) { @is_on = true }
+  fn switch_all_off(edit self) { @is_on = false }
+  fn sample(self) -> List<Bool> {
+    List.filled(if @is_on { 10 } else { 9 }, false)
+  }
+}
+
+test "a panic still switches everything off" with Rig = BrokenRig {} {
+  sim.allow_panics(1)
+  expect run(small_job()) fails
+  expect Rig.switch_on called and not Rig.is_on
+}
+
+type Kind = open | swap | bridge | invert | slow | sticky | flicker
+data Planted { kind: Kind, one: u8, other: u8 }
+
+fn Planted.defect(self, wire_count: Size) -> Defect {
+  (one, other) = (Int(@one) % wire_count, Int(@other) % wire_count)
+  match @kind {
+    :open => :open(one)
+    :swap => :swap(one, other)
+    :bridge => :bridge(one, other)
+    :invert => :invert(one)
+    :slow => :slow(one, 1ms * (Int(@other) % 201))
+    :sticky => :sticky(one, 30ms)
+    :flicker => :flicker(one, 5)
+  }
+}
+
+// The slow way: on a cabinet with no flicker, leave one output on for an hour. Returns each input
+// that changed, with its level at rest.
+fn true_answers(wires: [Wire], defects: [Defect], output: Size) -> List<(Size, Bool)> {
+  var cabinet = Cabinet.new(wires, defects.filter(defect => defect is not :flicker(_, _)))
+  now = Clock.monotonic()
+  at_rest = cabinet.sample(now)
+  cabinet.switch_on([output], now)
+
+  var answers = List<(Size, Bool)>()
+  for input, is_on in cabinet.sample(now + 1h) {
+    if is_on != at_rest[input] { answers.push((input, at_rest[input])) }
+  }
+
+  answers
+}
+
+test "finds just what switching every output alone would" (
+  first: Sketch,
+  more: List<Sketch>,
+  limit: Limit,
+  planted: List<Planted>,
+) {
+  wires = sketched_wires([first] + more)
+  defects = planted.map(one => one.defect(wires.size))
+  found = Map.of_pairs(problems(Job { wires, limit, grace: 200ms }, defects))
+
+  for wire in 0..wires.size {
+    verdict = found.get(wire) else Verdict.good
+    truth = true_answers(wires, defects, wire)
+    inputs = truth.map(answer => answer.0)
+    if wires[wire].current > limit {
+      expect verdict == :untested(:over_limit)
+    } else if truth == [(wire, false)] {
+      expect verdict == :good
+    } else {
+      :faulty(faults) = verdict else panic("wire {wire} is miswired, but was called {verdict}")
+      expect faults.has(:open) == inputs.is_empty()
+      expect faults.has(:swapped(inputs)) == (not inputs.is_empty() and not inputs.has(wire))
+      expect faults.has(:bridged(inputs)) == (inputs.size > 1)
+      if truth.has((wire, true)) { expect faults.has(:inverted(wire)) }
+      expect faults.all(fault => match fault {
+        :open => true
+        :swapped(named) | :bridged(named) => named == inputs
+        :inverted(input) => truth.has((input, true))
+        :shares_input(_) | :strays(_) => false
+      })
+    }
+  }
 }

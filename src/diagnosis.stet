@@ -24,6 +24,10 @@ pub type Verdict = good | faulty(List<Fault>) | untested(Reason)
 // Both lists have an item for each wire.
 pub data Findings { evidence: List<Evidence>, at_rest: List<Level> }
 
+pub fn Findings.verdicts(self) -> List<Verdict> {
+  List.filled_by(@evidence.size, wire => @verdict(wire))
+}
+
 pub fn Findings.verdict(self, wire: Size) -> Verdict {
   // A fault is only named once a retest has confirmed it.
   claim if result is :faulty(faults) { @evidence[wire] is :confirmed(_) and not faults.is_empty() }

@@ -1,6 +1,5 @@
 fn verdicts(evidence: [Evidence], at_rest: [Level]) -> List<Verdict> {
-  findings = Findings { evidence: copy evidence, at_rest: copy at_rest }
-  List.filled_by(evidence.size, wire => findings.verdict(wire))
+  Findings { evidence: copy evidence, at_rest: copy at_rest }.verdicts()
 }
 
 test "names each kind of fault" {

@@ -1,0 +1,86 @@
+// The repair list, in the names that the drawing uses.
+import unicode
+import ./diagnosis { Fault, Reason, Verdict }
+import ./drawing { Wire }
+import ./scanner { Level }
+import ./worker { Job, Outcome }
+
+pub fn render(job: Job, outcome: Outcome) -> Text {
+  verdicts = outcome.findings.verdicts()
+  var repairs = List<List<Text>>(), untested = List<List<Text>>()
+  for at, verdict in verdicts {
+    wire = job.wires[at]
+    drawn = "{wire.output} -> {wire.input}"
+    match verdict {
+      :good => {}
+      :faulty(faults) => for fault in faults {
+        repairs.push([kind(fault), drawn, describe(fault, at, job.wires, outcome.findings.at_rest)])
+      }
+      :untested(reason) => untested.push([drawn, explain(reason, wire, job.limit)])
+    }
+  }
+
+  section("Repairs", repairs)
+    + section("Untested", untested)
+    + ending_line(job.wires, outcome.ending)
+    + summary(verdicts)
+}
+
+fn section(title: Str, rows: [List<Text>]) -> Text {
+  if rows.is_empty() { "" } else { "{title}\n{unicode.format_table(rows, [])}\n" }
+}
+
+table kind(fault: Fault) -> Str {
+  :open                           => "open"
+  :swapped(_)                     => "swapped"
+  :bridged(_) or :shares_input(_) => "bridged"
+  :strays(_)                      => "swapped or bridged"
+  :inverted(_)                    => "inverted"
+}
+
+fn describe(fault: Fault, wire: Size, wires: [Wire], at_rest: [Level]) -> Text {
+  match fault {
+    :open => describe_open(wires[wire].input, at_rest[wire], at_rest.has(:flickering))
+    :swapped(inputs) => "reaches {input_names(wires, inputs)} instead"
+    :bridged(inputs) => "reaches {input_names(wires, inputs)} together"
+    :shares_input(outputs) =>
+      "shares an input with {outputs.map(output => wires[output].output).join(", ")}"
+    :strays(inputs) => "reaches {input_names(wires, inputs)}, and {wires[wire].input} flickers"
+    :inverted(input) => "{wires[input].input} is on at rest, and goes off"
+  }
+}
+
+fn describe_open(input: Str, at_rest: Level, does_any_flicker: Bool) -> Text {
+  // The wire might land on a flickering input, where no answer can be seen.
+  silence = if does_any_flicker { "no steady input answers" } else { "no input answers" }
+  if at_rest == :on { "{silence}, and {input} is on at rest" } else { silence }
+}
+
+fn explain(reason: Reason, wire: Wire, limit: Int) -> Text {
+  match reason {
+    :over_limit => "needs {wire.current} mA, and the limit is {limit} mA"
+    :flickering => "{wire.input} flickers too much to read"
+    :inconsistent => "its answer changed at every retest"
+    :unfinished => "the run ended first"
+  }
+}
+
+fn ending_line(wires: [Wire], ending: worker.Ending) -> Text {
+  match ending {
+    :finished => ""
+    :interrupted => "Interrupted.\n"
+    :stuck(inputs) =>
+      "Stopped: {input_names(wires, inputs)} didn't return to rest, so a relay may be stuck on.\n"
+  }
+}
+
+fn summary(verdicts: [Verdict]) -> Text {
+  good = verdicts.count(verdict => verdict is :good)
+  faulty = verdicts.count(verdict => verdict is :faulty(_))
+  untested = verdicts.count(verdict => verdict is :untested(_))
+  "{verdicts.size.with_noun("wire", "wires")}: {good} good, {faulty} to repair, {untested} untested.\n"
+}
+
+fn input_names(wires: [Wire], inputs: [Size]) -> Text {
+  inputs.map(input => wires[input].input).join(", ")
+}

@@ -1,0 +1,56 @@
+import ./diagnosis { Evidence, Findings }
+import ./samples { plain_wires }
+
+fn report_of(wires: [(Evidence, Level)], ending: worker.Ending = :finished) -> Text {
+  findings = Findings { evidence: wires.map(wire => wire.0), at_rest: wires.map(wire => wire.1) }
+  render(Job { wires: plain_wires(wires.size), limit: 50, grace: 0s }, Outcome { findings, ending })
+}
+
+test "lists each repair" {
+  report = report_of([
+    (:confirmed([]), :on),
+    (:confirmed([2]), :off),
+    (:confirmed([1]), :on),
+    (:confirmed([3, 4]), :off),
+    (:confirmed([4]), :off),
+    (:cleared, :off),
+  ])
+  expect report == """
+    Repairs
+    open      Q0 -> I0  no input answers, and I0 is on at rest
+    swapped   Q1 -> I1  reaches I2 instead
+    inverted  Q1 -> I1  I2 is on at rest, and goes off
+    swapped   Q2 -> I2  reaches I1 instead
+    bridged   Q3 -> I3  reaches I3, I4 together
+    bridged   Q4 -> I4  shares an input with Q3
+
+    6 wires: 1 good, 5 to repair, 0 untested.\n
+    """
+}
+
+test "says what flicker leaves in doubt" {
+  expect report_of([(:confirmed([1]), :flickering), (:confirmed([]), :off)]) == """
+    Repairs
+    swapped or bridged  Q0 -> I0  reaches I1, and I0 flickers
+    open                Q1 -> I1  no steady input answers
+
+    2 wires: 0 good, 2 to repair, 0 untested.\n
+    """
+}
+
+test "says why each wire is untested, and why the run stopped" {
+  report = report_of(
+    [(:over_limit, :off), (:confirmed([]), :flickering), (:inconsistent, :off), (:pending, :off)],
+    :stuck([3]),
+  )
+  expect report == """
+    Untested
+    Q0 -> I0  needs 100 mA, and the limit is 50 mA
+    Q1 -> I1  I1 flickers too much to read
+    Q2 -> I2  its answer changed at every retest
+    Q3 -> I3  the run ended first
+
+    Stopped: I3 didn't return to rest, so a relay may be stuck on.
+    4 wires: 0 good, 0 to repair, 4 untested.\n
+    """
+}

@@ -1,23 +1,95 @@
 import cli
 import io
+import sockets
 import system
-import ./drawing
+import ./cabinet { Cabinet, Defect }
+import ./drawing { Milliamps, Wire }
+import ./report
+import ./rig { Rig, SimulatedRig }
+import ./worker { Job, Outcome }
+
+// The worker's claims cover every output that this program switches on.
+claim never uses Rig.switch_on except [worker.run]
+
+type Grace = Duration where it >= 0s, "can't be negative"
 
 // Checks a control cabinet's wiring against its drawing, on a simulated test rig.
 data Options {
-  drawing: cli.File,  // a CSV of output, input, current_ma, settle_ms and never_with
+  drawing: cli.File,     // a CSV of output, input, current_ma, settle_ms and never_with
+  limit: Milliamps,      // the most current that the outputs may draw together
+  defects: cli.File?,    // what's wrong with the simulated cabinet
+  grace: Grace = 200ms,  // how much longer than drawn a retest waits for a relay
 }
 
-Options is cli.Cli { drawing as "DRAWING" }
+Options is cli.Cli { drawing as "DRAWING", limit as "--limit-ma MILLIAMPS" }
 
-fn refuse(file: cli.File, problem: Str) -> u8 {
-  io.report(2, "wirecheck: {system.unquoted_line("{file}: {problem}")}")
+table Exit        | code: u8 {
+  all_good        | 0
+  needs_attention | 1
+  bad_input       | 2
+  no_report       | 3
+}
+
+// Ends the program with a message in place of a report.
+type Failure { exit: Exit, message: Text }
+
+fn read_file(file: cli.File) -> Text {
+  io.read_text(file.path()) catch e { fail Failure { exit: :bad_input, message: e.unquoted() } }
+}
+
+fn read_drawing(file: cli.File) -> List<Wire> {
+  text = read_file(file)
+  drawing.parse(text) catch e { fail Failure { exit: :bad_input, message: "{file}: {e}" } }
+}
+
+fn read_defects(file: cli.File, wires: [Wire]) -> List<Defect> {
+  text = read_file(file)
+  cabinet.parse_defects(text, wires) catch e {
+    fail Failure { exit: :bad_input, message: "{file}: {e}" }
+  }
+}
+
+// A signal cancels the worker, which switches everything off and returns what it has found so far.
+fn run_until_signal(job: Job) -> Outcome {
+  (outcome, received) = sockets.until_signal(
+    [:int, :term, :hup, :quit],
+    5s,
+    () => worker.run(job),
+  ) catch _ {
+    fail Failure {
+      exit: :no_report,
+      message: "the check crashed, and every output was commanded off",
+    }
+  }
+
+  // This takes effect once the report is out.
+  if received is some(signal) { Signals.exit_with_signal(signal) }
+  outcome
+}
+
+fn run(options: Options) -> Exit {
+  job = Job { wires: read_drawing(options.drawing), limit: options.limit, grace: options.grace }
+  defects = if options.defects is some(file) { read_defects(file, job.wires) } else { [] }
+
+  var rig = SimulatedRig { cabinet: Cabinet.new(job.wires, defects) }
+  outcome = with Rig = edit rig { run_until_signal(job) }
+
+  io.write_stdout(report.render(job, outcome)) catch e {
+    fail Failure { exit: :no_report, message: "the report was lost: {e}" }
+  }
+
+  if outcome.findings.verdicts().all(verdict => verdict is :good) {
+    :all_good
+  } else {
+    :needs_attention
+  }
 }
 
 fn main() -> u8 {
   options = cli.read<Options>("wirecheck") catch e { return cli.report(e) }
-  text = io.read_text(options.drawing.path()) catch e { return io.report(2, "wirecheck: {e}") }
-  wires = drawing.parse(text) catch e { return refuse(options.drawing, "{e}") }
-  Console.print(wires.size.with_noun("wire", "wires"))
-  0
+  exit = run(options) catch failure {
+    return io.report(failure.exit.code, "wirecheck: {system.unquoted_line(failure.message)}")
+  }
+
+  exit.code
 }

@@ -1,5 +1,5 @@
 // These tests run the real main on a simulated machine.
-import server/scenarios { CommandResult, run_command, write_file }
+import server/scenarios { CommandResult, becomes_true, run_command, start_command, write_file }
 
 const drawing_text = """
   output,input,current_ma,settle_ms,never_with
@@ -18,19 +18,92 @@ fn with_tool(scene: fn()) {
   scenarios.run(main, autostart: false, files: [("drawing.csv", drawing_text)], scene)
 }
 
-test "counts the wires" with scenarios {
+test "a cabinet that's wired as drawn passes" with scenarios {
   with_tool(() => {
-    expect run_command("drawing.csv") == CommandResult { stdout: "9 wires\n" }
+    expect run_command("drawing.csv --limit-ma 1000") == CommandResult {
+      stdout: "9 wires: 9 good, 0 to repair, 0 untested.\n",
+      stderr: "switching 6 coded rounds\n",
+    }
   })
 }
 
-test "a drawing that can't be used is refused" with scenarios {
+test "a miswired cabinet gets a repair list" with scenarios {
   with_tool(() => {
-    expect run_command("x")
-      == CommandResult { exit_code: 2, stderr: "wirecheck: \"x\": no such file or folder\n" }
+    write_file(
+      "defects",
+      "swap Q1 Q2\nopen Q3\ninvert I4\nbridge Q5 Q6\nslow Q7 150\nflicker I8 10",
+    )
+    result = run_command("drawing.csv --limit-ma 300 --defects defects")
+    expect result.exit_code == 1
+    expect result.stdout == """
+      Repairs
+      swapped   Q1 -> I1  reaches I2 instead
+      swapped   Q2 -> I2  reaches I1 instead
+      open      Q3 -> I3  no input answers
+      inverted  Q4 -> I4  I4 is on at rest, and goes off
+      bridged   Q5 -> I5  reaches I5, I6 together
+      bridged   Q6 -> I6  reaches I5, I6 together
+
+      Untested
+      Q9 -> I9  needs 400 mA, and the limit is 300 mA
+
+      9 wires: 2 good, 6 to repair, 1 untested.\n
+      """
+  })
+}
+
+test "an untested wire is enough to fail the check" with scenarios {
+  with_tool(() => {
+    expect run_command("drawing.csv --limit-ma {each(0, 399)}").exit_code == 1
+  })
+}
+
+test "a longer grace lets a very slow relay pass" with scenarios {
+  with_tool(() => {
+    write_file("defects", "slow Q3 900")
+    command = "drawing.csv --limit-ma 1000 --defects defects"
+    expect run_command(command).stdout.contains("open  Q3 -> I3")
+    expect run_command("{command} --grace 1s").exit_code == 0
+  })
+}
+
+test "a signal leaves an unconfirmed fault untested, and keeps the rest" with scenarios {
+  with_tool(() => {
+    write_file("defects", "open Q3\nopen Q5")
+    process = start_command("drawing.csv --limit-ma 1000 --defects defects")
+    expect becomes_true(1m, () => process.stderr().contains("retesting Q5"))
+    process.signal(:int)
+    expect process.wait_for_exit(1s) == 130
+    expect process.stdout() == """
+      Repairs
+      open  Q3 -> I3  no input answers
+
+      Untested
+      Q5 -> I5  the run ended first
+
+      Interrupted.
+      9 wires: 7 good, 1 to repair, 1 untested.\n
+      """
+  })
+}
+
+fn refused(message: Str) -> CommandResult {
+  CommandResult { exit_code: 2, stderr: "wirecheck: {message}\n" }
+}
+
+test "files and options that can't be used are refused" with scenarios {
+  with_tool(() => {
+    expect run_command("x --limit-ma 1") == refused("x: no such file or folder")
 
     write_file("x", drawing_text + "\nQ1,I10,1,1,")
-    expect run_command("x")
-      == CommandResult { exit_code: 2, stderr: "wirecheck: x: line 11: output Q1 is drawn twice\n" }
+    expect run_command("x --limit-ma 1") == refused("x: line 11: output Q1 is drawn twice")
+
+    write_file("x", "open Q10")
+    expect run_command("drawing.csv --limit-ma 1 --defects x")
+      == refused("x: line 1: there's no output Q10")
+
+    for options in ["", "--limit-ma -1", "--limit-ma 1 --grace=-1s"] {
+      expect run_command("drawing.csv {options}").exit_code == 2
+    }
   })
 }

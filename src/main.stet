@@ -19,6 +19,7 @@ data Options {
   limit: Milliamps,      // the most current that the outputs may draw together
   defects: cli.File?,    // what's wrong with the simulated cabinet
   grace: Grace = 200ms,  // how much longer than drawn a retest waits for a relay
+  trace: Bool,           // afterward, list each command that the rig received
 }
 
 Options is cli.Cli { drawing as "DRAWING", limit as "--limit-ma MILLIAMPS" }
@@ -73,6 +74,7 @@ fn run(options: Options) -> Exit {
 
   var rig = SimulatedRig { cabinet: Cabinet.new(job.wires, defects) }
   outcome = with Rig = edit rig { run_until_signal(job) }
+  if options.trace { io.print_error(report.render_trace(job.wires, rig.received)) }
 
   io.write_stdout(report.render(job, outcome)) catch e {
     fail Failure { exit: :no_report, message: "the report was lost: {e}" }

@@ -1,7 +1,8 @@
-// The repair list, in the names that the drawing uses.
+// The repair list and the rig's trace, in the names that the drawing uses.
 import unicode
 import ./diagnosis { Fault, Reason, Verdict }
 import ./drawing { Wire }
+import ./rig { Received }
 import ./scanner { Level }
 import ./worker { Job, Outcome }
 
@@ -43,8 +44,7 @@ fn describe(fault: Fault, wire: Size, wires: [Wire], at_rest: [Level]) -> Text {
     :open => describe_open(wires[wire].input, at_rest[wire], at_rest.has(:flickering))
     :swapped(inputs) => "reaches {input_names(wires, inputs)} instead"
     :bridged(inputs) => "reaches {input_names(wires, inputs)} together"
-    :shares_input(outputs) =>
-      "shares an input with {outputs.map(output => wires[output].output).join(", ")}"
+    :shares_input(outputs) => "shares an input with {output_names(wires, outputs)}"
     :strays(inputs) => "reaches {input_names(wires, inputs)}, and {wires[wire].input} flickers"
     :inverted(input) => "{wires[input].input} is on at rest, and goes off"
   }
@@ -79,6 +79,23 @@ fn summary(verdicts: [Verdict]) -> Text {
   faulty = verdicts.count(verdict => verdict is :faulty(_))
   untested = verdicts.count(verdict => verdict is :untested(_))
   "{verdicts.size.with_noun("wire", "wires")}: {good} good, {faulty} to repair, {untested} untested.\n"
+}
+
+// A line for each command, with the time since the first.
+pub fn render_trace(wires: [Wire], received: [Received]) -> Text {
+  lines = received.map(entry => {
+    ms = (entry.at - received[0].at).ms()
+    match entry.command {
+      :on(outputs) => "{ms} ms: on {output_names(wires, outputs)}"
+      :all_off => "{ms} ms: all off"
+    }
+  })
+
+  lines.join("\n")
+}
+
+fn output_names(wires: [Wire], outputs: [Size]) -> Text {
+  outputs.map(output => wires[output].output).join(", ")
 }
 
 fn input_names(wires: [Wire], inputs: [Size]) -> Text {

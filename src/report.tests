@@ -54,3 +54,12 @@ test "says why each wire is untested, and why the run stopped" {
     4 wires: 0 good, 0 to repair, 4 untested.\n
     """
 }
+
+test "the trace gives each command and its time" {
+  start = Clock.monotonic()
+  received = [
+    Received { at: start, command: :all_off },
+    Received { at: start + 25ms, command: :on([0, 2]) },
+  ]
+  expect render_trace(plain_wires(3), received) == "0 ms: all off\n25 ms: on Q0, Q2"
+}

@@ -8,10 +8,24 @@ pub port Rig {
   sample() -> List<Bool>
 }
 
-pub shared type SimulatedRig { pub cabinet: Cabinet }
+pub type Command = on(outputs: List<Size>) | all_off
+pub data Received { at: MonotonicTime, command: Command }
+
+// It keeps its trace for later, since printing could block while outputs are on.
+pub shared type SimulatedRig { pub cabinet: Cabinet, pub received: List<Received> = [] }
 
 pub SimulatedRig is Rig {
-  fn switch_on(edit self, outputs: [Size]) { @cabinet.switch_on(outputs, Clock.monotonic()) }
-  fn switch_all_off(edit self) { @cabinet.switch_all_off(Clock.monotonic()) }
+  fn switch_on(edit self, outputs: [Size]) {
+    now = Clock.monotonic()
+    @cabinet.switch_on(outputs, now)
+    @received.push(Received { at: now, command: :on(copy outputs) })
+  }
+
+  fn switch_all_off(edit self) {
+    now = Clock.monotonic()
+    @cabinet.switch_all_off(now)
+    @received.push(Received { at: now, command: :all_off })
+  }
+
   fn sample(edit self) -> List<Bool> { @cabinet.sample(Clock.monotonic()) }
 }

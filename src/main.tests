@@ -22,7 +22,7 @@ test "a cabinet that's wired as drawn passes" with scenarios {
   with_tool(() => {
     expect run_command("drawing.csv --limit-ma 1000") == CommandResult {
       stdout: "9 wires: 9 good, 0 to repair, 0 untested.\n",
-      stderr: "switching 6 coded rounds\n",
+      stderr: "coded rounds to run: 6\n",
     }
   })
 }

@@ -75,9 +75,9 @@ fn ending_line(wires: [Wire], ending: worker.Ending) -> Text {
 }
 
 fn summary(verdicts: [Verdict]) -> Text {
-  good = verdicts.count(verdict => verdict is :good)
-  faulty = verdicts.count(verdict => verdict is :faulty(_))
-  untested = verdicts.count(verdict => verdict is :untested(_))
+  good = verdicts.count(verdict => verdict is :good).with_commas()
+  faulty = verdicts.count(verdict => verdict is :faulty(_)).with_commas()
+  untested = verdicts.count(verdict => verdict is :untested(_)).with_commas()
   "{verdicts.size.with_noun("wire", "wires")}: {good} good, {faulty} to repair, {untested} untested.\n"
 }
 

@@ -72,7 +72,7 @@ fn initial_evidence(wire: Wire, limit: Milliamps) -> Evidence {
 // Progress is only logged between pulses, so a stalled terminal can't hold an output on.
 fn gather_evidence(job: Job, edit findings: Findings) {
   rounds = patterns.plan(job.wires, job.limit)
-  Log.line("switching {rounds.size} coded rounds")
+  Log.line("coded rounds to run: {rounds.size}")
   var probe = Probe.new(slowest(job.wires.map(wire => wire.settle)) + job.grace)
 
   var answers = List<List<Size>>()

@@ -15,3 +15,17 @@
 4. I'm never sent to repair a wire unless a retest of its output alone confirmed the fault.
 5. A wire that's miswired, or that couldn't be tested, is never reported as good.
 6. Every output that can be switched has its own pattern, which no mix of other outputs can imitate.
+
+## Other rules
+- A retest confirms an answer when two pulses in a row agree. After four without that, the wire is
+  listed as untested.
+- A suspect that answers as drawn in its retest is good, even if it was too slow for the rounds.
+- After each pulse, everything stays off for as long as it was on, and then until the inputs are
+  back at rest. If one isn't after 2 more seconds, the run stops, since a relay may be stuck on.
+- An input that's unsteady in four windows of 16 samples in a row is ignored from then on, and so
+  are its earlier answers. Its wire is untested, unless its output is seen to reach another input.
+- A run that ends during the rounds leaves every wire untested.
+- An input that's always on is reported as open. It's only inverted if an output turns it off.
+- The report follows the drawing's order. A swap or a bridge has a line for each of its wires.
+- A drawing may have other columns, which are ignored. It's refused if it has no wires, repeats an
+  output or an input, or makes an output incompatible with itself or with an unknown one.

@@ -1,7 +1,9 @@
 import cli
 import io
-import sockets
+import sockets { SignalQueue }
 import system
+import tasks
+import unix { SignalKind }
 import ./cabinet { Cabinet, Defect }
 import ./drawing { Milliamps, Wire }
 import ./report
@@ -50,13 +52,25 @@ fn read_defects(file: cli.File, wires: [Wire]) -> List<Defect> {
   }
 }
 
+// These ask the program to stop, and end it by force if it hasn't within a few seconds.
+const stop_signals: List<SignalKind> = [:int, :term, :hup, :quit, :xcpu]
+
+// Every other signal that can be caught, and that would end or suspend the program with outputs on.
+const other_signals = SignalKind.all.filter(signal => {
+  is_harmless = signal is :winch | :chld | :cont | :urg
+  signal.can_be_received and not is_harmless and not stop_signals.has(signal)
+})
+
 // A signal cancels the worker, which switches everything off and returns what it has found so far.
-fn run_until_signal(job: Job) -> Outcome {
-  (outcome, received) = sockets.until_signal(
-    [:int, :term, :hup, :quit],
-    5s,
-    () => worker.run(job),
-  ) catch _ {
+fn run_until_signal(job: Job, others: SignalQueue) -> Outcome {
+  var other: SignalKind? = none
+  (outcome, stop) = sockets.until_signal(stop_signals, 5s, () => {
+    tasks.cancel_when_with(
+      edit other,
+      () => worker.run(job),
+      (edit first) => { first = others.next() },
+    )
+  }) catch _ {
     fail Failure {
       exit: :no_report,
       message: "the check crashed, and every output was commanded off",
@@ -64,18 +78,24 @@ fn run_until_signal(job: Job) -> Outcome {
   }
 
   // This takes effect once the report is out.
-  if received is some(signal) { Signals.exit_with_signal(signal) }
+  if (stop else other) is some(signal) { Signals.exit_with_signal(signal) }
   outcome
 }
 
 fn run(options: Options) -> Exit {
   job = Job { wires: read_drawing(options.drawing), limit: options.limit, grace: options.grace }
   defects = if options.defects is some(file) { read_defects(file, job.wires) } else { [] }
-
   var rig = SimulatedRig { cabinet: Cabinet.new(job.wires, defects) }
-  outcome = with Rig = edit rig { run_until_signal(job) }
-  if options.trace { io.print_error(report.render_trace(job.wires, rig.received)) }
 
+  // They stay caught until the report is out, so that a repeated one can't lose it.
+  sockets.receive_signals(other_signals, others => {
+    outcome = with Rig = edit rig { run_until_signal(job, others) }
+    if options.trace { io.print_error(report.render_trace(job.wires, rig.received)) }
+    print_report(job, outcome)
+  })
+}
+
+fn print_report(job: Job, outcome: Outcome) -> Exit {
   io.write_stdout(report.render(job, outcome)) catch e {
     fail Failure { exit: :no_report, message: "the report was lost: {e}" }
   }

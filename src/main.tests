@@ -87,6 +87,28 @@ test "a signal leaves an unconfirmed fault untested, and keeps the rest" with sc
   })
 }
 
+// Its one output is on from about 10 to 20 seconds into the run.
+const slow_drawing = "output,input,current_ma,settle_ms,never_with\nQ1,I1,100,10000,"
+
+test "a signal during a pulse switches off at once, and reports, unless it's harmless"
+    with scenarios {
+  signal = each(SignalKind.all.filter(kind => kind.can_be_received))
+  with_tool(() => {
+    write_file("slow.csv", slow_drawing)
+    process = start_command("slow.csv --limit-ma 100 --trace")
+    scenarios.wait(15s)
+    process.signal(signal)
+    if signal is :winch | :chld | :cont | :urg {
+      expect process.wait_for_exit(1m) == 0
+    } else {
+      expect process.wait_for_exit(10ms) == 128 + signal.number
+      commands = process.stderr().lines().filter_map(line => line.cut_text(" ms: ").1)
+      expect commands == ["all off", "on Q1", "all off"]
+      expect process.stdout().ends_with("Interrupted.\n1 wire: 0 good, 0 to repair, 1 untested.\n")
+    }
+  })
+}
+
 fn refused(message: Str) -> CommandResult {
   CommandResult { exit_code: 2, stderr: "wirecheck: {message}\n" }
 }

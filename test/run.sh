@@ -62,9 +62,11 @@ Q500 -> I500  I500 flickers too much to read
 600 wires: 593 good, 6 to repair, 1 untested.
 END
 
-for signal in INT TERM HUP; do
+ulimit -c 0  # QUIT and XCPU would dump core.
+for signal in INT TERM HUP QUIT XCPU USR1 USR2 ALRM RTMIN TSTP; do
   code=0
-  timeout --preserve-status --signal "$signal" 2 "$@" > report 2> trace || code=$?
+  timeout --foreground --preserve-status --kill-after 20 --signal "$signal" 2 "$@" \
+    > report 2> trace || code=$?
   test "$(kill -l "$code")" = "$signal"
   audit_trace
   grep -qx 'Interrupted.' report

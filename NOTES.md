@@ -24,6 +24,8 @@
   back at rest. If one isn't after 2 more seconds, the run stops, since a relay may be stuck on.
 - An input that's unsteady in four windows of 16 samples in a row is ignored from then on, and so
   are its earlier answers. Its wire is untested, unless its output is seen to reach another input.
+- While any input flickers, a wire that reaches no steady input is listed as "open or swapped", since
+  it may land on the flickering one.
 - A run that ends during the rounds leaves every wire untested.
 - An input that's always on is reported as open. It's only inverted if an output turns it off.
 - The report follows the drawing's order. A swap or a bridge has a line for each of its wires.

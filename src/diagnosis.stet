@@ -12,6 +12,7 @@ pub type Evidence =
 // The lists hold inputs, apart from the outputs in `shares_input`.
 pub type Fault =
   | open
+  | open_or_swapped           // it reaches no steady input, but may land on one that flickers
   | swapped(List<Size>)       // it reaches these, and not its own input
   | bridged(List<Size>)       // it reaches all of these
   | shares_input(List<Size>)  // it reaches one input, and so do these other outputs
@@ -67,8 +68,10 @@ fn Findings.faults(self, wire: Size, inputs: [Size]) -> List<Fault> {
   reaches_own = inputs.has(wire)
   if @at_rest[wire] == :flickering {
     if not inputs.is_empty() { faults.push(:strays(copy inputs)) }
+  } else if inputs.is_empty() {
+    faults.push(if @at_rest.has(:flickering) { :open_or_swapped } else { :open })
   } else if not reaches_own {
-    faults.push(if inputs.is_empty() { :open } else { :swapped(copy inputs) })
+    faults.push(:swapped(copy inputs))
   }
 
   if inputs.size > 1 { faults.push(:bridged(copy inputs)) }

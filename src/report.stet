@@ -33,6 +33,7 @@ fn section(title: Str, rows: [List<Text>]) -> Text {
 
 table kind(fault: Fault) -> Str {
   :open                           => "open"
+  :open_or_swapped                => "open or swapped"
   :swapped(_)                     => "swapped"
   :bridged(_) or :shares_input(_) => "bridged"
   :strays(_)                      => "swapped or bridged"
@@ -41,7 +42,9 @@ table kind(fault: Fault) -> Str {
 
 fn describe(fault: Fault, wire: Size, wires: [Wire], at_rest: [Level]) -> Text {
   match fault {
-    :open => describe_open(wires[wire].input, at_rest[wire], at_rest.has(:flickering))
+    :open => describe_silence("no input answers", wires[wire].input, at_rest[wire])
+    :open_or_swapped =>
+      describe_silence("no steady input answers", wires[wire].input, at_rest[wire])
     :swapped(inputs) => "reaches {input_names(wires, inputs)} instead"
     :bridged(inputs) => "reaches {input_names(wires, inputs)} together"
     :shares_input(outputs) => "shares an input with {output_names(wires, outputs)}"
@@ -50,9 +53,7 @@ fn describe(fault: Fault, wire: Size, wires: [Wire], at_rest: [Level]) -> Text {
   }
 }
 
-fn describe_open(input: Str, at_rest: Level, does_any_flicker: Bool) -> Text {
-  // The wire might land on a flickering input, where no answer can be seen.
-  silence = if does_any_flicker { "no steady input answers" } else { "no input answers" }
+fn describe_silence(silence: Str, input: Str, at_rest: Level) -> Text {
   if at_rest == :on { "{silence}, and {input} is on at rest" } else { silence }
 }
 

@@ -32,7 +32,7 @@ test "says what flicker leaves in doubt" {
   expect report_of([(:confirmed([1]), :flickering), (:confirmed([]), :off)]) == """
     Repairs
     swapped or bridged  Q0 -> I0  reaches I1, and I0 flickers
-    open                Q1 -> I1  no steady input answers
+    open or swapped     Q1 -> I1  no steady input answers
 
     2 wires: 0 good, 2 to repair, 0 untested.\n
     """

@@ -93,6 +93,12 @@ test "heavy flicker leaves just its own wire untested" {
   expect problems(small_job(), [:flicker(wire, each(40, 50))]) == [(wire, :untested(:flickering))]
 }
 
+test "a wire that's swapped onto a flickering input isn't called open" {
+  job = Job { ..small_job(), wires: plain_wires(2) }
+  expect problems(job, [:swap(0, 1), :flicker(1, 50)])
+    == [(0, :faulty([:open_or_swapped])), (1, :faulty([:strays([0])]))]
+}
+
 test "an output over the limit is never switched, even if its input answers another" {
   var job = small_job()
   job.wires[3].current = 301
@@ -225,7 +231,7 @@ test "finds just what switching every output alone would" (
         :open => true
         :swapped(named) | :bridged(named) => named == inputs
         :inverted(input) => truth.has((input, true))
-        :shares_input(_) | :strays(_) => false
+        :open_or_swapped | :shares_input(_) | :strays(_) => false
       })
     }
   }

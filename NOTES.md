@@ -20,6 +20,8 @@
 - A retest confirms an answer when two pulses in a row agree. After four without that, the wire is
   listed as untested.
 - A suspect that answers as drawn in its retest is good, even if it was too slow for the rounds.
+  But a wire is never good once its input has answered a pulse that its output wasn't in, or has
+  stuck on. It's untested, unless a retest names its fault.
 - After each pulse, everything stays off for as long as it was on, and then until the inputs are
   back at rest. If one isn't after 2 more seconds, the run stops, since a relay may be stuck on.
 - An input that's unsteady in four windows of 16 samples in a row is ignored from then on, and so

@@ -19,11 +19,15 @@ pub type Fault =
   | strays(List<Size>)        // it reaches these, and flicker hides whether it reaches its own
   | inverted(Size)            // this input is on at rest, and the output turns it off
 
-pub type Reason = over_limit | flickering | inconsistent | unfinished
+pub type Reason = over_limit | flickering | erratic | inconsistent | unfinished
 pub type Verdict = good | faulty(List<Fault>) | untested(Reason)
 
 // Both lists have an item for each wire.
-pub data Findings { evidence: List<Evidence>, at_rest: List<Level> }
+pub data Findings {
+  evidence: List<Evidence>,
+  at_rest: List<Level>,
+  erratic: Set<Size> = Set(),  // the inputs that were seen to move while their own output was off
+}
 
 pub fn Findings.verdicts(self) -> List<Verdict> {
   List.filled_by(@evidence.size, wire => @verdict(wire))
@@ -53,7 +57,7 @@ pub fn Findings.verdict(self, wire: Size) -> Verdict {
   }
 
   match @at_rest[wire] {
-    :off => :good
+    :off => if @erratic.has(wire) { :untested(:erratic) } else { :good }
     :on => :untested(:unfinished)
     :flickering => :untested(:flickering)
   }

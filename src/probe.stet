@@ -9,14 +9,24 @@ const release_timeout = 2s
 // These inputs stayed changed with every output off, so a relay may still be closed.
 pub data Stuck { inputs: List<Size> }
 
-// Each input's level with every output off. An input that's ever found flickering is marked so
-// here for the rest of the run, since any of its readings may have looked steady by chance.
-pub type Probe { pub readonly at_rest: List<Level> }
+pub type Probe {
+  // Each input's level with every output off. An input that's ever found flickering is marked so
+  // here for the rest of the run, since any of its readings may have looked steady by chance.
+  pub readonly at_rest: List<Level>,
 
-pub fn Probe.new(settle: Duration) -> Probe {
+  // The inputs that have answered a pulse that their own output wasn't in, or that got stuck.
+  pub readonly erratic: Set<Size> = Set(),
+}
+
+pub fn Probe.new(input_count: Size) -> Probe {
+  Probe { at_rest: List.filled(input_count, Level.off) }
+}
+
+// This has to come before the first pulse.
+pub fn Probe.read_rest(edit self, settle: Duration) {
   Rig.switch_all_off()
   wait(settle)
-  Probe { at_rest: scanner.read(_ => true) }
+  @at_rest = scanner.read(_ => true)
 }
 
 // Switches the outputs on, gives their relays `settle`, and switches them off again. Returns the
@@ -27,6 +37,7 @@ pub fn Probe.pulse(edit self, outputs: [Size], settle: Duration) -> List<Size> {
   wait(settle)
   answers = @changed_inputs()
   Rig.switch_all_off()
+  @erratic.add_all(Set.of(answers).difference(Set.of(outputs)))
 
   // A broken wire hides its relay, which may have needed all this time to pull in. Give it as long
   // to drop out, or it could overlap the next outputs.
@@ -41,7 +52,10 @@ fn Probe.wait_for_rest(edit self) {
     is_last_chance = Clock.monotonic() >= deadline
     inputs = @changed_inputs()
     if inputs.is_empty() { return }
-    if is_last_chance { fail Stuck { inputs } }
+    if is_last_chance {
+      @erratic.extend(inputs)
+      fail Stuck { inputs }
+    }
   }
 }
 

@@ -61,6 +61,7 @@ fn explain(reason: Reason, wire: Wire, limit: Int) -> Text {
   match reason {
     :over_limit => "needs {wire.current} mA, and the limit is {limit} mA"
     :flickering => "{wire.input} flickers too much to read"
+    :erratic => "{wire.input} was also on while {wire.output} was off"
     :inconsistent => "its answer changed at every retest"
     :unfinished => "the run ended first"
   }

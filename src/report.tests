@@ -55,6 +55,13 @@ test "says why each wire is untested, and why the run stopped" {
     """
 }
 
+test "says when an input moved without its output" {
+  findings = Findings { evidence: [:cleared], at_rest: [:off], erratic: Set.of([0]) }
+  job = Job { wires: plain_wires(1), limit: 100, grace: 0s }
+  expect render(job, Outcome { findings, ending: :finished })
+    .starts_with("Untested\nQ0 -> I0  I0 was also on while Q0 was off\n")
+}
+
 test "the trace gives each command and its time" {
   start = Clock.monotonic()
   received = [

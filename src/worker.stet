@@ -6,7 +6,7 @@ import ./patterns { Round }
 import ./probe { Probe, Stuck }
 import ./rig { Rig }
 import ./safety { can_switch, is_safe }
-import ./scanner { History, Interrupted, Level, Scans }
+import ./scanner { History, Interrupted, Scans }
 import ./screening
 
 const max_pulses_per_retest = 4
@@ -48,13 +48,14 @@ fn check(job: Job) -> Outcome {
   // Whether it finishes, gives up or is interrupted, everything has been commanded off.
   claim is_all_off()
 
+  var probe = Probe.new(job.wires.size)
   var findings = Findings {
     evidence: job.wires.map(wire => initial_evidence(wire, job.limit)),
-    at_rest: List.filled(job.wires.size, Level.off),
+    at_rest: probe.at_rest,
   }
 
   var ending = Ending.finished
-  gather_evidence(job, edit findings) catch e {
+  gather_evidence(job, edit probe, edit findings) catch e {
     ending = match e {
       Interrupted(_) => :interrupted
       Stuck(stuck) => :stuck(stuck.inputs)
@@ -62,6 +63,10 @@ fn check(job: Job) -> Outcome {
   }
 
   Rig.switch_all_off()
+
+  // A retest that was cut short may still have discredited an input.
+  findings.at_rest = probe.at_rest
+  findings.erratic = probe.erratic
   Outcome { findings, ending }
 }
 
@@ -70,10 +75,10 @@ fn initial_evidence(wire: Wire, limit: Milliamps) -> Evidence {
 }
 
 // Progress is only logged between pulses, so a stalled terminal can't hold an output on.
-fn gather_evidence(job: Job, edit findings: Findings) {
+fn gather_evidence(job: Job, edit probe: Probe, edit findings: Findings) {
   rounds = patterns.plan(job.wires, job.limit)
   Log.line("coded rounds to run: {rounds.size}")
-  var probe = Probe.new(slowest(job.wires.map(wire => wire.settle)) + job.grace)
+  probe.read_rest(slowest(job.wires.map(wire => wire.settle)) + job.grace)
 
   var answers = List<List<Size>>()
   for round in rounds {

@@ -1,6 +1,6 @@
 import sim
 import ./cabinet { Cabinet, Defect }
-import ./diagnosis { Verdict }
+import ./diagnosis { Reason, Verdict }
 import ./samples { Limit, Sketch, expect_safe, plain_wires, sketched_wires }
 
 // Fails the test as soon as a command breaks a safety rule, counting relays that are still closed.
@@ -122,6 +122,11 @@ test "an interruption at any moment leaves everything off, and no verdict wrong"
   expect whole.all(faulty => partial.any(listed => listed.0 == faulty.0))
 }
 
+test "an interruption doesn't pass a wire whose bridge is hidden from its own retest" {
+  found = problems(small_job(), [:bridge(2, 3), :flicker(3, 50)], stop_after: 100ms * each(0..40))
+  expect found.any(((wire, _)) => wire == 2)
+}
+
 test "the order and lateness of the tasks change nothing"
     with Rig = watched(small_job(), [:swap(0, 1)]) {
   outcome = simulate(only: [], () => run(small_job()))
@@ -152,6 +157,50 @@ test "a fault has to repeat in its retest" {
   expect loose_verdict([]) == :faulty([:open])
   expect loose_verdict([3, 4]) == :good
   expect loose_verdict([2, 4]) == :untested(:inconsistent)
+}
+
+// The first wire is open. The second is sound until the first's retest, when its input goes wrong.
+type Failing = follows | sticks | chatters
+shared type FailingRig { failing: Failing, on: List<Size> = [], retests: Int = 0, samples: Int = 0 }
+
+FailingRig is Rig {
+  fn switch_on(edit self, outputs: [Size]) {
+    @on = copy outputs
+    if outputs == [0] { @retests += 1 }
+  }
+
+  fn switch_all_off(edit self) { @on.clear() }
+
+  fn sample(edit self) -> List<Bool> {
+    @samples += 1
+    var levels = List.filled_by(9, input => input != 0 and @on.has(input))
+    if @retests == 1 {
+      levels[1] = match @failing {
+        :follows => @on.has(0)
+        :sticks => true
+        :chatters => @samples % 2 == 0
+      }
+    }
+
+    levels
+  }
+}
+
+test "a cleared wire isn't good once its input goes wrong, even if that retest never ends" {
+  (failing, reason): (Failing, Reason) =
+    each((:follows, :erratic), (:sticks, :erratic), (:chatters, :flickering))
+  retests_allowed = each(1, 4)
+  with Rig = FailingRig { failing } {
+    outcome = tasks.cancel_when(
+      () => run(small_job()),
+      () => {
+        while Rig.retests <= retests_allowed and tasks.sleep(10ms) is :woke {}
+      },
+    )
+
+    expect outcome.findings.verdict(1) == :untested(reason)
+    expect outcome.findings.verdict(2) == :good
+  }
 }
 
 // Once an output is on, it makes the scanner panic by reporting too many inputs.

@@ -17,6 +17,7 @@
 6. Every output that can be switched has its own pattern, which no mix of other outputs can imitate.
 
 ## Other rules
+- A plan of fewer than six rounds is repeated, so that flicker is unlikely to imitate a pattern.
 - A retest confirms an answer when two pulses in a row agree. After four without that, the wire is
   listed as untested.
 - A suspect that answers as drawn in its retest is good, even if it was too slow for the rounds.

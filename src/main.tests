@@ -87,8 +87,8 @@ test "a signal leaves an unconfirmed fault untested, and keeps the rest" with sc
   })
 }
 
-// Its one output is on from about 10 to 20 seconds into the run.
-const slow_drawing = "output,input,current_ma,settle_ms,never_with\nQ1,I1,100,10000,"
+// Its one output is first on from about 1.3 to 2.3 seconds into the run.
+const slow_drawing = "output,input,current_ma,settle_ms,never_with\nQ1,I1,100,1000,"
 
 test "a signal during a pulse switches off at once, and reports, unless it's harmless"
     with scenarios {
@@ -96,7 +96,7 @@ test "a signal during a pulse switches off at once, and reports, unless it's har
   with_tool(() => {
     write_file("slow.csv", slow_drawing)
     process = start_command("slow.csv --limit-ma 100 --trace")
-    scenarios.wait(15s)
+    scenarios.wait(1800ms)
     process.signal(signal)
     if signal is :winch | :chld | :cont | :urg {
       expect process.wait_for_exit(1m) == 0

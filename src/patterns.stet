@@ -9,6 +9,9 @@
 import ./drawing { Milliamps, Wire }
 import ./safety { can_join, can_switch, is_safe }
 
+// A flickering input can follow a pattern of a round or two by chance, so a short plan is repeated.
+const min_rounds = 6
+
 // The outputs that are on together.
 pub type Round = List<Size>
 
@@ -28,6 +31,7 @@ pub fn plan(wires: [Wire], limit: Milliamps) -> List<Round> {
     if rounds.size < best.size { best = rounds }
   }
 
+  while 0 < best.size < min_rounds { best.append(best) }
   best
 }
 

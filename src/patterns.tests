@@ -32,6 +32,11 @@ test "nine outputs are switched by rows, and then by columns" {
     == [[0, 1, 2], [3, 4, 5], [6, 7, 8], [0, 3, 6], [1, 4, 7], [2, 5, 8]]
 }
 
+test "a short plan is repeated" {
+  expect plan(plain_wires(3), 100) == [[0], [1], [2], [0], [1], [2]]
+  expect plan(plain_wires(3), 99).is_empty()
+}
+
 test "a higher limit needs fewer rounds" {
   expect plan(plain_wires(400), 100).size == 400
   expect plan(plain_wires(400), 2_000).size == 40

@@ -99,6 +99,13 @@ test "a wire that's swapped onto a flickering input isn't called open" {
     == [(0, :faulty([:open_or_swapped])), (1, :faulty([:strays([0])]))]
 }
 
+test "a short plan doesn't pass an open wire whose input flickers" {
+  var wires = plain_wires(each(1, 2))
+  wires[0].settle = 2ms * each(0..60)
+  found = problems(Job { ..small_job(), wires }, [:open(0), :flicker(0, each(35..=50))])
+  expect found.any(((wire, _)) => wire == 0)
+}
+
 test "an output over the limit is never switched, even if its input answers another" {
   var job = small_job()
   job.wires[3].current = 301
@@ -147,16 +154,19 @@ LooseRig is Rig {
   fn sample(self) -> List<Bool> { [@is_on and @contact_in.has(@pulses)] }
 }
 
+// It makes no contact in the rounds, and then does in these pulses of its retest.
 fn loose_verdict(contact_in: [Int]) -> Verdict {
-  with Rig = LooseRig { contact_in: copy contact_in } {
-    run(Job { ..small_job(), wires: plain_wires(1) }).findings.verdict(0)
+  job = Job { ..small_job(), wires: plain_wires(1) }
+  rounds = patterns.plan(job.wires, job.limit).size
+  with Rig = LooseRig { contact_in: contact_in.map(pulse => rounds + pulse) } {
+    run(job).findings.verdict(0)
   }
 }
 
 test "a fault has to repeat in its retest" {
   expect loose_verdict([]) == :faulty([:open])
-  expect loose_verdict([3, 4]) == :good
-  expect loose_verdict([2, 4]) == :untested(:inconsistent)
+  expect loose_verdict([2, 3]) == :good
+  expect loose_verdict([1, 3]) == :untested(:inconsistent)
 }
 
 // The first wire is open. The second is sound until the first's retest, when its input goes wrong.

@@ -1,6 +1,6 @@
 import sim
 import ./cabinet { Cabinet, Defect }
-import ./diagnosis { Reason, Verdict }
+import ./diagnosis { Fault, Reason, Verdict }
 import ./samples { Limit, Sketch, expect_safe, plain_wires, sketched_wires }
 
 // Fails the test as soon as a command breaks a safety rule, counting relays that are still closed.
@@ -9,6 +9,7 @@ shared type WatchedRig {
   cabinet: Cabinet,
   commanded: List<Size> = [],
   pulses: List<List<Size>> = [],
+  unwatchable: List<Size> = [],  // These only count while they're commanded on.
 }
 
 WatchedRig is Rig {
@@ -18,6 +19,7 @@ WatchedRig is Rig {
     @commanded.extend(outputs)
     var live = copy @commanded
     for output in 0..@job.wires.size {
+      if @unwatchable.has(output) { continue }
       if @cabinet.is_relay_closed(output, now) { live.push_unique(output) }
     }
 
@@ -294,4 +296,110 @@ test "finds just what switching every output alone would" (
       })
     }
   }
+}
+
+// The rest of these tests allow any flicker, and relays that stick for long enough to stop the run.
+const light_flicker = 10
+
+fn flickers_heavily(defects: [Defect], input: Size) -> Bool {
+  defects.any(defect => defect is :flicker(at, percent) and at == input and percent > light_flicker)
+}
+
+fn sticks_longer(defects: [Defect], output: Size, time: Duration) -> Bool {
+  defects.any(defect => defect is :sticky(at, delay) and at == output and delay > time)
+}
+
+// No program could see that this relay is still closed, since it moves no steady input.
+fn is_unwatchable(wires: [Wire], defects: [Defect], output: Size) -> Bool {
+  sticks_longer(defects, output, wires[output].settle + 30ms)
+    and true_answers(wires, defects, output).all(answer => flickers_heavily(defects, answer.0))
+}
+
+// Whether an electrician who was sent to this wire would find this fault.
+fn is_real(fault: Fault, wire: Size, wires: [Wire], defects: [Defect]) -> Bool {
+  truth = true_answers(wires, defects, wire)
+  reached = Set.of(truth.map(answer => answer.0))
+  match fault {
+    :open => reached.is_empty()
+    :open_or_swapped => not reached.has(wire)
+    :swapped(named) => not reached.has(wire) and reached.has_all(Set.of(named))
+    :bridged(named) => named.size > 1 and reached.has_all(Set.of(named))
+    :strays(named) => not named.has(wire) and reached.has_all(Set.of(named))
+    :inverted(input) => truth.has((input, true))
+    :shares_input(others) => others.all(other => {
+      other != wire and true_answers(wires, defects, other).any(answer => reached.has(answer.0))
+    })
+  }
+}
+
+fn expect_truthful(job: Job, defects: [Defect], stop_after: Duration) {
+  sim.set_max_delay(0ms)
+  var rig = watched(job, defects)
+  for output in 0..job.wires.size {
+    if is_unwatchable(job.wires, defects, output) { rig.unwatchable.push(output) }
+  }
+
+  outcome = with Rig = edit rig { tasks.limit_waits(stop_after, () => run(job)) }
+  expect rig.commanded.is_empty()
+  match outcome.ending {
+    :finished => {}
+    :interrupted => expect stop_after != forever
+    :stuck(_) => {
+      last_pulse = rig.pulses[rig.pulses.size - 1]
+      expect last_pulse.any(output => sticks_longer(defects, output, 2s))
+    }
+  }
+
+  at_rest = outcome.findings.at_rest
+  for wire, verdict in outcome.findings.verdicts() {
+    if at_rest[wire] == :flickering { expect flickers_heavily(defects, wire) }
+    visible =
+      true_answers(job.wires, defects, wire).filter(answer => at_rest[answer.0] != :flickering)
+    match verdict {
+      :good => expect visible == [(wire, false)]
+      :faulty(faults) => {
+        expect rig.pulses.count(outputs => outputs == [wire]) >= 2
+        expect faults.all(fault => is_real(fault, wire, job.wires, defects))
+      }
+      :untested(:over_limit) => expect job.wires[wire].current > job.limit
+      :untested(:flickering) => {
+        expect at_rest[wire] == :flickering
+        if outcome.ending is :finished { expect visible.is_empty() }
+      }
+      :untested(:unfinished | :erratic) => expect outcome.ending is not :finished
+      :untested(:inconsistent) => panic("wire {wire} has no loose terminal")
+    }
+  }
+}
+
+test "heavy flicker and a sticking relay meet each fault, at either of its ends" {
+  job = Job { wires: plain_wires(3), limit: each(100, 300), grace: 200ms }
+  fault: Defect = each(:open(0), :swap(0, 1), :bridge(0, 1), :invert(0))
+  flicker = Defect.flicker(each(0..3), each(20, 35, 50))
+  relay: Defect =
+    each(:slow(0, 10ms), :slow(0, 200ms), :sticky(0, 1s), :sticky(1, 1s), :sticky(0, 1h))
+  expect_truthful(job, [fault, flicker, relay], forever)
+}
+
+fn Planted.harsh_defect(self, wire_count: Size) -> Defect {
+  match @defect(wire_count) {
+    :sticky(output, _) => :sticky(output, 12ms * Int(@other))
+    :flicker(input, _) => :flicker(input, 50 - Int(@other) % 50)
+    defect => defect
+  }
+}
+
+// With so few wires, several defects often meet on one.
+type FewSketches = List<Sketch> where 1 <= it.size <= 10
+
+test "no verdict is false, however harsh the cabinet, and whenever the run is stopped" (
+  sketches: FewSketches,
+  limit: Limit,
+  planted: List<Planted>,
+  stop_at: u8?,
+) {
+  wires = sketched_wires(sketches)
+  defects = planted.map(one => one.harsh_defect(wires.size))
+  stop_after = stop_at.map(step => 23ms * Int(step)) else forever
+  expect_truthful(Job { wires, limit, grace: 200ms }, defects, stop_after)
 }

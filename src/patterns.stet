@@ -15,14 +15,51 @@ const min_rounds = 6
 // The outputs that are on together.
 pub type Round = List<Size>
 
-// An output that's over the limit by itself is in no round.
-pub fn plan(wires: [Wire], limit: Milliamps) -> List<Round> {
-  claim every round in result { is_safe(wires, limit, round) }
+// Some round switches `one` and leaves `other` off.
+spec fn is_on_without(rounds: [Round], one: Size, other: Size) -> Bool {
+  any round in rounds { round.has(one) and not round.has(other) }
+}
+
+// The output is switched, and no other is on in all of its rounds.
+pub spec fn has_own_pattern(rounds: [Round], output: Size) -> Bool {
+  (any round in rounds { round.has(output) })
+    and every other: Size { other == output or is_on_without(rounds, output, other) }
+}
+
+spec fn times_in(groups: [List<Size>], output: Size) -> Int {
+  claim every group in groups { group.count_of(output) <= result }
+
+  groups.sum(group => group.count_of(output))
+}
+
+spec fn are_together(groups: [List<Size>], one: Size, other: Size) -> Bool {
+  any group in groups { group.has(one) and group.has(other) }
+}
+
+fn switchable(wires: [Wire], limit: Milliamps) -> List<Size> {
+  claim every output: Size {
+    result.count_of(output)
+      == if output < wires.size and wires[output].current <= limit { 1 } else { 0 }
+  }
 
   var outputs = List<Size>()
   for output, wire in wires {
+    invariant every one: Size {
+      outputs.count_of(one) == if one < output and wires[one].current <= limit { 1 } else { 0 }
+    }
+
     if can_switch(wire, limit) { outputs.push(output) }
   }
+
+  outputs
+}
+
+// An output that's over the limit by itself is in no round.
+pub fn plan(wires: [Wire], limit: Milliamps) -> List<Round> {
+  claim every round in result { is_safe(wires, limit, round) }
+  claim every output, wire in wires { wire.current > limit or has_own_pattern(result, output) }
+
+  outputs = switchable(wires, limit)
 
   // Many passes of a few large rounds suit a generous limit, and few passes suit a tight one.
   var best = plan_in_base(wires, limit, outputs, 2)
@@ -33,6 +70,15 @@ pub fn plan(wires: [Wire], limit: Milliamps) -> List<Round> {
 
   while 0 < best.size < min_rounds { best.append(best) }
   best
+}
+
+// A mix of bridged outputs is on whenever any of them is. Some round tells it from any other
+// output.
+pub proof fn no_mix_imitates(wires: [Wire], limit: Milliamps, output: Size, mix: [Size]) {
+  require output < wires.size and wires[output].current <= limit and not mix.has(output)
+  claim if plan(wires, limit) returns rounds {
+    any round in rounds { round.has(output) != mix.any(other => round.has(other)) }
+  }
 }
 
 // For 1, 2, 3 or more digits, the smallest base that can number `count` outputs, down to base 3.
@@ -48,18 +94,88 @@ fn bases_to_try(count: Size) -> List<Int> {
 }
 
 fn plan_in_base(wires: [Wire], limit: Milliamps, outputs: [Size], base: Int) -> List<Round> {
+  proved require every output: Size { outputs.count_of(output) <= 1 }
   claim every round in result { is_safe(wires, limit, round) }
+  claim every output in outputs { has_own_pattern(result, output) }
 
   var rounds = List<Round>(), families: List<List<Size>> = [copy outputs]
   loop {
-    var pass = List<Round>(), smaller = List<List<Size>>()
-    for lookalikes in families {
-      smaller.append(deal(wires, limit, lookalikes, lookalikes.size.ceil_div(base), edit pass))
+    invariant every output: Size { times_in(families, output) == outputs.count_of(output) }
+    invariant every one in outputs {
+      every other in outputs {
+        are_together(families, one, other) or is_on_without(rounds, one, other)
+      }
+    }
+
+    (pass, smaller) = plan_pass(wires, limit, families, base)
+    prove every round in pass {
+      every output in round { times_in(pass, output) > 0 and outputs.has(output) }
+    }
+
+    prove every output in outputs {
+      times_in(pass, output) > 0 and any round in pass { round.has(output) }
     }
 
     rounds.append(pass)
     if smaller.all(lookalikes => lookalikes.size == 1) { return rounds }
     families = smaller
+  }
+}
+
+// Returns the rounds of one pass, and the families that still look alike after it.
+fn plan_pass(
+  wires: [Wire],
+  limit: Milliamps,
+  families: [List<Size>],
+  base: Int,
+) -> (List<Round>, List<List<Size>>) {
+  proved require every output: Size { times_in(families, output) <= 1 }
+  claim every round in result.0 { is_safe(wires, limit, round) }
+  claim every output: Size { times_in(result.0, output) == times_in(families, output) }
+  claim every output: Size { times_in(result.1, output) == times_in(families, output) }
+  claim every one: Size, other: Size {
+    if are_together(families, one, other) and are_together(result.0, one, other) {
+      are_together(result.1, one, other)
+    }
+  }
+
+  var pass = List<Round>(), smaller = List<List<Size>>()
+  for at, lookalikes in families {
+    invariant every output: Size { times_in(pass, output) == times_in(families[..at], output) }
+    invariant every output: Size {
+      times_in(smaller, output) == times_in(families[..at], output)
+    }
+
+    invariant every one: Size, other: Size {
+      if are_together(families, one, other) and are_together(pass, one, other) {
+        are_together(smaller, one, other)
+      }
+    }
+
+    proof families_are_apart(families, at)
+    smaller.append(deal(wires, limit, lookalikes, lookalikes.size.ceil_div(base), edit pass))
+  }
+
+  (pass, smaller)
+}
+
+// The members of one family are in no other.
+proof fn families_are_apart(families: [List<Size>], at: Size) {
+  require at < families.size, every output: Size { times_in(families, output) <= 1 }
+  claim every output in families[at] { times_in(families[..at], output) == 0 }
+  claim every one: Size, other: Size {
+    if are_together(families, one, other) { families[at].has(one) == families[at].has(other) }
+  }
+
+  prove every output in families[at] {
+    times_in(families, output)
+      == times_in(families[..at], output)
+        + families[at].count_of(output)
+        + times_in(families[at + 1..], output)
+  }
+
+  prove every n, family in families {
+    every output in families[at] { n == at or not family.has(output) }
   }
 }
 
@@ -74,9 +190,39 @@ fn deal(
 ) -> List<List<Size>> {
   proved require every round in pass { is_safe(wires, limit, round) }
   claim every round in pass { is_safe(wires, limit, round) }
+  claim every output: Size {
+    times_in(pass, output) == times_in(old pass, output) + lookalikes.count_of(output)
+  }
+
+  claim every output: Size { times_in(result, output) == lookalikes.count_of(output) }
+  claim every one: Size, other: Size {
+    if are_together(pass, one, other) and not lookalikes.has(one) and not lookalikes.has(other) {
+      are_together(old pass, one, other)
+    }
+  }
+
+  claim every one: Size, other: Size {
+    if are_together(pass, one, other)
+        and times_in(old pass, one) == 0
+        and times_in(old pass, other) == 0 {
+      are_together(result, one, other)
+    }
+  }
 
   var dealt = List.filled(pass.size, List<Size>())
-  for output in lookalikes {
+  for done, output in lookalikes {
+    invariant dealt.size == pass.size >= (old pass).size
+    invariant every one: Size { times_in(dealt, one) == lookalikes[..done].count_of(one) }
+    invariant every one: Size {
+      times_in(pass, one) == times_in(old pass, one) + lookalikes[..done].count_of(one)
+    }
+
+    invariant every n, round in pass {
+      every one in round {
+        dealt[n].has(one) or (n < (old pass).size and (old pass)[n].has(one))
+      }
+    }
+
     var at = 0
     while at < pass.size
         and not (dealt[at].size < share and can_join(wires, limit, pass[at], output)) {
@@ -90,6 +236,14 @@ fn deal(
     } else {
       pass[at].push(output)
       dealt[at].push(output)
+    }
+  }
+
+  prove every one: Size, other: Size {
+    if are_together(pass, one, other)
+        and times_in(old pass, one) == 0
+        and times_in(old pass, other) == 0 {
+      are_together(dealt, one, other)
     }
   }
 

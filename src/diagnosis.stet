@@ -30,15 +30,57 @@ pub data Findings {
 }
 
 pub fn Findings.verdicts(self) -> List<Verdict> {
+  claim result.size == @evidence.size
+  claim every wire, verdict in result { verdict == @verdict(wire) }
+
   List.filled_by(@evidence.size, wire => @verdict(wire))
+}
+
+spec fn Findings.is_steady(self, input: Size) -> Bool { @at_rest.get(input) is some(:off | :on) }
+
+spec fn Findings.has_reached(self, output: Size, input: Size) -> Bool {
+  @evidence.get(output) is some(:confirmed(inputs)) and inputs.has(input)
+}
+
+// What each kind of fault means, for a wire whose output moved just these inputs.
+spec fn Findings.shows(self, fault: Fault, wire: Size, inputs: [Size]) -> Bool {
+  goes_elsewhere = not inputs.is_empty() and not inputs.has(wire)
+  match fault {
+    :open => inputs.is_empty() and every level in @at_rest { level != :flickering }
+    :open_or_swapped => inputs.is_empty() and @is_steady(wire) and @at_rest.has(:flickering)
+    :swapped(named) => named == inputs and goes_elsewhere and @is_steady(wire)
+    :strays(named) => named == inputs and goes_elsewhere and not @is_steady(wire)
+    :bridged(named) => named == inputs and inputs.size >= 2
+    :inverted(input) => inputs.has(input) and @at_rest.get(input) is some(:on)
+    :shares_input(others) => inputs is [input]
+      and not others.is_empty()
+      and every other in others { other != wire and @has_reached(other, input) }
+  }
 }
 
 pub fn Findings.verdict(self, wire: Size) -> Verdict {
   // A fault is only named once a retest has confirmed it.
   claim if result is :faulty(faults) { @evidence[wire] is :confirmed(_) and not faults.is_empty() }
 
+  // Each fault is what that retest shows, and none rests on a flickering input.
+  claim if result is :faulty(faults) and @evidence[wire] is :confirmed(inputs) {
+    (every fault in faults { @shows(fault, wire, inputs) })
+      and every input in inputs { @is_steady(input) }
+  }
+
+  // A steady answer that differs from the drawing is always a fault.
+  claim if @evidence[wire] is :confirmed(inputs)
+      and every input in inputs + [wire] { @is_steady(input) } {
+    result is :faulty(_) or (inputs == [wire] and @at_rest[wire] == :off)
+  }
+
+  // A cleared wire is good, unless its input has gone wrong.
+  claim if @evidence[wire] is :cleared and @at_rest[wire] == :off {
+    result is :good or @erratic.has(wire)
+  }
+
   // A good wire's input is off at rest, and has answered as drawn.
-  claim if result is :good { @at_rest[wire] == :off }
+  claim if result is :good { @at_rest[wire] == :off and not @erratic.has(wire) }
   claim if result is :good {
     @evidence[wire] is :cleared or (@evidence[wire] is :confirmed(inputs) and inputs == [wire])
   }
@@ -68,6 +110,12 @@ fn Findings.has_flickering(self, inputs: [Size]) -> Bool {
 }
 
 fn Findings.faults(self, wire: Size, inputs: [Size]) -> List<Fault> {
+  proved require every input in inputs { @is_steady(input) }
+  claim every fault in result { @shows(fault, wire, inputs) }
+  claim if result.is_empty() and @at_rest[wire] != :flickering {
+    inputs == [wire] and @at_rest[wire] == :off
+  }
+
   var faults = List<Fault>()
   reaches_own = inputs.has(wire)
   if @at_rest[wire] == :flickering {
@@ -85,7 +133,9 @@ fn Findings.faults(self, wire: Size, inputs: [Size]) -> List<Fault> {
   }
 
   // In a bridge, an inverted input is listed under its own wire alone.
-  for input in inputs {
+  for at, input in inputs {
+    invariant if faults.is_empty() and inputs[..at].has(wire) { @at_rest[wire] != :on }
+
     if @at_rest[input] == :on and (input == wire or not reaches_own) {
       faults.push(:inverted(input))
     }
@@ -95,6 +145,8 @@ fn Findings.faults(self, wire: Size, inputs: [Size]) -> List<Fault> {
 }
 
 fn Findings.outputs_reaching(self, input: Size) -> List<Size> {
+  claim every output in result { @has_reached(output, input) }
+
   var outputs = List<Size>()
   for output, evidence in @evidence {
     if evidence is :confirmed(inputs) and inputs.has(input) { outputs.push(output) }

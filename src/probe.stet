@@ -32,6 +32,18 @@ pub fn Probe.read_rest(edit self, settle: Duration) {
 // Switches the outputs on, gives their relays `settle`, and switches them off again. Returns the
 // inputs that answered, in order, once the cabinet is back at rest.
 pub fn Probe.pulse(edit self, outputs: [Size], settle: Duration) -> List<Size> {
+  claim before Rig.switch_on(switched) { switched == outputs }
+
+  // The answers are the first reading, which is taken with the outputs on and settled.
+  claim if succeeds { Probe.changed_inputs.calls.first()?.result == result }
+  claim before Probe.changed_inputs(_) {
+    Probe.changed_inputs called
+      or (Rig.switch_on called
+        and after Rig.switch_on(_) returned _ {
+          wait(settle) returned _ and Rig.switch_all_off never called
+        })
+  }
+
   start = Clock.monotonic()
   Rig.switch_on(outputs)
   wait(settle)
@@ -60,6 +72,15 @@ fn Probe.wait_for_rest(edit self) {
 }
 
 fn Probe.changed_inputs(edit self) -> List<Size> {
+  // An input has changed just if it's steadily on and was off at rest, or the other way around.
+  claim if succeeds {
+    last scanner.read returned levels and every input: Size {
+      result.has(input)
+        == (((old @at_rest).get(input), levels.get(input)) is (some(:off), some(:on))
+          | (some(:on), some(:off)))
+    }
+  }
+
   levels = scanner.read(input => @at_rest[input] != :flickering)
   var changed = List<Size>()
   for input, level in levels {

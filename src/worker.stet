@@ -40,6 +40,14 @@ spec fn is_all_off() -> Bool {
   after Rig.switch_on(_) returned _ { Rig.switch_all_off called }
 }
 
+// Whatever is filed as confirmed came from a retest of that wire's own output.
+spec fn has_retested(evidence: [Evidence]) -> Bool {
+  every wire, filed in evidence {
+    filed is not :confirmed(_)
+      or any retest(_, output, _) returned found { output == wire and found == filed }
+  }
+}
+
 fn check(job: Job) -> Outcome {
   // Each set of outputs is safe, and is only switched on once all earlier ones are off.
   claim before Rig.switch_on(outputs) { is_safe(job.wires, job.limit, outputs) }
@@ -47,6 +55,8 @@ fn check(job: Job) -> Outcome {
 
   // Whether it finishes, gives up or is interrupted, everything has been commanded off.
   claim is_all_off()
+
+  claim has_retested(result.findings.evidence)
 
   var probe = Probe.new(job.wires.size)
   var findings = Findings {
@@ -76,6 +86,12 @@ fn initial_evidence(wire: Wire, limit: Milliamps) -> Evidence {
 
 // Progress is only logged between pulses, so a stalled terminal can't hold an output on.
 fn gather_evidence(job: Job, edit probe: Probe, edit findings: Findings) {
+  findings.evidence = screen(job, edit probe)
+  retest_suspects(job, edit probe, edit findings)
+}
+
+// Runs the coded rounds, and clears each output that they cast no doubt on.
+fn screen(job: Job, edit probe: Probe) -> List<Evidence> {
   rounds = patterns.plan(job.wires, job.limit)
   Log.line("coded rounds to run: {rounds.size}")
   probe.read_rest(slowest(job.wires.map(wire => wire.settle)) + job.grace)
@@ -86,11 +102,19 @@ fn gather_evidence(job: Job, edit probe: Probe, edit findings: Findings) {
   }
 
   suspects = screening.suspects(job.wires.size, rounds, answers)
-  for wire, edit evidence in findings.evidence {
-    if evidence is :pending and not suspects.has(wire) { evidence = :cleared }
-  }
+  List.filled_by(job.wires.size, wire => {
+    evidence = initial_evidence(job.wires[wire], job.limit)
+    if evidence is :pending and not suspects.has(wire) { :cleared } else { evidence }
+  })
+}
+
+fn retest_suspects(job: Job, edit probe: Probe, edit findings: Findings) {
+  proved require every evidence in findings.evidence { evidence is not :confirmed(_) }
+  claim has_retested(findings.evidence)
 
   loop {
+    invariant has_retested(findings.evidence)
+
     findings.at_rest = probe.at_rest
     suspect = findings.next_suspect() else return
     wire = job.wires[suspect]
@@ -103,10 +127,13 @@ fn gather_evidence(job: Job, edit probe: Probe, edit findings: Findings) {
 fn slowest(times: [Duration]) -> Duration { times.max() else 0s }
 
 fn retest(edit probe: Probe, output: Size, settle: Duration) -> Evidence {
-  // It switches nothing but this output, and needs two pulses to confirm anything.
+  // It switches nothing but this output, and only confirms what its last two pulses both showed.
   claim before Rig.switch_on(outputs) { outputs == [output] }
   claim if succeeds and result is :confirmed(inputs) {
-    Probe.pulse.calls.size >= 2 and last Probe.pulse returned inputs
+    pulses = Probe.pulse.calls
+    pulses.size >= 2
+      and pulses[pulses.size - 2].result == inputs
+      and pulses[pulses.size - 1].result == inputs
   }
 
   var previous = probe.pulse([output], settle)

@@ -48,6 +48,22 @@ spec fn has_retested(evidence: [Evidence]) -> Bool {
   }
 }
 
+spec fn has_pulsed(switched: [Size], answers: [Size]) -> Bool {
+  any Probe.pulse(_, outputs, _) returned inputs { outputs == switched and inputs == answers }
+}
+
+// A wire is only cleared once its output has been switched and its input has answered. Each other
+// input stayed at rest for one of those answers.
+spec fn is_earned(evidence: [Evidence]) -> Bool {
+  every wire, filed in evidence {
+    filed is not :cleared or every other in 0..evidence.size {
+      any Probe.pulse(_, outputs, _) returned inputs {
+        outputs.has(wire) and inputs.has(wire) and (other == wire or not inputs.has(other))
+      }
+    }
+  }
+}
+
 fn check(job: Job) -> Outcome {
   // Each set of outputs is safe, and is only switched on once all earlier ones are off.
   claim before Rig.switch_on(outputs) { is_safe(job.wires, job.limit, outputs) }
@@ -57,6 +73,7 @@ fn check(job: Job) -> Outcome {
   claim is_all_off()
 
   claim has_retested(result.findings.evidence)
+  claim is_earned(result.findings.evidence)
 
   var probe = Probe.new(job.wires.size)
   var findings = Findings {
@@ -92,12 +109,30 @@ fn gather_evidence(job: Job, edit probe: Probe, edit findings: Findings) {
 
 // Runs the coded rounds, and clears each output that they cast no doubt on.
 fn screen(job: Job, edit probe: Probe) -> List<Evidence> {
+  claim if succeeds { is_earned(result) }
+
+  // A cleared wire's input moved in each round that switched its output, and in no other.
+  claim if succeeds {
+    every wire, evidence in result {
+      evidence is not :cleared
+        or every Probe.pulse(_, outputs, _) returned inputs {
+          outputs.has(wire) == inputs.has(wire)
+        }
+    }
+  }
+
   rounds = patterns.plan(job.wires, job.limit)
   Log.line("coded rounds to run: {rounds.size}")
   probe.read_rest(slowest(job.wires.map(wire => wire.settle)) + job.grace)
 
   var answers = List<List<Size>>()
-  for round in rounds {
+  for done, round in rounds {
+    invariant answers.size == done
+    invariant every at, inputs in answers { has_pulsed(rounds[at], inputs) }
+    invariant every Probe.pulse(_, outputs, _) returned inputs {
+      any at in 0..done { outputs == rounds[at] and inputs == answers[at] }
+    }
+
     answers.push(probe.pulse(round, slowest(round.map(output => job.wires[output].settle))))
   }
 
@@ -111,6 +146,10 @@ fn screen(job: Job, edit probe: Probe) -> List<Evidence> {
 fn retest_suspects(job: Job, edit probe: Probe, edit findings: Findings) {
   proved require every evidence in findings.evidence { evidence is not :confirmed(_) }
   claim has_retested(findings.evidence)
+  claim findings.evidence.size == (old findings.evidence).size
+  claim every wire, filed in findings.evidence {
+    filed is not :cleared or (old findings.evidence)[wire] is :cleared
+  }
 
   loop {
     invariant has_retested(findings.evidence)

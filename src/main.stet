@@ -96,6 +96,10 @@ fn run(options: Options) -> Exit {
 }
 
 fn print_report(job: Job, outcome: Outcome) -> Exit {
+  claim if succeeds and result is :all_good {
+    every wire in 0..outcome.findings.evidence.size { outcome.findings.verdict(wire) is :good }
+  }
+
   io.write_stdout(report.render(job, outcome)) catch e {
     fail Failure { exit: :no_report, message: "the report was lost: {e}" }
   }

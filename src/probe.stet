@@ -44,6 +44,11 @@ pub fn Probe.pulse(edit self, outputs: [Size], settle: Duration) -> List<Size> {
         })
   }
 
+  claim @erratic.has_all(old @erratic)
+  claim if succeeds {
+    every input in result { outputs.has(input) or @erratic.has(input) }
+  }
+
   start = Clock.monotonic()
   Rig.switch_on(outputs)
   wait(settle)

@@ -23,6 +23,9 @@ pub data Outcome { findings: Findings, ending: Ending }
 // Fails only if a bug stops the check, and switches everything off even then.
 pub fn run(job: Job) -> Outcome {
   claim never uses Rig.switch_on except [check]
+  claim if succeeds {
+    any check returned outcome { identical(outcome, result) }
+  }
 
   tasks.isolated(() => check_while_scanning(job)) catch e {
     Rig.switch_all_off()
@@ -43,8 +46,10 @@ spec fn is_all_off() -> Bool {
 // Whatever is filed as confirmed came from a retest of that wire's own output.
 spec fn has_retested(evidence: [Evidence]) -> Bool {
   every wire, filed in evidence {
-    filed is not :confirmed(_)
-      or any retest(_, output, _) returned found { output == wire and found == filed }
+    if filed is :confirmed(inputs) {
+      has_pulsed([wire], inputs)
+        and any retest(_, output, _) returned found { output == wire and found == filed }
+    }
   }
 }
 
@@ -53,15 +58,34 @@ spec fn has_pulsed(switched: [Size], answers: [Size]) -> Bool {
 }
 
 // A wire is only cleared once its output has been switched and its input has answered. Each other
-// input stayed at rest for one of those answers.
+// input stayed at rest in some pulse of that output.
 spec fn is_earned(evidence: [Evidence]) -> Bool {
   every wire, filed in evidence {
-    filed is not :cleared or every other in 0..evidence.size {
-      any Probe.pulse(_, outputs, _) returned inputs {
-        outputs.has(wire) and inputs.has(wire) and (other == wire or not inputs.has(other))
+    if filed is :cleared {
+      has_answered(wire) and every other in 0..evidence.size {
+        other == wire
+          or any Probe.pulse(_, outputs, _) returned inputs {
+            outputs.has(wire) and not inputs.has(other)
+          }
       }
     }
   }
+}
+
+spec fn has_answered(wire: Size) -> Bool {
+  any Probe.pulse(_, outputs, _) returned inputs { inputs.has(wire) and outputs.has(wire) }
+}
+
+spec fn has_answered_others(wire: Size) -> Bool {
+  any Probe.pulse(_, outputs, _) returned inputs { inputs.has(wire) and not outputs.has(wire) }
+}
+
+// The probe forgets no erratic input, and has noted each one that these pulses showed.
+spec fn has_noted_erratic(earlier: Probe, probe: Probe) -> Bool {
+  probe.erratic.has_all(earlier.erratic)
+    and every Probe.pulse(_, outputs, _) returned inputs {
+      every input in inputs { outputs.has(input) or probe.erratic.has(input) }
+    }
 }
 
 fn check(job: Job) -> Outcome {
@@ -72,8 +96,25 @@ fn check(job: Job) -> Outcome {
   // Whether it finishes, gives up or is interrupted, everything has been commanded off.
   claim is_all_off()
 
+  // The findings cover every wire, and say only what the pulses showed.
   claim has_retested(result.findings.evidence)
   claim is_earned(result.findings.evidence)
+  claim result.findings.evidence.size == job.wires.size
+  claim every wire: Size {
+    result.findings.erratic.has(wire) or not has_answered_others(wire)
+  }
+
+  // No wire is good unless its input has answered its output, and has never answered without it.
+  claim every wire in 0..job.wires.size {
+    if result.findings.verdict(wire) returns :good {
+      has_answered(wire) and not has_answered_others(wire)
+    }
+  }
+
+  // No wire is faulty unless a retest of its own output confirmed what it does.
+  claim every wire in 0..job.wires.size {
+    if result.findings.verdict(wire) is :faulty(_) { retest(output: wire) returned :confirmed(_) }
+  }
 
   var probe = Probe.new(job.wires.size)
   var findings = Findings {
@@ -94,6 +135,10 @@ fn check(job: Job) -> Outcome {
   // A retest that was cut short may still have discredited an input.
   findings.at_rest = probe.at_rest
   findings.erratic = probe.erratic
+  prove every wire, filed in findings.evidence {
+    if filed is :confirmed(inputs) and inputs == [wire] { has_answered(wire) }
+  }
+
   Outcome { findings, ending }
 }
 
@@ -103,13 +148,16 @@ fn initial_evidence(wire: Wire, limit: Milliamps) -> Evidence {
 
 // Progress is only logged between pulses, so a stalled terminal can't hold an output on.
 fn gather_evidence(job: Job, edit probe: Probe, edit findings: Findings) {
+  claim has_noted_erratic(old probe, probe)
+
   findings.evidence = screen(job, edit probe)
   retest_suspects(job, edit probe, edit findings)
 }
 
 // Runs the coded rounds, and clears each output that they cast no doubt on.
 fn screen(job: Job, edit probe: Probe) -> List<Evidence> {
-  claim if succeeds { is_earned(result) }
+  claim has_noted_erratic(old probe, probe)
+  claim if succeeds { result.size == job.wires.size and is_earned(result) }
 
   // A cleared wire's input moved in each round that switched its output, and in no other.
   claim if succeeds {
@@ -127,6 +175,7 @@ fn screen(job: Job, edit probe: Probe) -> List<Evidence> {
 
   var answers = List<List<Size>>()
   for done, round in rounds {
+    invariant has_noted_erratic(old probe, probe)
     invariant answers.size == done
     invariant every at, inputs in answers { has_pulsed(rounds[at], inputs) }
     invariant every Probe.pulse(_, outputs, _) returned inputs {
@@ -145,6 +194,7 @@ fn screen(job: Job, edit probe: Probe) -> List<Evidence> {
 
 fn retest_suspects(job: Job, edit probe: Probe, edit findings: Findings) {
   proved require every evidence in findings.evidence { evidence is not :confirmed(_) }
+  claim has_noted_erratic(old probe, probe)
   claim has_retested(findings.evidence)
   claim findings.evidence.size == (old findings.evidence).size
   claim every wire, filed in findings.evidence {
@@ -152,6 +202,7 @@ fn retest_suspects(job: Job, edit probe: Probe, edit findings: Findings) {
   }
 
   loop {
+    invariant has_noted_erratic(old probe, probe)
     invariant has_retested(findings.evidence)
 
     findings.at_rest = probe.at_rest
@@ -174,6 +225,9 @@ fn retest(edit probe: Probe, output: Size, settle: Duration) -> Evidence {
       and pulses[pulses.size - 2].result == inputs
       and pulses[pulses.size - 1].result == inputs
   }
+
+  claim if succeeds and result is :confirmed(inputs) { has_pulsed([output], inputs) }
+  claim has_noted_erratic(old probe, probe)
 
   var previous = probe.pulse([output], settle)
   for _ in 1..max_pulses_per_retest {

@@ -83,6 +83,13 @@ fn run_until_signal(job: Job, others: SignalQueue) -> Outcome {
 }
 
 fn run(options: Options) -> Exit {
+  // The worker keeps to the user's own drawing and limit.
+  claim before worker.run(given) {
+    given.limit == options.limit
+      and last read_drawing returned wires
+      and identical(wires, given.wires)
+  }
+
   job = Job { wires: read_drawing(options.drawing), limit: options.limit, grace: options.grace }
   defects = if options.defects is some(file) { read_defects(file, job.wires) } else { [] }
   var rig = SimulatedRig { cabinet: Cabinet.new(job.wires, defects) }

@@ -86,6 +86,10 @@ fn Probe.changed_inputs(edit self) -> List<Size> {
     }
   }
 
+  // An input's level at rest never changes, except to flickering.
+  claim @at_rest.size == (old @at_rest).size
+    and every input, level in @at_rest { level == :flickering or level == (old @at_rest)[input] }
+
   levels = scanner.read(input => @at_rest[input] != :flickering)
   var changed = List<Size>()
   for input, level in levels {

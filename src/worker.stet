@@ -23,6 +23,8 @@ pub data Outcome { findings: Findings, ending: Ending }
 // Fails only if a bug stops the check, and switches everything off even then.
 pub fn run(job: Job) -> Outcome {
   claim never uses Rig.switch_on except [check]
+  claim before check(checked) { identical(checked, job) }
+  claim if fails { Rig.switch_all_off called }
   claim if succeeds {
     any check returned outcome { identical(outcome, result) }
   }

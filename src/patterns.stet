@@ -44,10 +44,6 @@ fn switchable(wires: [Wire], limit: Milliamps) -> List<Size> {
 
   var outputs = List<Size>()
   for output, wire in wires {
-    invariant every one: Size {
-      outputs.count_of(one) == if one < output and wires[one].current <= limit { 1 } else { 0 }
-    }
-
     if can_switch(wire, limit) { outputs.push(output) }
   }
 
@@ -100,6 +96,7 @@ fn plan_in_base(wires: [Wire], limit: Milliamps, outputs: [Size], base: Int) -> 
 
   var rounds = List<Round>(), families: List<List<Size>> = [copy outputs]
   loop {
+    // Each output is in one family, and some round has told it from those in each other family.
     invariant every output: Size { times_in(families, output) == outputs.count_of(output) }
     invariant every one in outputs {
       every other in outputs {
@@ -141,11 +138,7 @@ fn plan_pass(
 
   var pass = List<Round>(), smaller = List<List<Size>>()
   for at, lookalikes in families {
-    invariant every output: Size { times_in(pass, output) == times_in(families[..at], output) }
-    invariant every output: Size {
-      times_in(smaller, output) == times_in(families[..at], output)
-    }
-
+    // Lookalikes that share a round of this pass stay in one family.
     invariant every one: Size, other: Size {
       if are_together(families, one, other) and are_together(pass, one, other) {
         are_together(smaller, one, other)
@@ -165,17 +158,6 @@ proof fn families_are_apart(families: [List<Size>], at: Size) {
   claim every output in families[at] { times_in(families[..at], output) == 0 }
   claim every one: Size, other: Size {
     if are_together(families, one, other) { families[at].has(one) == families[at].has(other) }
-  }
-
-  prove every output in families[at] {
-    times_in(families, output)
-      == times_in(families[..at], output)
-        + families[at].count_of(output)
-        + times_in(families[at + 1..], output)
-  }
-
-  prove every n, family in families {
-    every output in families[at] { n == at or not family.has(output) }
   }
 }
 

@@ -159,6 +159,8 @@ fn gather_evidence(job: Job, edit probe: Probe, edit findings: Findings) {
 // Runs the coded rounds, and clears each output that they cast no doubt on.
 fn screen(job: Job, edit probe: Probe) -> List<Evidence> {
   claim has_noted_erratic(old probe, probe)
+  claim before Rig.switch_on(_) { is_all_off() }
+  claim if succeeds { is_all_off() }
   claim if succeeds { result.size == job.wires.size and is_earned(result) }
 
   // A cleared wire's input moved in each round that switched its output, and in no other.
@@ -197,6 +199,7 @@ fn screen(job: Job, edit probe: Probe) -> List<Evidence> {
 fn retest_suspects(job: Job, edit probe: Probe, edit findings: Findings) {
   proved require every evidence in findings.evidence { evidence is not :confirmed(_) }
   claim has_noted_erratic(old probe, probe)
+  claim before Rig.switch_on(_) { is_all_off() }
   claim has_retested(findings.evidence)
   claim findings.evidence.size == (old findings.evidence).size
   claim every wire, filed in findings.evidence {
@@ -230,9 +233,16 @@ fn retest(edit probe: Probe, output: Size, settle: Duration) -> Evidence {
 
   claim if succeeds and result is :confirmed(inputs) { has_pulsed([output], inputs) }
   claim has_noted_erratic(old probe, probe)
+  claim before Rig.switch_on(_) { is_all_off() }
+  claim if succeeds { is_all_off() }
 
   var previous = probe.pulse([output], settle)
   for _ in 1..max_pulses_per_retest {
+    // `previous` holds the latest pulse's answers.
+    invariant Probe.pulse.calls.size >= 1
+      and Probe.pulse.calls[Probe.pulse.calls.size - 1].result == previous
+    invariant has_noted_erratic(old probe, probe) and is_all_off()
+
     inputs = probe.pulse([output], settle)
     if inputs == previous { return :confirmed(inputs) }
     previous = inputs

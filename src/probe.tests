@@ -27,9 +27,9 @@ test "an answer is a change from rest, either way" {
 }
 
 test "the next pulse waits for a relay that's late to drop out" {
-  expect answers([:sticky(0, 1500ms)]) == [[0], [1]]
+  expect answers([:sticky(0, each(1500ms, 2s))]) == [[0], [1]]
 }
 
 test "nothing more is switched after a relay sticks" {
-  expect answers([:sticky(0, 1h)]) fails Stuck { inputs: [0] }
+  expect answers([:sticky(0, each(2200ms, 1h))]) fails Stuck { inputs: [0] }
 }

@@ -41,6 +41,30 @@ test "an input that never settles is called flickering"
   expect tasks.cancel_when(() => read(_ => true), () => keep_scanning()) == [:flickering, :off]
 }
 
+// Its first input chatters for this many samples and then stays on. Its second does the reverse,
+// and is on for just the first 16.
+shared type SettlingRig { chatters_for: Int, samples: Int = 0 }
+
+SettlingRig is Rig {
+  fn switch_on(self, _outputs: [Size]) {}
+  fn switch_all_off(self) {}
+
+  fn sample(edit self) -> List<Bool> {
+    @samples += 1
+    chatter = @samples % 2 == 0
+    [@samples > @chatters_for or chatter, @samples <= 16 or chatter]
+  }
+}
+
+test "an input gets four whole windows to settle, and keeps its first steady level" {
+  (chatters_for, level): (Int, Level) = each((48, :on), (64, :flickering))
+  sim.set_max_delay(0ms)
+  with Rig = SettlingRig { chatters_for }, Scans = History.new(2) {
+    expect tasks.cancel_when(() => read(_ => true), () => keep_scanning()) == [level, :on]
+    expect Rig.samples == 64
+  }
+}
+
 test "a relay that closes in the middle of a window isn't taken for flicker" {
   expect reading([:slow(0, 26ms)]) == [:on, :on, :off]
 }

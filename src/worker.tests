@@ -168,6 +168,7 @@ fn loose_verdict(contact_in: [Int]) -> Verdict {
 test "a fault has to repeat in its retest" {
   expect loose_verdict([]) == :faulty([:open])
   expect loose_verdict([2, 3]) == :good
+  expect loose_verdict([1, 3, 4]) == :good
   expect loose_verdict([1, 3]) == :untested(:inconsistent)
 }
 

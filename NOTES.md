@@ -1,6 +1,9 @@
 # Notes
 
 ## Open questions
+- Should one flickering input leave every wire untested? It can hide a bridge from any other wire,
+  which then passes despite rule 5 if the flickering wire's own output isn't seen to reach it.
+  For now the other wires are judged by the steady inputs, and the run doesn't exit with 0.
 - Can a drawing have normally closed contacts, or several outputs for one input? For now each output
   has one input of its own, which is off at rest. A normally closed contact is reported as inverted.
 - Can a bridge feed another output's load? For now a bridge only joins signals, so the rules on

@@ -103,7 +103,7 @@ fn run(options: Options) -> Exit {
 }
 
 fn print_report(job: Job, outcome: Outcome) -> Exit {
-  claim if succeeds and result is :all_good {
+  claim if succeeds and result.code == 0 {
     every wire in 0..outcome.findings.evidence.size { outcome.findings.verdict(wire) is :good }
   }
 

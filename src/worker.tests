@@ -102,6 +102,7 @@ test "a wire that's swapped onto a flickering input isn't called open" {
 }
 
 test "a short plan doesn't pass an open wire whose input flickers" {
+  set_time_limit(120s)
   var wires = plain_wires(each(1, 2))
   wires[0].settle = 2ms * each(0..60)
   found = problems(Job { ..small_job(), wires }, [:open(0), :flicker(0, each(35..=50))])

@@ -90,6 +90,13 @@ test "a slow relay on a broken wire has dropped out before its rival is switched
     == [(0, :faulty([:open])), (1, :faulty([:open]))]
 }
 
+test "a sticking relay that no input shows has dropped out before its rival is switched" {
+  sticky = Defect.sticky(0, each(300ms, 2s))
+  (hidden_by, verdict): (Defect, Verdict) =
+    each((:open(0), :faulty([:open])), (:flicker(0, 50), :untested(:flickering)))
+  expect problems(small_job(), [sticky, hidden_by]) == [(0, verdict)]
+}
+
 test "heavy flicker leaves just its own wire untested" {
   wire: Size = each(0..9)
   expect problems(small_job(), [:flicker(wire, each(40, 50))]) == [(wire, :untested(:flickering))]

@@ -3,6 +3,9 @@ import ./cabinet { Cabinet, Defect }
 import ./diagnosis { Fault, Reason, Verdict }
 import ./samples { Limit, Sketch, expect_safe, plain_wires, sketched_wires }
 
+// For a while, the input changes at every sample. Unlike random flicker, that never looks steady.
+data Chatter { input: Size, start: MonotonicTime, end: MonotonicTime }
+
 // Fails the test as soon as a command breaks a safety rule, counting relays that are still closed.
 shared type WatchedRig {
   job: Job,
@@ -10,6 +13,8 @@ shared type WatchedRig {
   commanded: List<Size> = [],
   pulses: List<List<Size>> = [],
   unwatchable: List<Size> = [],  // These only count while they're commanded on.
+  chatter: List<Chatter> = [],
+  samples: Int = 0,
 }
 
 WatchedRig is Rig {
@@ -32,7 +37,16 @@ WatchedRig is Rig {
     @cabinet.switch_all_off(Clock.monotonic())
   }
 
-  fn sample(edit self) -> List<Bool> { @cabinet.sample(Clock.monotonic()) }
+  fn sample(edit self) -> List<Bool> {
+    now = Clock.monotonic()
+    @samples += 1
+    var levels = @cabinet.sample(now)
+    for spell in @chatter {
+      if spell.start <= now < spell.end { levels[spell.input] = @samples % 2 == 0 }
+    }
+
+    levels
+  }
 }
 
 fn watched(job: Job, defects: [Defect]) -> WatchedRig {
@@ -318,9 +332,12 @@ fn sticks_longer(defects: [Defect], output: Size, time: Duration) -> Bool {
   defects.any(defect => defect is :sticky(at, delay) and at == output and delay > time)
 }
 
-// No program could see that this relay is still closed, since it moves no steady input.
+// This relay moves no steady input. It outlasts the 2 seconds that it's then given, or else a
+// bridge or chance flicker may answer in its place.
 fn is_unwatchable(wires: [Wire], defects: [Defect], output: Size) -> Bool {
-  sticks_longer(defects, output, wires[output].settle + 30ms)
+  may_seem_watched = defects.any(defect => defect is :bridge(_, _))
+    or defects.any(defect => defect is :flicker(input, _) and flickers_heavily(defects, input))
+  sticks_longer(defects, output, if may_seem_watched { wires[output].settle + 30ms } else { 2s })
     and true_answers(wires, defects, output).all(answer => flickers_heavily(defects, answer.0))
 }
 
@@ -411,4 +428,30 @@ test "no verdict is false, however harsh the cabinet, and whenever the run is st
   defects = planted.map(one => one.harsh_defect(wires.size))
   stop_after = stop_at.map(step => 23ms * Int(step)) else forever
   expect_truthful(Job { wires, limit, grace: 200ms }, defects, stop_after)
+}
+
+// A wire whose relay takes up to 2 seconds to drop out, and whatever may hide that.
+data Sticking { sketch: Sketch, drop_out: u8, is_open: Bool, swap_with: u8?, chatter: (u8, u8)? }
+type FewSticking = List<Sticking> where 1 <= it.size <= 6
+
+test "relays that drop out within 2 seconds never overlap, whether or not an input shows them" (
+  drawn: FewSticking,
+  limit: Limit,
+) {
+  sim.set_max_delay(0ms)
+  job = Job { wires: sketched_wires(drawn.map(wire => wire.sketch)), limit, grace: 200ms }
+  var defects = List<Defect>(), chatter = List<Chatter>()
+  for at, wire in drawn {
+    defects.push(:sticky(at, 2s - 7ms * Int(wire.drop_out)))
+    if wire.is_open { defects.push(:open(at)) }
+    if wire.swap_with is some(other) { defects.push(:swap(at, Int(other) % drawn.size)) }
+    if wire.chatter is some((delay, length)) {
+      start = Clock.monotonic() + 20ms * Int(delay)
+      chatter.push(Chatter { input: at, start, end: start + 20ms * Int(length) })
+    }
+  }
+
+  with Rig = WatchedRig { job, cabinet: Cabinet.new(job.wires, defects), chatter } {
+    expect run(job).ending == :finished
+  }
 }

@@ -28,6 +28,9 @@
   stuck on. It's untested, unless a retest names its fault.
 - After each pulse, everything stays off for as long as it was on, and then until the inputs are
   back at rest. If one isn't after 2 more seconds, the run stops, since a relay may be stuck on.
+- If a round leaves one of its own inputs silent or flickering, all of its relays count as closed for
+  those 2 seconds. So does the relay of a retest that moves no steady input. Only outputs that
+  can't be on with them have to wait.
 - An input that's unsteady in four windows of 16 samples in a row is ignored from then on, and so
   are its earlier answers. Its wire is untested, unless its output is seen to reach another input.
 - While any input flickers, a wire that reaches no steady input is listed as "open or swapped", since

@@ -1,6 +1,8 @@
 // Pulses outputs, and finds which inputs answer.
 import tasks
+import ./drawing { Milliamps, Wire }
 import ./rig { Rig }
+import ./safety { can_overlap }
 import ./scanner { Interrupted, Level }
 
 // How long a relay may be late in dropping out before it counts as stuck.
@@ -9,17 +11,25 @@ const release_timeout = 2s
 // These inputs stayed changed with every output off, so a relay may still be closed.
 pub data Stuck { inputs: List<Size> }
 
+// No input showed these outputs' relays dropping out, so they count as closed until then.
+data Unseen { outputs: List<Size>, until: MonotonicTime }
+
 pub type Probe {
+  wires: List<Wire>,
+  limit: Milliamps,
+
   // Each input's level with every output off. An input that's ever found flickering is marked so
   // here for the rest of the run, since any of its readings may have looked steady by chance.
   pub readonly at_rest: List<Level>,
 
   // The inputs that have answered a pulse that their own output wasn't in, or that got stuck.
   pub readonly erratic: Set<Size> = Set(),
+
+  unseen: List<Unseen> = [],  // oldest first
 }
 
-pub fn Probe.new(input_count: Size) -> Probe {
-  Probe { at_rest: List.filled(input_count, Level.off) }
+pub fn Probe.new(wires: [Wire], limit: Milliamps) -> Probe {
+  Probe { wires: copy wires, limit, at_rest: List.filled(wires.size, Level.off) }
 }
 
 // This has to come before the first pulse.
@@ -49,6 +59,7 @@ pub fn Probe.pulse(edit self, outputs: [Size], settle: Duration) -> List<Size> {
     every input in result { outputs.has(input) or @erratic.has(input) }
   }
 
+  @make_room_for(outputs)
   start = Clock.monotonic()
   Rig.switch_on(outputs)
   wait(settle)
@@ -56,15 +67,34 @@ pub fn Probe.pulse(edit self, outputs: [Size], settle: Duration) -> List<Size> {
   Rig.switch_all_off()
   @erratic.add_all(Set.of(answers).difference(Set.of(outputs)))
 
-  // A broken wire hides its relay, which may have needed all this time to pull in. Give it as long
-  // to drop out, or it could overlap the next outputs.
+  // A relay may have needed all this time to pull in, so it gets as long to drop out.
   wait(Clock.monotonic() - start)
-  @wait_for_rest()
+  deadline = Clock.monotonic() + release_timeout
+  @wait_for_rest(deadline)
+  if not @has_seen_release(outputs, answers) {
+    @unseen.push(Unseen { outputs: copy outputs, until: deadline })
+  }
+
   answers
 }
 
-fn Probe.wait_for_rest(edit self) {
-  deadline = Clock.monotonic() + release_timeout
+// Waits for as many unseen relays as would be unsafe together with these outputs.
+fn Probe.make_room_for(edit self, outputs: [Size]) {
+  now = Clock.monotonic()
+  @unseen.retain(pulse => pulse.until > now)
+  while not can_overlap(@wires, @limit, outputs, @unseen.flat_map(pulse => pulse.outputs)) {
+    wait(@unseen.remove(0).until - Clock.monotonic())
+  }
+}
+
+// A lone output shows at any steady input that it moves. In a group, one silent input casts doubt
+// on every relay, since the wires may be swapped.
+fn Probe.has_seen_release(self, outputs: [Size], answers: [Size]) -> Bool {
+  steady = Set.of(answers.filter(input => @at_rest[input] != :flickering))
+  if outputs.size == 1 { not steady.is_empty() } else { steady.has_all(Set.of(outputs)) }
+}
+
+fn Probe.wait_for_rest(edit self, deadline: MonotonicTime) {
   loop {
     is_last_chance = Clock.monotonic() >= deadline
     inputs = @changed_inputs()

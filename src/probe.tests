@@ -14,7 +14,7 @@ fn answers(defects: [Defect]) -> List<List<Size>> {
 }
 
 fn pulse_in_turn() -> List<List<Size>> {
-  var probe = Probe.new(3)
+  var probe = Probe.new(plain_wires(3), 300)
   probe.read_rest(10ms)
   first = probe.pulse([0], 10ms)
   [first, probe.pulse([1], 10ms)]

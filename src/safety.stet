@@ -28,3 +28,15 @@ pub fn can_join(wires: [Wire], limit: Milliamps, group: [Size], output: Size) ->
 
   spare >= 0
 }
+
+// Whether `others` may be on along with `group`. An output that's in both counts once.
+pub fn can_overlap(wires: [Wire], limit: Milliamps, group: [Size], others: [Size]) -> Bool {
+  var together = copy group
+  for output in others {
+    if together.has(output) { continue }
+    if not can_join(wires, limit, together, output) { return false }
+    together.push(output)
+  }
+
+  true
+}

@@ -118,7 +118,7 @@ fn check(job: Job) -> Outcome {
     if result.findings.verdict(wire) is :faulty(_) { retest(output: wire) returned :confirmed(_) }
   }
 
-  var probe = Probe.new(job.wires.size)
+  var probe = Probe.new(job.wires, job.limit)
   var findings = Findings {
     evidence: job.wires.map(wire => initial_evidence(wire, job.limit)),
     at_rest: probe.at_rest,

@@ -111,6 +111,13 @@ test "a sticking relay that no input shows has dropped out before its rival is s
   expect problems(small_job(), [sticky, hidden_by]) == [(0, verdict)]
 }
 
+test "an unseen relay only holds up the outputs that it can't be on with" {
+  var job = Job { wires: plain_wires(2), limit: 200, grace: 200ms }
+  expect problems(job, [:open(0)], stop_after: 3s) == [(0, :faulty([:open]))]
+  job.limit = 199
+  expect problems(job, [:open(0)], stop_after: 3s).size == 2
+}
+
 test "heavy flicker leaves just its own wire untested" {
   wire: Size = each(0..9)
   expect problems(small_job(), [:flicker(wire, each(40, 50))]) == [(wire, :untested(:flickering))]
@@ -145,7 +152,7 @@ test "a stuck relay stops the run" with Rig = watched(small_job(), [:sticky(0, 1
 test "an interruption at any moment leaves everything off, and no verdict wrong" {
   defects: [Defect] = [:swap(0, 1), :invert(4)]
   whole = problems(small_job(), defects)
-  partial = problems(small_job(), defects, stop_after: 23ms * each(0..190))
+  partial = problems(small_job(), defects, stop_after: 23ms * each(0..530))
 
   expect partial.all(
     ((wire, verdict)) => verdict == :untested(:unfinished) or whole.has((wire, verdict))
@@ -154,7 +161,7 @@ test "an interruption at any moment leaves everything off, and no verdict wrong"
 }
 
 test "an interruption doesn't pass a wire whose bridge is hidden from its own retest" {
-  found = problems(small_job(), [:bridge(2, 3), :flicker(3, 50)], stop_after: 100ms * each(0..40))
+  found = problems(small_job(), [:bridge(2, 3), :flicker(3, 50)], stop_after: 100ms * each(0..75))
   expect found.any(((wire, _)) => wire == 2)
 }
 
@@ -417,16 +424,17 @@ fn Planted.harsh_defect(self, wire_count: Size) -> Defect {
 
 // With so few wires, several defects often meet on one.
 type FewSketches = List<Sketch> where 1 <= it.size <= 10
+type StopStep = Int where 0 <= it <= 750
 
 test "no verdict is false, however harsh the cabinet, and whenever the run is stopped" (
   sketches: FewSketches,
   limit: Limit,
   planted: List<Planted>,
-  stop_at: u8?,
+  stop_at: StopStep?,
 ) {
   wires = sketched_wires(sketches)
   defects = planted.map(one => one.harsh_defect(wires.size))
-  stop_after = stop_at.map(step => 23ms * Int(step)) else forever
+  stop_after = stop_at.map(step => 23ms * step) else forever
   expect_truthful(Job { wires, limit, grace: 200ms }, defects, stop_after)
 }
 

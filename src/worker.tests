@@ -149,6 +149,12 @@ test "a stuck relay stops the run" with Rig = watched(small_job(), [:sticky(0, 1
   expect Rig.pulses.size == 1 and Rig.commanded.is_empty()
 }
 
+test "a stuck relay stops the run, even if its input is lost to flicker during the wait"
+    with Rig = watched(small_job(), [:sticky(0, 1h), :flicker(0, 22)]) {
+  sim.set_max_delay(0ms)
+  expect run(small_job()).ending == :stuck([0])
+}
+
 test "an interruption at any moment leaves everything off, and no verdict wrong" {
   defects: [Defect] = [:swap(0, 1), :invert(4)]
   whole = problems(small_job(), defects)

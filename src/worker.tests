@@ -469,3 +469,27 @@ test "relays that drop out within 2 seconds never overlap, whether or not an inp
     expect run(job).ending == :finished
   }
 }
+
+// The first pulse is over within 400 ms, and the wait for its relays lasts to about 2,400 ms.
+type WaitMs = Int where 400 <= it <= 3000
+
+test "nothing more is switched after a relay is seen to stick, whenever its input chatters" (
+  edges: (WaitMs, WaitMs),
+  lands_on: u8,
+  is_inverted: Bool,
+) {
+  sim.set_max_delay(0ms)
+  (start, end) = (min(edges.0, edges.1), max(edges.0, edges.1))
+  if start < 800 and end > 1800 { return }  // Chatter for nearly all of the wait does hide it.
+
+  input = Int(lands_on) % 9
+  var defects: List<Defect> = [:sticky(0, 1h), :swap(0, input)]
+  if is_inverted { defects.push(:invert(input)) }
+  now = Clock.monotonic()
+  chatter = Chatter { input, start: now + 1ms * start, end: now + 1ms * end }
+  cabinet = Cabinet.new(small_job().wires, defects)
+  with Rig = WatchedRig { job: small_job(), cabinet, chatter: [chatter] } {
+    expect run(small_job()).ending == :stuck([input])
+    expect Rig.pulses.size == 1
+  }
+}

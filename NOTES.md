@@ -32,7 +32,10 @@
   those 2 seconds. So does the relay of a retest that moves no steady input. Only outputs that
   can't be on with them have to wait.
 - An input that's unsteady in four windows of 16 samples in a row is ignored from then on, and so
-  are its earlier answers. Its wire is untested, unless its output is seen to reach another input.
+  are its earlier answers. So is one whose three readings at rest don't agree. Its wire is untested,
+  unless its output is seen to reach another input.
+- An input that starts to flicker before it's back at rest is watched to the end of that wait. It
+  stops the run if it has been read as moved ten times, and not at rest since.
 - While any input flickers, a wire that reaches no steady input is listed as "open or swapped", since
   it may land on the flickering one.
 - A run that ends during the rounds leaves every wire untested.

@@ -8,6 +8,12 @@ import ./scanner { Interrupted, Level }
 // How long a relay may be late in dropping out before it counts as stuck.
 const release_timeout = 2s
 
+// Flicker gives a wrong reading now and then, but next to never this many without a right one.
+const readings_to_stick = 10
+
+// An input whose level at rest was misread would look stuck, so this many readings have to agree.
+const readings_at_rest = 3
+
 // These inputs stayed changed with every output off, so a relay may still be closed.
 pub data Stuck { inputs: List<Size> }
 
@@ -37,6 +43,9 @@ pub fn Probe.read_rest(edit self, settle: Duration) {
   Rig.switch_all_off()
   wait(settle)
   @at_rest = scanner.read(_ => true)
+  for _ in 1..readings_at_rest {
+    for input in @changed_inputs() { @at_rest[input] = :flickering }
+  }
 }
 
 // Switches the outputs on, gives their relays `settle`, and switches them off again. Returns the
@@ -44,15 +53,18 @@ pub fn Probe.read_rest(edit self, settle: Duration) {
 pub fn Probe.pulse(edit self, outputs: [Size], settle: Duration) -> List<Size> {
   claim before Rig.switch_on(switched) { switched == outputs }
 
-  // The answers are the first reading, which is taken with the outputs on and settled.
+  // The answers are read with the outputs on and settled.
   claim if succeeds { Probe.changed_inputs.calls.first()?.result == result }
   claim before Probe.changed_inputs(_) {
-    Probe.changed_inputs called
-      or (Rig.switch_on called
-        and after Rig.switch_on(_) returned _ {
-          wait(settle) returned _ and Rig.switch_all_off never called
-        })
+    Rig.switch_on called
+      and after Rig.switch_on(_) returned _ {
+        wait(settle) returned _ and Rig.switch_all_off never called
+      }
   }
+
+  // An input's level at rest never changes, except to flickering.
+  claim @at_rest.size == (old @at_rest).size
+    and every input, level in @at_rest { level == :flickering or level == (old @at_rest)[input] }
 
   claim @erratic.has_all(old @erratic)
   claim if succeeds {
@@ -70,7 +82,7 @@ pub fn Probe.pulse(edit self, outputs: [Size], settle: Duration) -> List<Size> {
   // A relay may have needed all this time to pull in, so it gets as long to drop out.
   wait(Clock.monotonic() - start)
   deadline = Clock.monotonic() + release_timeout
-  @wait_for_rest(deadline)
+  @wait_for_rest(answers, deadline)
   if not @has_seen_release(outputs, answers) {
     @unseen.push(Unseen { outputs: copy outputs, until: deadline })
   }
@@ -94,15 +106,31 @@ fn Probe.has_seen_release(self, outputs: [Size], answers: [Size]) -> Bool {
   if outputs.size == 1 { not steady.is_empty() } else { steady.has_all(Set.of(outputs)) }
 }
 
-fn Probe.wait_for_rest(edit self, deadline: MonotonicTime) {
+// Waits until each input that has moved is seen back at rest. Flicker doesn't show that a relay has
+// dropped out, so an input that starts to flicker is still watched until the wait is over.
+fn Probe.wait_for_rest(edit self, answers: [Size], deadline: MonotonicTime) {
+  rest = copy @at_rest
+  var times_moved = Map.of(answers, input => (input, 1))
   loop {
     is_last_chance = Clock.monotonic() >= deadline
-    inputs = @changed_inputs()
-    if inputs.is_empty() { return }
-    if is_last_chance {
-      @erratic.extend(inputs)
-      fail Stuck { inputs }
+    for input, level in scanner.read(input => rest[input] != :flickering) {
+      if level == :flickering {
+        @at_rest[input] = :flickering
+      } else if level == rest[input] {
+        times_moved.swap_remove(input)
+      } else if rest[input] != :flickering {
+        times_moved.increment(input)
+      }
     }
+
+    if times_moved.is_empty() or is_last_chance { break }
+  }
+
+  times_moved.retain((input, times) => @at_rest[input] != :flickering or times >= readings_to_stick)
+  if not times_moved.is_empty() {
+    inputs = times_moved.keys().sorted()
+    @erratic.extend(inputs)
+    fail Stuck { inputs }
   }
 }
 

@@ -33,3 +33,33 @@ test "the next pulse waits for a relay that's late to drop out" {
 test "nothing more is switched after a relay sticks" {
   expect answers([:sticky(0, each(2200ms, 1h))]) fails Stuck { inputs: [0] }
 }
+
+// Its one input is off, apart from its first samples.
+shared type NoisyRig { misread_samples: Int }
+
+NoisyRig is Rig {
+  fn switch_on(self, _outputs: [Size]) {}
+  fn switch_all_off(self) {}
+
+  fn sample(edit self) -> List<Bool> {
+    @misread_samples -= 1
+    [@misread_samples >= 0]
+  }
+}
+
+test "an input that's misread at rest isn't taken for a stuck relay" {
+  sim.set_max_delay(0ms)
+  with Rig = NoisyRig { misread_samples: each(16, 32) }, Scans = History.new(1) {
+    at_rest = tasks.cancel_when(
+      () => {
+        var probe = Probe.new(plain_wires(1), 100)
+        probe.read_rest(0ms)
+        expect probe.pulse([0], 10ms).is_empty()
+        probe.at_rest
+      },
+      () => scanner.keep_scanning(),
+    )
+
+    expect at_rest == [:flickering]
+  }
+}

@@ -95,6 +95,11 @@ test "finds open, swapped, inverted and bridged wires in one run" {
   ]
 }
 
+test "a bridge between neighbors doesn't get the whole cabinet retested" {
+  job = Job { wires: plain_wires(256), limit: 30_000, grace: 200ms }
+  expect problems(job, [:bridge(127, 128)], stop_after: 20s).map(((wire, _)) => wire) == [127, 128]
+}
+
 test "slow relays and light flicker aren't faults" {
   expect problems(small_job(), [:slow(0, 210ms), :sticky(1, 1s), :flicker(2, 10)]).is_empty()
 }

@@ -37,3 +37,17 @@ test "both ends of every wrong link are suspects" (wrong: List<Link>) {
   found = suspects_with(wrong, each(100, 200, 900))
   expect wrong.all(link => found.has(link.output) and found.has(link.input))
 }
+
+test "no bridge of two wires makes more than eight suspects, at any size and limit" {
+  count: Size = each(2, 9, 16, 30, 100, 256, 400)
+  rounds = patterns.plan(plain_wires(count), 100 * each(1, 4, 40, 150, 400))
+  one: Size = each(0, count / 2)
+  for other in 0..count {
+    bridged: List<Size> = [one, other]
+    answers = rounds.map(round => {
+      if round.has(one) or round.has(other) { round + bridged } else { round }
+    })
+
+    expect suspects(count, rounds, answers).size <= 8
+  }
+}

@@ -12,6 +12,9 @@ import ./safety { can_join, can_switch, is_safe }
 // A flickering input can follow a pattern of a round or two by chance, so a short plan is repeated.
 const min_rounds = 6
 
+// More passes could save a few rounds, but each one doubles the suspects that a bridge can make.
+const max_passes = 3
+
 // The outputs that are on together.
 pub type Round = List<Size>
 
@@ -57,10 +60,10 @@ pub fn plan(wires: [Wire], limit: Milliamps) -> List<Round> {
 
   outputs = switchable(wires, limit)
 
-  // Many passes of a few large rounds suit a generous limit, and few passes suit a tight one.
-  var best = plan_in_base(wires, limit, outputs, 2)
-  for base in bases_to_try(outputs.size) {
-    rounds = plan_in_base(wires, limit, outputs, base)
+  // More passes of a few large rounds suit a generous limit, and fewer suit a tight one.
+  var best = plan_in_base(wires, limit, outputs, base_for(outputs.size, max_passes))
+  for passes in 1..max_passes {
+    rounds = plan_in_base(wires, limit, outputs, base_for(outputs.size, passes))
     if rounds.size < best.size { best = rounds }
   }
 
@@ -77,16 +80,11 @@ pub proof fn no_mix_imitates(wires: [Wire], limit: Milliamps, output: Size, mix:
   }
 }
 
-// For 1, 2, 3 or more digits, the smallest base that can number `count` outputs, down to base 3.
-fn bases_to_try(count: Size) -> List<Int> {
-  var bases = List<Int>(), digits = 1
-  loop {
-    var base = 2
-    while base.pow(digits) < count { base += 1 }
-    if base == 2 { return bases }
-    bases.push_unique(base)
-    digits += 1
-  }
+// The smallest base that can number `count` outputs with this many digits.
+fn base_for(count: Size, digits: Int) -> Int {
+  var base = 2
+  while base.pow(digits) < count { base += 1 }
+  base
 }
 
 fn plan_in_base(wires: [Wire], limit: Milliamps, outputs: [Size], base: Int) -> List<Round> {

@@ -40,7 +40,7 @@ test "a short plan is repeated" {
 test "a higher limit needs fewer rounds" {
   expect plan(plain_wires(400), 100).size == 400
   expect plan(plain_wires(400), 2_000).size == 40
-  expect plan(plain_wires(400), 40_000).size == 17
+  expect plan(plain_wires(400), 40_000).size == 23
 }
 
 test "outputs that are all incompatible take turns" {

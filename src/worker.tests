@@ -149,6 +149,13 @@ test "an output over the limit is never switched, even if its input answers anot
     == [(2, :faulty([:bridged([2, 3])])), (3, :untested(:over_limit))]
 }
 
+test "an inverted input is listed, even if only a bridge can reach it" {
+  var job = small_job()
+  job.wires[3].current = 301
+  expect problems(job, [:bridge(2, 3), :invert(3)])
+    == [(2, :faulty([:bridged([2, 3]), :inverted(3)])), (3, :untested(:over_limit))]
+}
+
 test "a stuck relay stops the run" with Rig = watched(small_job(), [:sticky(0, 1h)]) {
   expect run(small_job()).ending == :stuck([0])
   expect Rig.pulses.size == 1 and Rig.commanded.is_empty()

@@ -58,6 +58,20 @@ spec fn Findings.shows(self, fault: Fault, wire: Size, inputs: [Size]) -> Bool {
   }
 }
 
+// An inverted input may be left to its own wire, if that wire's retest reached it too.
+spec fn Findings.lists_all(self, faults: [Fault], wire: Size, inputs: [Size]) -> Bool {
+  named = copy inputs
+  kinds: List<Fault> = [:open, :open_or_swapped, :swapped(named), :strays(named), :bridged(named)]
+  (every fault in kinds {
+    if @shows(fault, wire, inputs) { faults.has(fault) }
+  })
+    and every input in inputs {
+      if @shows(:inverted(input), wire, inputs) {
+        faults.has(:inverted(input)) or (input != wire and @has_reached(input, input))
+      }
+    }
+}
+
 pub fn Findings.verdict(self, wire: Size) -> Verdict {
   // A fault is only named once a retest has confirmed it.
   claim if result is :faulty(faults) { @evidence[wire] is :confirmed(_) and not faults.is_empty() }
@@ -72,6 +86,11 @@ pub fn Findings.verdict(self, wire: Size) -> Verdict {
   claim if @evidence[wire] is :confirmed(inputs)
       and every input in inputs + [wire] { @is_steady(input) } {
     result is :faulty(_) or (inputs == [wire] and @at_rest[wire] == :off)
+  }
+
+  // No fault that the retest shows by itself is left out.
+  claim if result is :faulty(faults) and @evidence[wire] is :confirmed(inputs) {
+    @lists_all(faults, wire, inputs)
   }
 
   // A cleared wire is good, unless its input has gone wrong.
@@ -112,6 +131,7 @@ fn Findings.has_flickering(self, inputs: [Size]) -> Bool {
 fn Findings.faults(self, wire: Size, inputs: [Size]) -> List<Fault> {
   proved require every input in inputs { @is_steady(input) }
   claim every fault in result { @shows(fault, wire, inputs) }
+  claim @lists_all(result, wire, inputs)
   claim if result.is_empty() and @at_rest[wire] != :flickering {
     inputs == [wire] and @at_rest[wire] == :off
   }

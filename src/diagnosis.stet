@@ -152,11 +152,12 @@ fn Findings.faults(self, wire: Size, inputs: [Size]) -> List<Fault> {
     if not others.is_empty() { faults.push(:shares_input(others)) }
   }
 
-  // In a bridge, an inverted input is listed under its own wire alone.
+  // In a bridge, an inverted input is listed under its own wire alone, if that wire reached it.
   for at, input in inputs {
     invariant if faults.is_empty() and inputs[..at].has(wire) { @at_rest[wire] != :on }
 
-    if @at_rest[input] == :on and (input == wire or not reaches_own) {
+    if @at_rest[input] != :on { continue }
+    if input == wire or not reaches_own or not @outputs_reaching(input).has(input) {
       faults.push(:inverted(input))
     }
   }

@@ -23,6 +23,13 @@ test "a wire can have several faults" {
     == [:faulty([:swapped([1]), :shares_input([1])]), :faulty([:shares_input([0])])]
 }
 
+test "in a bridge, an inverted input is listed once" {
+  expect verdicts([:confirmed([0, 1]), :confirmed([0, 1])], [:off, :on])
+    == [:faulty([:bridged([0, 1])]), :faulty([:bridged([0, 1]), :inverted(1)])]
+  expect verdicts([:confirmed([0, 1]), :confirmed([])], [:off, :on])
+    == [:faulty([:bridged([0, 1]), :inverted(1)]), :faulty([:open])]
+}
+
 test "without a retest, a doubtful wire is neither good nor faulty" {
   expect verdicts([:pending, :cleared, :inconsistent, :over_limit], [:off, :on, :off, :off]) == [
     :untested(:unfinished),

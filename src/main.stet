@@ -64,13 +64,11 @@ const other_signals = SignalKind.all.filter(signal => {
 // A signal cancels the worker, which switches everything off and returns what it has found so far.
 fn run_until_signal(job: Job, others: SignalQueue) -> Outcome {
   var other: SignalKind? = none
-  (outcome, stop) = sockets.until_signal(stop_signals, 5s, () => {
-    tasks.cancel_when_with(
-      edit other,
-      () => worker.run(job),
-      (edit first) => { first = others.next() },
-    )
-  }) catch _ {
+  outcome = tasks.cancel_when_with(
+    edit other,
+    () => worker.run(job),
+    (edit first) => { first = others.next() },
+  ) catch _ {
     fail Failure {
       exit: :no_report,
       message: "the check crashed, and every output was commanded off",
@@ -78,7 +76,7 @@ fn run_until_signal(job: Job, others: SignalQueue) -> Outcome {
   }
 
   // This takes effect once the report is out.
-  if (stop else other) is some(signal) { Signals.exit_with_signal(signal) }
+  if other is some(signal) { Signals.exit_with_signal(signal) }
   outcome
 }
 
@@ -94,12 +92,17 @@ fn run(options: Options) -> Exit {
   defects = if options.defects is some(file) { read_defects(file, job.wires) } else { [] }
   var rig = SimulatedRig { cabinet: Cabinet.new(job.wires, defects) }
 
-  // They stay caught until the report is out, so that a repeated one can't lose it.
-  sockets.receive_signals(other_signals, others => {
-    outcome = with Rig = edit rig { run_until_signal(job, others) }
-    if options.trace { io.print_error(report.render_trace(job.wires, rig.received)) }
-    print_report(job, outcome)
+  // All signals stay caught until the report is out, so that a second one can't lose it.
+  (exit, stop) = sockets.receive_signals(other_signals, others => {
+    sockets.until_signal(stop_signals, 5s, () => {
+      outcome = with Rig = edit rig { run_until_signal(job, others) }
+      if options.trace { io.print_error(report.render_trace(job.wires, rig.received)) }
+      tasks.uncanceled(forever, () => print_report(job, outcome))
+    })
   })
+
+  if stop is some(signal) { Signals.exit_with_signal(signal) }
+  exit
 }
 
 fn print_report(job: Job, outcome: Outcome) -> Exit {

@@ -1,7 +1,6 @@
 #!/bin/bash
 # A second signal comes while the report is waiting for its reader, who still gets all of it.
 set -e
-set -m  # Otherwise a job in the background would ignore INT and QUIT.
 ulimit -c 0  # QUIT and XCPU would dump core.
 
 # Long names make the report too big for a pipe to hold.
@@ -12,7 +11,8 @@ awk 'BEGIN {
 mkfifo report progress
 
 interrupt_twice() {
-  "$PROGRAM" drawing.csv --limit-ma 400 > report 2> progress &
+  # A job in the background would otherwise ignore INT and QUIT.
+  env --default-signal "$PROGRAM" drawing.csv --limit-ma 400 > report 2> progress &
   exec 3< report 4< progress
   read -r -u 4 _  # The run has begun.
   kill -s "$1" $!

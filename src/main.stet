@@ -88,6 +88,15 @@ fn run(options: Options) -> Exit {
       and identical(wires, given.wires)
   }
 
+  // The report and the exit code are those of the worker's own outcome.
+  claim before print_report(_, shown) {
+    any worker.run returned outcome { identical(outcome, shown) }
+  }
+
+  claim if succeeds {
+    any print_report returned exit { exit == result }
+  }
+
   job = Job { wires: read_drawing(options.drawing), limit: options.limit, grace: options.grace }
   defects = if options.defects is some(file) { read_defects(file, job.wires) } else { [] }
   var rig = SimulatedRig { cabinet: Cabinet.new(job.wires, defects) }
@@ -106,8 +115,9 @@ fn run(options: Options) -> Exit {
 }
 
 fn print_report(job: Job, outcome: Outcome) -> Exit {
-  claim if succeeds and result.code == 0 {
-    every wire in 0..outcome.findings.evidence.size { outcome.findings.verdict(wire) is :good }
+  claim if succeeds {
+    (result.code == 0)
+      == every wire in 0..outcome.findings.evidence.size { outcome.findings.verdict(wire) is :good }
   }
 
   io.write_stdout(report.render(job, outcome)) catch e {

@@ -395,9 +395,11 @@ fn expect_truthful(job: Job, defects: [Defect], stop_after: Duration) {
   match outcome.ending {
     :finished => {}
     :interrupted => expect stop_after != forever
-    :stuck(_) => {
-      last_pulse = rig.pulses[rig.pulses.size - 1]
-      expect last_pulse.any(output => sticks_longer(defects, output, 2s))
+    :stuck(inputs) => {
+      // Heavy flicker can hide a relay that drops out near the end of the wait.
+      is_hidden = inputs.all(input => flickers_heavily(defects, input))
+      allowed = if is_hidden { 1500ms } else { 2s }
+      expect rig.pulses[rig.pulses.size - 1].any(output => sticks_longer(defects, output, allowed))
     }
   }
 
@@ -478,7 +480,27 @@ test "relays that drop out within 2 seconds never overlap, whether or not an inp
   }
 
   with Rig = WatchedRig { job, cabinet: Cabinet.new(job.wires, defects), chatter } {
-    expect run(job).ending == :finished
+    ending = run(job).ending
+
+    // It only stops for an input that chatters to the end of the wait, and so hides its release.
+    now = Clock.monotonic()
+    hidden = chatter.filter(spell => spell.start < now < spell.end + 32ms).map(spell => spell.input)
+    expect ending is :finished or (ending is :stuck(inputs) and inputs.all(one => hidden.has(one)))
+  }
+}
+
+test "a relay that was seen closed, and is never seen to open, stops the run" {
+  sim.set_max_delay(0ms)
+  job = Job { ..small_job(), wires: plain_wires(1) }
+  (chatter_ends, ending): (Duration, Ending) = each((2s, :finished), (3s, :stuck([0])))
+  now = Clock.monotonic()
+  chatter = Chatter { input: 0, start: now + 1s, end: now + chatter_ends }
+  with Rig = WatchedRig {
+    job,
+    cabinet: Cabinet.new(job.wires, [:sticky(0, 1s)]),
+    chatter: [chatter],
+  } {
+    expect run(job).ending == ending
   }
 }
 

@@ -149,6 +149,14 @@ test "an output over the limit is never switched, even if its input answers anot
     == [(2, :faulty([:bridged([2, 3])])), (3, :untested(:over_limit))]
 }
 
+test "a bridged wire doesn't pass when its slow relay closes in the middle of a reading" {
+  var job = Job { ..small_job(), wires: plain_wires(2) }
+  job.wires[0].current = 301
+  job.wires[0].settle = 2ms * each(0..40)
+  expect problems(job, [:bridge(0, 1), :slow(1, 32ms), :flicker(0, 5), :flicker(1, 5)])
+    == [(0, :untested(:over_limit)), (1, :faulty([:bridged([0, 1])]))]
+}
+
 test "an inverted input is listed, even if only a bridge can reach it" {
   var job = small_job()
   job.wires[3].current = 301

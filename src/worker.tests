@@ -157,6 +157,21 @@ test "a bridged wire doesn't pass when its slow relay closes in the middle of a 
     == [(0, :untested(:over_limit)), (1, :faulty([:bridged([0, 1])]))]
 }
 
+test "a bridge is found whenever its relay closes, and however long a reading takes" {
+  set_time_limit(120s)
+  (own, other) = each((0, 10), (10, 0), (10, 10))
+  defects: [Defect] = [
+    :bridge(0, 1),
+    :open(0),
+    :slow(1, 2ms * each(5..=105)),
+    :flicker(0, other),
+    :flicker(1, own),
+    :flicker(2, each(0, 25)),  // This makes readings take several windows.
+  ]
+  found = problems(Job { ..small_job(), wires: plain_wires(3) }, defects)
+  expect found.has((1, :faulty([:bridged([0, 1])])))
+}
+
 test "an inverted input is listed, even if only a bridge can reach it" {
   var job = small_job()
   job.wires[3].current = 301

@@ -21,6 +21,7 @@
 
 ## Other rules
 - A plan of fewer than six rounds is repeated, so that flicker is unlikely to imitate a pattern.
+- The outputs stay on until two readings in a row agree, or for eight readings. The last one counts.
 - A retest confirms an answer when two pulses in a row agree. After four without that, the wire is
   listed as untested.
 - A suspect that answers as drawn in its retest is good, even if it was too slow for the rounds.

@@ -14,6 +14,9 @@ const readings_to_stick = 10
 // An input whose level at rest was misread would look stuck, so this many readings have to agree.
 const readings_at_rest = 3
 
+// An input that keeps changing mustn't hold the outputs on for good.
+const max_readings_per_pulse = 8
+
 // These inputs stayed changed with every output off, so a relay may still be closed.
 pub data Stuck { inputs: List<Size> }
 
@@ -54,7 +57,7 @@ pub fn Probe.pulse(edit self, outputs: [Size], settle: Duration) -> List<Size> {
   claim before Rig.switch_on(switched) { switched == outputs }
 
   // The answers are read with the outputs on and settled.
-  claim if succeeds { Probe.changed_inputs.calls.first()?.result == result }
+  claim if succeeds { Probe.changed_inputs.calls.last()?.result == result }
   claim before Probe.changed_inputs(_) {
     Rig.switch_on called
       and after Rig.switch_on(_) returned _ {
@@ -75,7 +78,7 @@ pub fn Probe.pulse(edit self, outputs: [Size], settle: Duration) -> List<Size> {
   start = Clock.monotonic()
   Rig.switch_on(outputs)
   wait(settle)
-  answers = @changed_inputs()
+  answers = @read_answers()
   Rig.switch_all_off()
   @erratic.add_all(Set.of(answers).difference(Set.of(outputs)))
 
@@ -85,6 +88,18 @@ pub fn Probe.pulse(edit self, outputs: [Size], settle: Duration) -> List<Size> {
   @wait_for_rest(answers, deadline)
   if not @has_seen_release(outputs, answers) {
     @unseen.push(Unseen { outputs: copy outputs, until: deadline })
+  }
+
+  answers
+}
+
+// A relay that closes during a reading may show at only some of its inputs, which would hide a
+// bridge. If two readings agree, each relay that they show was closed throughout the second.
+fn Probe.read_answers(edit self) -> List<Size> {
+  var answers = @changed_inputs()
+  for _ in 1..max_readings_per_pulse {
+    previous = replace(edit answers, @changed_inputs())
+    if answers == previous { break }
   }
 
   answers

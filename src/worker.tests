@@ -193,7 +193,7 @@ test "a stuck relay stops the run, even if its input is lost to flicker during t
 test "an interruption at any moment leaves everything off, and no verdict wrong" {
   defects: [Defect] = [:swap(0, 1), :invert(4)]
   whole = problems(small_job(), defects)
-  partial = problems(small_job(), defects, stop_after: 23ms * each(0..530))
+  partial = problems(small_job(), defects, stop_after: 23ms * each(0..560))
 
   expect partial.all(
     ((wire, verdict)) => verdict == :untested(:unfinished) or whole.has((wire, verdict))
@@ -202,7 +202,7 @@ test "an interruption at any moment leaves everything off, and no verdict wrong"
 }
 
 test "an interruption doesn't pass a wire whose bridge is hidden from its own retest" {
-  found = problems(small_job(), [:bridge(2, 3), :flicker(3, 50)], stop_after: 100ms * each(0..75))
+  found = problems(small_job(), [:bridge(2, 3), :flicker(3, 50)], stop_after: 100ms * each(0..80))
   expect found.any(((wire, _)) => wire == 2)
 }
 

@@ -4,6 +4,14 @@
 - Should one flickering input leave every wire untested? It can hide a bridge from any other wire,
   which then passes despite rule 5 if the flickering wire's own output isn't seen to reach it.
   For now the other wires are judged by the steady inputs, and the run doesn't exit with 0.
+- Should a relay that no input shows be trusted to drop out? For now it's given 2 seconds. A welded
+  one behind an open wire or heavy flicker then breaks rules 1 and 2, and so does a sticking one
+  whose silence a bridge covers up. Never switching its rivals would leave many wires untested, and
+  waiting after every round would take 900 wires from 11 seconds to over 2 minutes.
+- Should a wire pass if it was silent in one pulse of its retest, and then answered twice? For now
+  it does, though it may have a loose terminal.
+- Should a silent wire get a longer pulse before it's called open? For now a sound wire whose relay
+  is slower than the grace is listed as open.
 - Can a drawing have normally closed contacts, or several outputs for one input? For now each output
   has one input of its own, which is off at rest. A normally closed contact is reported as inverted.
 - Can a bridge feed another output's load? For now a bridge only joins signals, so the rules on
@@ -42,5 +50,6 @@
 - A run that ends during the rounds leaves every wire untested.
 - An input that's always on is reported as open. It's only inverted if an output turns it off.
 - The report follows the drawing's order. A swap or a bridge has a line for each of its wires.
-- A drawing may have other columns, which are ignored. It's refused if it has no wires, repeats an
-  output or an input, or makes an output incompatible with itself or with an unknown one.
+  An inverted input in a bridge is listed under its own wire, unless that wire doesn't reach it.
+- A drawing may have other columns, which are ignored. It's refused if it has no wires, repeats a
+  heading, an output or an input, or makes an output incompatible with itself or with an unknown one.

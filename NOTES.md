@@ -1,23 +1,11 @@
 # Notes
 
 ## Open questions
-- Should one flickering input leave every wire untested? It can hide a bridge from any other wire,
-  which then passes despite rule 5 if the flickering wire's own output isn't seen to reach it.
-  For now the other wires are judged by the steady inputs, and the run doesn't exit with 0.
-- Should a relay that no input shows be trusted to drop out? For now it's given 2 seconds. A welded
-  one behind an open wire or heavy flicker then breaks rules 1 and 2, and so does a sticking one
-  whose silence a bridge covers up. Never switching its rivals would leave many wires untested, and
-  waiting after every round would take 900 wires from 11 seconds to over 2 minutes.
-- Should a wire pass if it was silent in one pulse of its retest, and then answered twice? For now
-  it does, though it may have a loose terminal.
-- Should a silent wire get a longer pulse before it's called open? For now a sound wire whose relay
-  is slower than the grace is listed as open.
-- Can a drawing have normally closed contacts, or several outputs for one input? For now each output
-  has one input of its own, which is off at rest. A normally closed contact is reported as inverted.
-- Can a bridge feed another output's load? For now a bridge only joins signals, so the rules on
-  incompatible outputs and on current are about the outputs that the worker switches.
-- Should an input that's on before anything is switched stop the run? It could be a welded relay,
-  but an inverted wire looks the same at rest, so for now the run goes on.
+- Should a wrong level at rest cast doubt on more than that input's own output? A welded relay whose
+  wire is swapped shows at another output's input, and one behind an open NO wire, an inversion or
+  heavy flicker may not show at all. Its incompatible outputs are then switched, despite rule 1. For
+  now only the input's own output may be welded, as the ticket says. The swap could be covered by
+  switching no output that has an incompatible one until every wrong level is explained.
 
 ## Rules that must always hold
 1. Outputs that I declared incompatible are never on together.
@@ -26,15 +14,28 @@
 4. I'm never sent to repair a wire unless a retest of its output alone confirmed the fault.
 5. A wire that's miswired, or that couldn't be tested, is never reported as good.
 6. Every output that can be switched has its own pattern, which no mix of other outputs can imitate.
+7. While an output may be welded, nothing incompatible with it is commanded on.
+8. A wire is never good unless its input rests at its drawn level, and follows its own output.
 
 ## Other rules
+- An output may be welded if any of its inputs is steadily at the wrong level before anything is
+  switched, even if that input flickers later. That ends for good once a retest of it alone confirms
+  that it moves an input which is steady at the time. It adds nothing to the current while it's off.
+- An output that may be welded, and has incompatible outputs, is retested before the rounds, so that
+  those it frees can take part in them. Two such outputs that are incompatible are never switched.
+- A wire that's held back is untested, and names its incompatible outputs that may still be welded.
+  If it's over the limit, that's the only reason given.
+- An output with two wires shares out the inputs that its retest moves. Each of its own goes to its
+  own wire, unless both move the wrong way: then they trade, and both wires are swapped. Any other
+  goes to the NO wire if it comes on, and to the NC wire if it goes off.
+- An input is inverted if it moves the wrong way for the contact of the wire that reaches it.
 - A plan of fewer than six rounds is repeated, so that flicker is unlikely to imitate a pattern.
 - The outputs stay on until two readings in a row agree, or for eight readings. The last one counts.
 - A retest confirms an answer when two pulses in a row agree. After four without that, the wire is
   listed as untested.
 - A suspect that answers as drawn in its retest is good, even if it was too slow for the rounds.
   But a wire is never good once its input has answered a pulse that its output wasn't in, or has
-  stuck on. It's untested, unless a retest names its fault.
+  failed to return to rest. It's untested, unless a retest names its fault.
 - After each pulse, everything stays off for as long as it was on, and then until the inputs are
   back at rest. If one isn't after 2 more seconds, the run stops, since a relay may be stuck on.
 - If a round leaves one of its own inputs silent or flickering, all of its relays count as closed for
@@ -45,11 +46,14 @@
   unless its output is seen to reach another input.
 - An input that starts to flicker before it's back at rest is watched to the end of that wait. It
   stops the run if it has been read as moved ten times, and not at rest since.
-- While any input flickers, a wire that reaches no steady input is listed as "open or swapped", since
-  it may land on the flickering one.
-- A run that ends during the rounds leaves every wire untested.
-- An input that's always on is reported as open. It's only inverted if an output turns it off.
-- The report follows the drawing's order. A swap or a bridge has a line for each of its wires.
-  An inverted input in a bridge is listed under its own wire, unless that wire doesn't reach it.
+- While any input flickers, a wire that would be open is listed as "open or swapped", since it may
+  land on the flickering one.
+- A run that ends before the rounds are over leaves every wire untested.
+- A wire that moves nothing is "stuck on" if its input is steadily on at rest, whatever its contact.
+- The report follows the drawing's order, and an output's place is that of its first row. A swap or
+  a bridge has a line for each of its wires. An inverted input in a bridge is listed under its own
+  wire alone, if that wire finds it inverted too.
 - A drawing may have other columns, which are ignored. It's refused if it has no wires, repeats a
-  heading, an output or an input, or makes an output incompatible with itself or with an unknown one.
+  heading or an input, or makes an output incompatible with itself or with an unknown one. So is one
+  with an unknown contact, or with two rows for an output that have the same kind of contact, or
+  that differ in `current_ma` or `settle_ms`.

@@ -1,6 +1,6 @@
 // A simulated cabinet: the drawing as it was really built, mistakes and all.
 import random
-import ./drawing { Milliseconds, Mistake, Wire }
+import ./drawing { Contact, Milliseconds, Mistake, Wire }
 
 // An input that's wrong more than half of the time is inverted, rather than flickering.
 pub type FlickerPercent = Int where 0 <= it <= 50
@@ -35,7 +35,7 @@ fn Relay.command(edit self, is_on: Bool, now: MonotonicTime) {
 }
 
 // Wires that touch have the same net.
-type Output { relay: Relay, net: Size, lands_on: Size, is_open: Bool = false }
+type Output { relay: Relay, contact: Contact, net: Size, lands_on: Size, is_open: Bool = false }
 type Input { is_inverted: Bool = false, flicker: FlickerPercent = 0 }
 
 pub type Cabinet { outputs: List<Output>, inputs: List<Input>, noise: random.Rng }
@@ -44,7 +44,7 @@ pub fn Cabinet.new(wires: [Wire], defects: [Defect]) -> Cabinet {
   var cabinet = Cabinet {
     outputs: List.filled_by(wires.size, n => {
       relay = Relay { pull_in: wires[n].settle, drop_out: wires[n].settle }
-      Output { relay, net: n, lands_on: n }
+      Output { relay, contact: wires[n].contact, net: n, lands_on: n }
     }),
     inputs: List.filled(wires.size, Input {}),
     noise: random.new(1),
@@ -90,7 +90,8 @@ pub fn Cabinet.is_relay_closed(self, output: Size, now: MonotonicTime) -> Bool {
 pub fn Cabinet.sample(edit self, now: MonotonicTime) -> List<Bool> {
   var is_live = List.filled(@outputs.size, false), levels = List.filled(@inputs.size, false)
   for n, output in @outputs {
-    if @is_relay_closed(n, now) and not output.is_open { is_live[output.net] = true }
+    is_fed = @is_relay_closed(n, now) == (output.contact == :normally_open)
+    if is_fed and not output.is_open { is_live[output.net] = true }
   }
 
   for output in @outputs { levels[output.lands_on] = is_live[output.net] }

@@ -1,8 +1,8 @@
-import ./samples { plain_wires }
+import ./samples { plain_wires, wires_with }
 
-// The inputs of a cabinet of three wires, once these outputs' relays have had their time.
-fn inputs_after(defects: [Defect], outputs: [Size]) -> Text {
-  var cabinet = Cabinet.new(plain_wires(3), defects)
+// The inputs of a cabinet, once these outputs' relays have had their time.
+fn inputs_after(defects: [Defect], outputs: [Size], contacts: Str = "NO NO NO") -> Text {
+  var cabinet = Cabinet.new(wires_with(contacts), defects)
   start = Clock.monotonic()
   cabinet.switch_on(outputs, start)
   cabinet.sample(start + 10ms).map(is_on => if is_on { "1" } else { "0" }).join("")
@@ -15,6 +15,14 @@ test "each defect changes which inputs answer" {
   expect inputs_after([:bridge(0, 1), :bridge(2, 1)], [0]) == "111"
   expect inputs_after([:invert(0), :invert(1)], [0]) == "010"
   expect inputs_after([:slow(0, 11ms)], [0, 1]) == "010"
+}
+
+test "an NC contact feeds its wire until its relay pulls in" {
+  expect inputs_after([], [0], "NC NC NO") == "010"
+  expect inputs_after([:open(0)], [], "NC NC") == "01"
+  expect inputs_after([:bridge(0, 1)], [0], "NC NC") == "11"
+  expect inputs_after([:bridge(0, 1)], [0], "NC NO") == "00"
+  expect inputs_after([:bridge(0, 1)], [0, 1], "NC NO") == "11"
 }
 
 test "a relay takes its time both ways, and ignores a pulse that's too short" {

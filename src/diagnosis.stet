@@ -1,4 +1,5 @@
 // Turns the evidence of a run into a verdict on each wire.
+import ./drawing { Contact, Wire }
 import ./scanner { Level }
 
 // What's known about an output.
@@ -17,13 +18,19 @@ pub type Fault =
   | bridged(List<Size>)       // it reaches all of these
   | shares_input(List<Size>)  // it reaches one input, and so do these other outputs
   | strays(List<Size>)        // it reaches these, and flicker hides whether it reaches its own
-  | inverted(Size)            // this input is on at rest, and the output turns it off
+  | inverted(Size)            // this input moves the wrong way for the wire's contact
 
 pub type Reason = over_limit | flickering | erratic | inconsistent | unfinished
 pub type Verdict = good | faulty(List<Fault>) | untested(Reason)
 
-// Both lists have an item for each wire.
+pub table rest_level(contact: Contact) -> Level {
+  :normally_open   => :off
+  :normally_closed => :on
+}
+
+// Each list has an item for each wire.
 pub data Findings {
+  wires: List<Wire>,
   evidence: List<Evidence>,
   at_rest: List<Level>,
   erratic: Set<Size> = Set(),  // the inputs that were seen to move while their own output was off
@@ -38,6 +45,12 @@ pub fn Findings.verdicts(self) -> List<Verdict> {
 
 spec fn Findings.is_steady(self, input: Size) -> Bool { @at_rest.get(input) is some(:off | :on) }
 
+// The input rests at the level that this wire's contact should give it.
+spec fn Findings.is_upright(self, wire: Size, input: Size) -> Bool {
+  (@wires.get(wire)?.contact, @at_rest.get(input)) is (some(:normally_open), some(:off))
+    | (some(:normally_closed), some(:on))
+}
+
 spec fn Findings.has_reached(self, output: Size, input: Size) -> Bool {
   @evidence.get(output) is some(:confirmed(inputs)) and inputs.has(input)
 }
@@ -51,14 +64,14 @@ spec fn Findings.shows(self, fault: Fault, wire: Size, inputs: [Size]) -> Bool {
     :swapped(named) => named == inputs and goes_elsewhere and @is_steady(wire)
     :strays(named) => named == inputs and goes_elsewhere and not @is_steady(wire)
     :bridged(named) => named == inputs and inputs.size >= 2
-    :inverted(input) => inputs.has(input) and @at_rest.get(input) is some(:on)
+    :inverted(input) => inputs.has(input) and @is_steady(input) and not @is_upright(wire, input)
     :shares_input(others) => inputs is [input]
       and not others.is_empty()
       and every other in others { other != wire and @has_reached(other, input) }
   }
 }
 
-// An inverted input may be left to its own wire, if that wire's retest reached it too.
+// An inverted input may be left to its own wire, if that wire finds it inverted too.
 spec fn Findings.lists_all(self, faults: [Fault], wire: Size, inputs: [Size]) -> Bool {
   named = copy inputs
   kinds: List<Fault> = [:open, :open_or_swapped, :swapped(named), :strays(named), :bridged(named)]
@@ -67,7 +80,8 @@ spec fn Findings.lists_all(self, faults: [Fault], wire: Size, inputs: [Size]) ->
   })
     and every input in inputs {
       if @shows(:inverted(input), wire, inputs) {
-        faults.has(:inverted(input)) or (input != wire and @has_reached(input, input))
+        faults.has(:inverted(input))
+          or (input != wire and @has_reached(input, input) and not @is_upright(input, input))
       }
     }
 }
@@ -85,7 +99,7 @@ pub fn Findings.verdict(self, wire: Size) -> Verdict {
   // A steady answer that differs from the drawing is always a fault.
   claim if @evidence[wire] is :confirmed(inputs)
       and every input in inputs + [wire] { @is_steady(input) } {
-    result is :faulty(_) or (inputs == [wire] and @at_rest[wire] == :off)
+    result is :faulty(_) or (inputs == [wire] and @is_upright(wire, wire))
   }
 
   // No fault that the retest shows by itself is left out.
@@ -94,12 +108,12 @@ pub fn Findings.verdict(self, wire: Size) -> Verdict {
   }
 
   // A cleared wire is good, unless its input has gone wrong.
-  claim if @evidence[wire] is :cleared and @at_rest[wire] == :off {
+  claim if @evidence[wire] is :cleared and @is_upright(wire, wire) {
     result is :good or @erratic.has(wire)
   }
 
-  // A good wire's input is off at rest, and has answered as drawn.
-  claim if result is :good { @at_rest[wire] == :off and not @erratic.has(wire) }
+  // A good wire's input rests at its drawn level, and has answered as drawn.
+  claim if result is :good { @is_upright(wire, wire) and not @erratic.has(wire) }
   claim if result is :good {
     @evidence[wire] is :cleared or (@evidence[wire] is :confirmed(inputs) and inputs == [wire])
   }
@@ -117,11 +131,13 @@ pub fn Findings.verdict(self, wire: Size) -> Verdict {
     }
   }
 
-  match @at_rest[wire] {
-    :off => if @erratic.has(wire) { :untested(:erratic) } else { :good }
-    :on => :untested(:unfinished)
-    :flickering => :untested(:flickering)
-  }
+  if @at_rest[wire] == :flickering { return :untested(:flickering) }
+  if not @rests_as_drawn(wire) { return :untested(:unfinished) }
+  if @erratic.has(wire) { :untested(:erratic) } else { :good }
+}
+
+fn Findings.rests_as_drawn(self, wire: Size) -> Bool {
+  @at_rest[wire] == rest_level(@wires[wire].contact)
 }
 
 fn Findings.has_flickering(self, inputs: [Size]) -> Bool {
@@ -133,7 +149,7 @@ fn Findings.faults(self, wire: Size, inputs: [Size]) -> List<Fault> {
   claim every fault in result { @shows(fault, wire, inputs) }
   claim @lists_all(result, wire, inputs)
   claim if result.is_empty() and @at_rest[wire] != :flickering {
-    inputs == [wire] and @at_rest[wire] == :off
+    inputs == [wire] and @is_upright(wire, wire)
   }
 
   var faults = List<Fault>()
@@ -152,17 +168,21 @@ fn Findings.faults(self, wire: Size, inputs: [Size]) -> List<Fault> {
     if not others.is_empty() { faults.push(:shares_input(others)) }
   }
 
-  // In a bridge, an inverted input is listed under its own wire alone, if that wire reached it.
+  // In a bridge, an inverted input is listed under its own wire alone, if that wire finds it so.
   for at, input in inputs {
-    invariant if faults.is_empty() and inputs[..at].has(wire) { @at_rest[wire] != :on }
+    invariant if faults.is_empty() and inputs[..at].has(wire) { @is_upright(wire, wire) }
 
-    if @at_rest[input] != :on { continue }
-    if input == wire or not reaches_own or not @outputs_reaching(input).has(input) {
+    if @at_rest[input] == rest_level(@wires[wire].contact) { continue }
+    if input == wire or not reaches_own or not @finds_own_input_inverted(input) {
       faults.push(:inverted(input))
     }
   }
 
   faults
+}
+
+fn Findings.finds_own_input_inverted(self, wire: Size) -> Bool {
+  @outputs_reaching(wire).has(wire) and not @rests_as_drawn(wire)
 }
 
 fn Findings.outputs_reaching(self, input: Size) -> List<Size> {
@@ -181,7 +201,7 @@ pub fn Findings.next_suspect(self) -> Size? {
   for wire, evidence in @evidence {
     needs_retest = match evidence {
       :pending => true
-      :cleared => @at_rest[wire] != :off
+      :cleared => not @rests_as_drawn(wire)
       :confirmed(inputs) => @has_flickering(inputs)
       :over_limit | :inconsistent => false
     }

@@ -1,5 +1,9 @@
-fn verdicts(evidence: [Evidence], at_rest: [Level]) -> List<Verdict> {
-  Findings { evidence: copy evidence, at_rest: copy at_rest }.verdicts()
+import ./samples { plain_wires, wires_with }
+
+// Without `contacts`, every wire is NO.
+fn verdicts(evidence: [Evidence], at_rest: [Level], contacts: Str = "") -> List<Verdict> {
+  wires = if contacts.is_empty() { plain_wires(at_rest.size) } else { wires_with(contacts) }
+  Findings { wires, evidence: copy evidence, at_rest: copy at_rest }.verdicts()
 }
 
 test "names each kind of fault" {
@@ -48,7 +52,12 @@ test "a flickering input is no evidence of a fault" {
 }
 
 test "a retest that moves a cleared input makes its wire a suspect" {
-  var findings = Findings { evidence: [:cleared, :pending], at_rest: [:off, :off] }
+  var findings = Findings {
+    wires: plain_wires(2),
+    evidence: [:cleared, :pending],
+    at_rest: [:off, :off],
+  }
+
   expect findings.next_suspect() == 1
   findings.add_retest(1, :confirmed([0, 1]))
   expect findings.next_suspect() == 0
@@ -57,4 +66,22 @@ test "a retest that moves a cleared input makes its wire a suspect" {
 
   findings.at_rest[0] = :flickering
   expect findings.next_suspect() == 0
+}
+
+test "an NC wire's input has to be on at rest" {
+  expect verdicts([:cleared, :confirmed([1])], [:on, :on], "NC NC") == [:good, :good]
+  expect verdicts([:cleared, :confirmed([1]), :confirmed([])], [:off, :off, :off], "NC NC NC")
+    == [:untested(:unfinished), :faulty([:inverted(1)]), :faulty([:open])]
+}
+
+test "an input is inverted for the contact of the wire that reaches it" {
+  expect verdicts([:confirmed([1]), :confirmed([0])], [:on, :off], "NO NC")
+    == [:faulty([:swapped([1])]), :faulty([:swapped([0])])]
+  expect verdicts([:confirmed([1]), :confirmed([0])], [:off, :off], "NO NC")
+    == [:faulty([:swapped([1])]), :faulty([:swapped([0]), :inverted(0)])]
+}
+
+test "an inversion isn't left to a wire that wouldn't list it" {
+  expect verdicts([:confirmed([0, 1]), :confirmed([0, 1])], [:off, :on], "NO NC")
+    == [:faulty([:bridged([0, 1]), :inverted(1)]), :faulty([:bridged([0, 1]), :inverted(0)])]
 }

@@ -5,12 +5,23 @@ import csv
 pub type Milliamps = Int where it >= 0, "can't be negative"
 pub type Milliseconds = Int where it >= 0, "can't be negative"
 
+// A normally closed contact feeds its wire while its relay is dropped out.
+pub table Contact | label: Str {
+  normally_open   | "NO"
+  normally_closed | "NC"
+}
+
+pub fn Contact.from_label(word: Str) -> Contact? {
+  Contact.all.first_where(contact => word.equals_no_case_ascii(contact.label))
+}
+
 pub data Wire {
   output: Text,
   input: Text,
   current: Milliamps,
   settle: Duration,               // how long its relay may take to pull in or to drop out
   never_with: Set<Size> = Set(),  // as declared, so the other wire needn't name this one
+  contact: Contact = :normally_open,
 }
 
 // A mistake on a line of one of the user's files.
@@ -26,13 +37,14 @@ fn is_name(text: Str) -> Bool {
   not text.is_empty() and text.chars.all(c => not c.is_space() and not c.is_unsafe_to_print())
 }
 
-// Every column is required, so that a misspelled heading can't silently drop a safety rule.
+// Only `contact` may be left out, so that a misspelled heading can't silently drop a safety rule.
 data Row {
   output: Name,
   input: Name,
   current_ma: Milliamps,
   settle_ms: Milliseconds,
   never_with: Text,
+  contact: Text?,
 }
 
 Row is csv.Csv
@@ -40,9 +52,8 @@ Row is csv.Csv
 // Returns each row with the number of its line.
 fn read_rows(text: Str) -> List<(Int, Row)> {
   var reader = csv.named_reader(text, ','), rows = List<(Int, Row)>()
-  while reader.next() {
-    rows.push((reader.line, reader.decode<Row>(csv.RecordOptions { trim_cells: true })))
-  }
+  options = csv.RecordOptions { trim_cells: true, allow_missing: ["contact"] }
+  while reader.next() { rows.push((reader.line, reader.decode<Row>(options))) }
 
   rows
 }
@@ -86,5 +97,12 @@ fn Row.wire(self, line: Int, outputs: Map<Text, Size>) -> Wire {
     current: @current_ma,
     settle: Duration.from_ms(@settle_ms),
     never_with,
+    contact: @parse_contact(line),
   }
+}
+
+fn Row.parse_contact(self, line: Int) -> Contact {
+  word = @contact else return :normally_open
+  Contact.from_label(word)
+    else fail Mistake { line, problem: "the contact of output {@output} has to be NO or NC" }
 }

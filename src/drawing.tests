@@ -34,3 +34,12 @@ test "an incompatibility isn't lost to a misspelled heading or a stray comma" {
   expect refusal("output,input,current_ma,settle_ms,neverwith\nQ0,I0,1,1,").contains("never_with")
   expect refusal(heading + "Q0,I0,1,1,Q1,Q2\nQ1,I1,1,1,\nQ2,I2,1,1,").contains("line 2")
 }
+
+const contact_heading = "output,input,current_ma,settle_ms,never_with,contact\n"
+
+test "a contact is NO or NC in any letter case, and NO if it's blank" {
+  rows = "Q0,I0,1,1,,NO\nQ1,I1,1,1,, nC \nQ2,I2,1,1,,\nQ3,I3,1,1,, \nQ4,I4,1,1,,no"
+  expect parse(contact_heading + rows).map(wire => wire.contact.label).join(" ") == "NO NC NO NO NO"
+  expect refusal(contact_heading + "Q0,I0,1,1,,{each("N", "N C", "NO NC", "closed")}")
+    == "line 2: the contact of output Q0 has to be NO or NC"
+}

@@ -17,7 +17,7 @@ type Grace = Duration where it >= 0s, "can't be negative"
 
 // Checks a control cabinet's wiring against its drawing, on a simulated test rig.
 data Options {
-  drawing: cli.File,     // a CSV of output, input, current_ma, settle_ms and never_with
+  drawing: cli.File,     // a CSV of output, input, current_ma, settle_ms, never_with and contact
   limit: Milliamps,      // the most current that the outputs may draw together
   defects: cli.File?,    // what's wrong with the simulated cabinet
   grace: Grace = 200ms,  // how much longer than drawn a retest waits for a relay

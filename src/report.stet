@@ -49,7 +49,10 @@ fn describe(fault: Fault, wire: Size, wires: [Wire], at_rest: [Level]) -> Text {
     :bridged(inputs) => "reaches {input_names(wires, inputs)} together"
     :shares_input(outputs) => "shares an input with {output_names(wires, outputs)}"
     :strays(inputs) => "reaches {input_names(wires, inputs)}, and {wires[wire].input} flickers"
-    :inverted(input) => "{wires[input].input} is on at rest, and goes off"
+    :inverted(input) => match wires[wire].contact {
+      :normally_open => "{wires[input].input} is on at rest, and goes off"
+      :normally_closed => "{wires[input].input} is off at rest, and goes on"
+    }
   }
 }
 
@@ -61,7 +64,10 @@ fn explain(reason: Reason, wire: Wire, limit: Int) -> Text {
   match reason {
     :over_limit => "needs {wire.current} mA, and the limit is {limit} mA"
     :flickering => "{wire.input} flickers too much to read"
-    :erratic => "{wire.input} was also on while {wire.output} was off"
+    :erratic => match wire.contact {
+      :normally_open => "{wire.input} was also on while {wire.output} was off"
+      :normally_closed => "{wire.input} was also off while {wire.output} was off"
+    }
     :inconsistent => "its answer changed at every retest"
     :unfinished => "the run ended first"
   }

@@ -1,8 +1,13 @@
 import ./diagnosis { Evidence, Findings }
-import ./samples { plain_wires }
+import ./samples { plain_wires, wires_with }
 
 fn report_of(wires: [(Evidence, Level)], ending: worker.Ending = :finished) -> Text {
-  findings = Findings { evidence: wires.map(wire => wire.0), at_rest: wires.map(wire => wire.1) }
+  findings = Findings {
+    wires: plain_wires(wires.size),
+    evidence: wires.map(wire => wire.0),
+    at_rest: wires.map(wire => wire.1),
+  }
+
   render(Job { wires: plain_wires(wires.size), limit: 50, grace: 0s }, Outcome { findings, ending })
 }
 
@@ -56,10 +61,18 @@ test "says why each wire is untested, and why the run stopped" {
 }
 
 test "says when an input moved without its output" {
-  findings = Findings { evidence: [:cleared], at_rest: [:off], erratic: Set.of([0]) }
-  job = Job { wires: plain_wires(1), limit: 100, grace: 0s }
-  expect render(job, Outcome { findings, ending: :finished })
-    .starts_with("Untested\nQ0 -> I0  I0 was also on while Q0 was off\n")
+  (contact, rest, moved): (Str, Level, Str) = each(("NO", :off, "on"), ("NC", :on, "off"))
+  wires = wires_with(contact)
+  findings = Findings { wires, evidence: [:cleared], at_rest: [rest], erratic: Set.of([0]) }
+  expect render(Job { wires, limit: 100, grace: 0s }, Outcome { findings, ending: :finished })
+    .starts_with("Untested\nQ0 -> I0  I0 was also {moved} while Q0 was off\n")
+}
+
+test "says which way an NC wire's inverted input moves" {
+  wires = wires_with("NC")
+  findings = Findings { wires, evidence: [:confirmed([0])], at_rest: [:off] }
+  expect render(Job { wires, limit: 100, grace: 0s }, Outcome { findings, ending: :finished })
+    .starts_with("Repairs\ninverted  Q0 -> I0  I0 is off at rest, and goes on\n")
 }
 
 test "the trace gives each command and its time" {

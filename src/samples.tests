@@ -1,9 +1,20 @@
 // Drawings for the tests of several modules.
-import ./drawing { Wire }
+import ./drawing { Contact, Wire }
 
 // Wire n goes from Qn to In.
 pub fn plain_wires(count: Size) -> List<Wire> {
   List.filled_by(count, n => Wire { output: "Q{n}", input: "I{n}", current: 100, settle: 10ms })
+}
+
+// The same, with a wire for each word of `contacts`, such as "NO NC".
+pub fn wires_with(contacts: Str) -> List<Wire> {
+  labels = contacts.words().list()
+  var wires = plain_wires(labels.size)
+  for n, label in labels {
+    wires[n].contact = Contact.from_label(label) else panic("{label} isn't a contact")
+  }
+
+  wires
 }
 
 // The ranges are small so that generated wires often clash, and often reach the limit.

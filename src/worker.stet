@@ -120,6 +120,7 @@ fn check(job: Job) -> Outcome {
 
   var probe = Probe.new(job.wires, job.limit)
   var findings = Findings {
+    wires: job.wires,
     evidence: job.wires.map(wire => initial_evidence(wire, job.limit)),
     at_rest: probe.at_rest,
   }

@@ -1,7 +1,7 @@
 import sim
 import ./cabinet { Cabinet, Defect }
 import ./diagnosis { Fault, Reason, Verdict }
-import ./samples { Limit, Sketch, expect_safe, plain_wires, sketched_wires }
+import ./samples { Limit, Sketch, expect_safe, plain_wires, sketched_wires, wires_with }
 
 // For a while, the input changes at every sample. Unlike random flicker, that never looks steady.
 data Chatter { input: Size, start: MonotonicTime, end: MonotonicTime }
@@ -82,6 +82,14 @@ test "a good cabinet needs only the rounds" with Rig = watched(small_job(), []) 
   expect outcome.ending == :finished
   expect outcome.findings.evidence.all(evidence => evidence is :cleared)
   expect Rig.pulses == patterns.plan(small_job().wires, 300)
+}
+
+test "a good cabinet with NC contacts needs no retests" {
+  job = Job { ..small_job(), wires: wires_with("NC NO NC NC NO") }
+  with Rig = watched(job, []) {
+    expect run(job).findings.verdicts().all(verdict => verdict is :good)
+    expect Rig.pulses == patterns.plan(job.wires, 300)
+  }
 }
 
 test "finds open, swapped, inverted and bridged wires in one run" {

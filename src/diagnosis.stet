@@ -14,6 +14,7 @@ pub type Evidence =
 pub type Fault =
   | open
   | open_or_swapped           // it reaches no steady input, but may land on one that flickers
+  | stuck_on                  // it reaches no steady input, and its own is on at rest
   | swapped(List<Size>)       // it reaches these, and not its own input
   | bridged(List<Size>)       // it reaches all of these
   | shares_input(List<Size>)  // it reaches one input, and so do these other outputs
@@ -57,10 +58,12 @@ spec fn Findings.has_reached(self, output: Size, input: Size) -> Bool {
 
 // What each kind of fault means, for a wire whose output moved just these inputs.
 spec fn Findings.shows(self, fault: Fault, wire: Size, inputs: [Size]) -> Bool {
+  stays_off = inputs.is_empty() and @at_rest.get(wire) is some(:off)
   goes_elsewhere = not inputs.is_empty() and not inputs.has(wire)
   match fault {
-    :open => inputs.is_empty() and every level in @at_rest { level != :flickering }
-    :open_or_swapped => inputs.is_empty() and @is_steady(wire) and @at_rest.has(:flickering)
+    :open => stays_off and every level in @at_rest { level != :flickering }
+    :open_or_swapped => stays_off and @at_rest.has(:flickering)
+    :stuck_on => inputs.is_empty() and @at_rest.get(wire) is some(:on)
     :swapped(named) => named == inputs and goes_elsewhere and @is_steady(wire)
     :strays(named) => named == inputs and goes_elsewhere and not @is_steady(wire)
     :bridged(named) => named == inputs and inputs.size >= 2
@@ -74,7 +77,14 @@ spec fn Findings.shows(self, fault: Fault, wire: Size, inputs: [Size]) -> Bool {
 // An inverted input may be left to its own wire, if that wire finds it inverted too.
 spec fn Findings.lists_all(self, faults: [Fault], wire: Size, inputs: [Size]) -> Bool {
   named = copy inputs
-  kinds: List<Fault> = [:open, :open_or_swapped, :swapped(named), :strays(named), :bridged(named)]
+  kinds: List<Fault> = [
+    :open,
+    :open_or_swapped,
+    :stuck_on,
+    :swapped(named),
+    :strays(named),
+    :bridged(named),
+  ]
   (every fault in kinds {
     if @shows(fault, wire, inputs) { faults.has(fault) }
   })
@@ -156,6 +166,8 @@ fn Findings.faults(self, wire: Size, inputs: [Size]) -> List<Fault> {
   reaches_own = inputs.has(wire)
   if @at_rest[wire] == :flickering {
     if not inputs.is_empty() { faults.push(:strays(copy inputs)) }
+  } else if inputs.is_empty() and @at_rest[wire] == :on {
+    faults.push(:stuck_on)
   } else if inputs.is_empty() {
     faults.push(if @at_rest.has(:flickering) { :open_or_swapped } else { :open })
   } else if not reaches_own {

@@ -16,8 +16,9 @@ test "names each kind of fault" {
   expect verdicts([:confirmed([0])], [:on]) == [:faulty([:inverted(0)])]
 }
 
-test "an input that's always on isn't called inverted" {
-  expect verdicts([:confirmed([])], [:on]) == [:faulty([:open])]
+test "an input that's always on is stuck on, whatever its contact, and even if another flickers" {
+  expect verdicts([:confirmed([])], [:on], each("NO", "NC")) == [:faulty([:stuck_on])]
+  expect verdicts([:confirmed([]), :pending], [:on, :flickering])[0] == :faulty([:stuck_on])
 }
 
 test "a wire can have several faults" {
@@ -31,7 +32,7 @@ test "in a bridge, an inverted input is listed once" {
   expect verdicts([:confirmed([0, 1]), :confirmed([0, 1])], [:off, :on])
     == [:faulty([:bridged([0, 1])]), :faulty([:bridged([0, 1]), :inverted(1)])]
   expect verdicts([:confirmed([0, 1]), :confirmed([])], [:off, :on])
-    == [:faulty([:bridged([0, 1]), :inverted(1)]), :faulty([:open])]
+    == [:faulty([:bridged([0, 1]), :inverted(1)]), :faulty([:stuck_on])]
 }
 
 test "without a retest, a doubtful wire is neither good nor faulty" {

@@ -3,7 +3,6 @@ import unicode
 import ./diagnosis { Fault, Reason, Verdict }
 import ./drawing { Wire }
 import ./rig { Received }
-import ./scanner { Level }
 import ./worker { Job, Outcome }
 
 pub fn render(job: Job, outcome: Outcome) -> Text {
@@ -15,7 +14,7 @@ pub fn render(job: Job, outcome: Outcome) -> Text {
     match verdict {
       :good => {}
       :faulty(faults) => for fault in faults {
-        repairs.push([kind(fault), drawn, describe(fault, at, job.wires, outcome.findings.at_rest)])
+        repairs.push([kind(fault), drawn, describe(fault, at, job.wires)])
       }
       :untested(reason) => untested.push([drawn, explain(reason, wire, job.limit)])
     }
@@ -34,17 +33,18 @@ fn section(title: Str, rows: [List<Text>]) -> Text {
 table kind(fault: Fault) -> Str {
   :open                           => "open"
   :open_or_swapped                => "open or swapped"
+  :stuck_on                       => "stuck on"
   :swapped(_)                     => "swapped"
   :bridged(_) or :shares_input(_) => "bridged"
   :strays(_)                      => "swapped or bridged"
   :inverted(_)                    => "inverted"
 }
 
-fn describe(fault: Fault, wire: Size, wires: [Wire], at_rest: [Level]) -> Text {
+fn describe(fault: Fault, wire: Size, wires: [Wire]) -> Text {
   match fault {
-    :open => describe_silence("no input answers", wires[wire].input, at_rest[wire])
-    :open_or_swapped =>
-      describe_silence("no steady input answers", wires[wire].input, at_rest[wire])
+    :open => "no input answers"
+    :open_or_swapped => "no steady input answers"
+    :stuck_on => "{wires[wire].input} stays on"
     :swapped(inputs) => "reaches {input_names(wires, inputs)} instead"
     :bridged(inputs) => "reaches {input_names(wires, inputs)} together"
     :shares_input(outputs) => "shares an input with {output_names(wires, outputs)}"
@@ -54,10 +54,6 @@ fn describe(fault: Fault, wire: Size, wires: [Wire], at_rest: [Level]) -> Text {
       :normally_closed => "{wires[input].input} is off at rest, and goes on"
     }
   }
-}
-
-fn describe_silence(silence: Str, input: Str, at_rest: Level) -> Text {
-  if at_rest == :on { "{silence}, and {input} is on at rest" } else { silence }
 }
 
 fn explain(reason: Reason, wire: Wire, limit: Int) -> Text {

@@ -1,5 +1,6 @@
 import ./diagnosis { Evidence, Findings }
 import ./samples { plain_wires, wires_with }
+import ./scanner { Level }
 
 fn report_of(wires: [(Evidence, Level)], ending: worker.Ending = :finished) -> Text {
   findings = Findings {
@@ -22,7 +23,7 @@ test "lists each repair" {
   ])
   expect report == """
     Repairs
-    open      Q0 -> I0  no input answers, and I0 is on at rest
+    stuck on  Q0 -> I0  I0 stays on
     swapped   Q1 -> I1  reaches I2 instead
     inverted  Q1 -> I1  I2 is on at rest, and goes off
     swapped   Q2 -> I2  reaches I1 instead

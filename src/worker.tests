@@ -327,6 +327,12 @@ fn Planted.defect(self, wire_count: Size) -> Defect {
   }
 }
 
+// The inputs' levels before anything is switched, on a cabinet with no flicker.
+fn true_rest(wires: [Wire], defects: [Defect]) -> List<Bool> {
+  var cabinet = Cabinet.new(wires, defects.filter(defect => defect is not :flicker(_, _)))
+  cabinet.sample(Clock.monotonic())
+}
+
 // The slow way: on a cabinet with no flicker, leave one output on for an hour. Returns each input
 // that changed, with its level at rest.
 fn true_answers(wires: [Wire], defects: [Defect], output: Size) -> List<(Size, Bool)> {
@@ -363,12 +369,14 @@ test "finds just what switching every output alone would" (
       expect verdict == :good
     } else {
       :faulty(faults) = verdict else panic("wire {wire} is miswired, but was called {verdict}")
-      expect faults.has(:open) == inputs.is_empty()
+      is_on = true_rest(wires, defects)[wire]
+      expect faults.has(:open) == (inputs.is_empty() and not is_on)
+      expect faults.has(:stuck_on) == (inputs.is_empty() and is_on)
       expect faults.has(:swapped(inputs)) == (not inputs.is_empty() and not inputs.has(wire))
       expect faults.has(:bridged(inputs)) == (inputs.size > 1)
       if truth.has((wire, true)) { expect faults.has(:inverted(wire)) }
       expect faults.all(fault => match fault {
-        :open => true
+        :open | :stuck_on => true
         :swapped(named) | :bridged(named) => named == inputs
         :inverted(input) => truth.has((input, true))
         :open_or_swapped | :shares_input(_) | :strays(_) => false
@@ -404,6 +412,9 @@ fn is_real(fault: Fault, wire: Size, wires: [Wire], defects: [Defect]) -> Bool {
   match fault {
     :open => reached.is_empty()
     :open_or_swapped => not reached.has(wire)
+    :stuck_on => not reached.has(wire)
+      and true_rest(wires, defects)[wire]
+      and reached.all(input => flickers_heavily(defects, input))
     :swapped(named) => not reached.has(wire) and reached.has_all(Set.of(named))
     :bridged(named) => named.size > 1 and reached.has_all(Set.of(named))
     :strays(named) => not named.has(wire) and reached.has_all(Set.of(named))

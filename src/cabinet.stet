@@ -1,14 +1,14 @@
 // A simulated cabinet: the drawing as it was really built, mistakes and all.
 import random
-import ./drawing { Contact, Milliseconds, Mistake, Wire }
+import ./drawing { Contact, Drawing, Milliseconds, Mistake }
 
 // An input that's wrong more than half of the time is inverted, rather than flickering.
 pub type FlickerPercent = Int where 0 <= it <= 50
 
 pub type Defect =
-  | open(Size)                     // the output reaches nothing
-  | swap(Size, Size)               // two outputs' wires trade inputs
-  | bridge(Size, Size)             // two outputs' wires touch
+  | open(Size)                     // the wire reaches nothing
+  | swap(Size, Size)               // two wires trade inputs
+  | bridge(Size, Size)             // two wires touch
   | invert(Size)                   // the input reads the opposite of its wire
   | flicker(Size, FlickerPercent)  // that share of the input's samples is wrong
   | slow(Size, Duration)           // the output's relay takes that long to pull in and to drop out
@@ -34,17 +34,21 @@ fn Relay.command(edit self, is_on: Bool, now: MonotonicTime) {
   @commanded_at = now
 }
 
-// Wires that touch have the same net.
-type Output { relay: Relay, contact: Contact, net: Size, lands_on: Size, is_open: Bool = false }
+// A wire as it was built. Wires that touch have the same net.
+type Lead { output: Size, contact: Contact, net: Size, lands_on: Size, is_open: Bool = false }
 type Input { is_inverted: Bool = false, flicker: FlickerPercent = 0 }
 
-pub type Cabinet { outputs: List<Output>, inputs: List<Input>, noise: random.Rng }
+pub type Cabinet { relays: List<Relay>, leads: List<Lead>, inputs: List<Input>, noise: random.Rng }
 
-pub fn Cabinet.new(wires: [Wire], defects: [Defect]) -> Cabinet {
+pub fn Cabinet.new(drawing: Drawing, defects: [Defect]) -> Cabinet {
+  wires = drawing.wires
   var cabinet = Cabinet {
-    outputs: List.filled_by(wires.size, n => {
-      relay = Relay { pull_in: wires[n].settle, drop_out: wires[n].settle }
-      Output { relay, contact: wires[n].contact, net: n, lands_on: n }
+    relays: drawing.outputs.map(output => Relay {
+      pull_in: output.settle,
+      drop_out: output.settle,
+    }),
+    leads: List.filled_by(wires.size, n => {
+      Lead { output: wires[n].output, contact: wires[n].contact, net: n, lands_on: n }
     }),
     inputs: List.filled(wires.size, Input {}),
     noise: random.new(1),
@@ -56,45 +60,45 @@ pub fn Cabinet.new(wires: [Wire], defects: [Defect]) -> Cabinet {
 
 fn Cabinet.plant(edit self, defect: Defect) {
   match defect {
-    :open(output) => @outputs[output].is_open = true
+    :open(wire) => @leads[wire].is_open = true
     :swap(one, other) => {
-      input = @outputs[one].lands_on
-      @outputs[one].lands_on = @outputs[other].lands_on
-      @outputs[other].lands_on = input
+      input = @leads[one].lands_on
+      @leads[one].lands_on = @leads[other].lands_on
+      @leads[other].lands_on = input
     }
     :bridge(one, other) => {
-      (kept, merged) = (@outputs[one].net, @outputs[other].net)
-      for edit output in @outputs {
-        if output.net == merged { output.net = kept }
+      (kept, merged) = (@leads[one].net, @leads[other].net)
+      for edit lead in @leads {
+        if lead.net == merged { lead.net = kept }
       }
     }
     :invert(input) => @inputs[input].is_inverted = true
     :flicker(input, percent) => @inputs[input].flicker = percent
-    :slow(output, delay) => @outputs[output].relay = Relay { pull_in: delay, drop_out: delay }
-    :sticky(output, delay) => @outputs[output].relay.drop_out = delay
+    :slow(output, delay) => @relays[output] = Relay { pull_in: delay, drop_out: delay }
+    :sticky(output, delay) => @relays[output].drop_out = delay
   }
 }
 
 pub fn Cabinet.switch_on(edit self, outputs: [Size], now: MonotonicTime) {
-  for output in outputs { @outputs[output].relay.command(true, now) }
+  for output in outputs { @relays[output].command(true, now) }
 }
 
 pub fn Cabinet.switch_all_off(edit self, now: MonotonicTime) {
-  for edit output in @outputs { output.relay.command(false, now) }
+  for edit relay in @relays { relay.command(false, now) }
 }
 
 pub fn Cabinet.is_relay_closed(self, output: Size, now: MonotonicTime) -> Bool {
-  @outputs[output].relay.is_closed(now)
+  @relays[output].is_closed(now)
 }
 
 pub fn Cabinet.sample(edit self, now: MonotonicTime) -> List<Bool> {
-  var is_live = List.filled(@outputs.size, false), levels = List.filled(@inputs.size, false)
-  for n, output in @outputs {
-    is_fed = @is_relay_closed(n, now) == (output.contact == :normally_open)
-    if is_fed and not output.is_open { is_live[output.net] = true }
+  var is_live = List.filled(@leads.size, false), levels = List.filled(@inputs.size, false)
+  for lead in @leads {
+    is_fed = @is_relay_closed(lead.output, now) == (lead.contact == :normally_open)
+    if is_fed and not lead.is_open { is_live[lead.net] = true }
   }
 
-  for output in @outputs { levels[output.lands_on] = is_live[output.net] }
+  for lead in @leads { levels[lead.lands_on] = is_live[lead.net] }
   for n, input in @inputs {
     if input.is_inverted { levels[n] = not levels[n] }
     if input.flicker > 0 and @noise.below(100) < input.flicker { levels[n] = not levels[n] }
@@ -104,11 +108,11 @@ pub fn Cabinet.sample(edit self, now: MonotonicTime) -> List<Bool> {
 }
 
 // Reads a defect from each line, such as "swap Q1 Q2". A # begins a line of comment.
-pub fn parse_defects(text: Str, wires: [Wire]) -> List<Defect> {
+pub fn parse_defects(text: Str, drawing: Drawing) -> List<Defect> {
   var defects = List<Defect>()
   for index, line in text.lines() {
     if line.is_blank() or line.trim().starts_with("#") { continue }
-    defect = parse_defect(line, wires) catch e {
+    defect = parse_defect(line, drawing) catch e {
       fail Mistake { line: index + 1, problem: e.problem }
     }
 
@@ -120,15 +124,15 @@ pub fn parse_defects(text: Str, wires: [Wire]) -> List<Defect> {
 
 type BadLine { problem: Text }
 
-fn parse_defect(line: Str, wires: [Wire]) -> Defect {
+fn parse_defect(line: Str, drawing: Drawing) -> Defect {
   match line.words().list() {
-    ["open", name] => :open(find_output(wires, name))
-    ["swap", one, other] => :swap(find_output(wires, one), find_output(wires, other))
-    ["bridge", one, other] => :bridge(find_output(wires, one), find_output(wires, other))
-    ["invert", name] => :invert(find_input(wires, name))
-    ["flicker", name, percent] => :flicker(find_input(wires, name), parse_percent(percent))
-    ["slow", name, ms] => :slow(find_output(wires, name), parse_delay(ms))
-    ["sticky", name, ms] => :sticky(find_output(wires, name), parse_delay(ms))
+    ["open", name] => :open(find_output(drawing, name))
+    ["swap", one, other] => :swap(find_output(drawing, one), find_output(drawing, other))
+    ["bridge", one, other] => :bridge(find_output(drawing, one), find_output(drawing, other))
+    ["invert", name] => :invert(find_input(drawing, name))
+    ["flicker", name, percent] => :flicker(find_input(drawing, name), parse_percent(percent))
+    ["slow", name, ms] => :slow(find_output(drawing, name), parse_delay(ms))
+    ["sticky", name, ms] => :sticky(find_output(drawing, name), parse_delay(ms))
     else => fail BadLine { problem: "expected {defect_forms}" }
   }
 }
@@ -136,13 +140,13 @@ fn parse_defect(line: Str, wires: [Wire]) -> Defect {
 const defect_forms = "open OUT, swap OUT OUT, bridge OUT OUT, invert IN, flicker IN PERCENT, "
   + "slow OUT MS or sticky OUT MS"
 
-fn find_output(wires: [Wire], name: Str) -> Size {
-  wires.find_where(wire => wire.output == name)
+fn find_output(drawing: Drawing, name: Str) -> Size {
+  drawing.outputs.find_where(output => output.name == name)
     else fail BadLine { problem: "there's no output {name}" }
 }
 
-fn find_input(wires: [Wire], name: Str) -> Size {
-  wires.find_where(wire => wire.input == name)
+fn find_input(drawing: Drawing, name: Str) -> Size {
+  drawing.wires.find_where(wire => wire.input == name)
     else fail BadLine { problem: "there's no input {name}" }
 }
 

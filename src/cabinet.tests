@@ -1,8 +1,8 @@
-import ./samples { plain_wires, wires_with }
+import ./samples { drawing_with, plain_drawing }
 
 // The inputs of a cabinet, once these outputs' relays have had their time.
 fn inputs_after(defects: [Defect], outputs: [Size], contacts: Str = "NO NO NO") -> Text {
-  var cabinet = Cabinet.new(wires_with(contacts), defects)
+  var cabinet = Cabinet.new(drawing_with(contacts), defects)
   start = Clock.monotonic()
   cabinet.switch_on(outputs, start)
   cabinet.sample(start + 10ms).map(is_on => if is_on { "1" } else { "0" }).join("")
@@ -26,7 +26,7 @@ test "an NC contact feeds its wire until its relay pulls in" {
 }
 
 test "a relay takes its time both ways, and ignores a pulse that's too short" {
-  var cabinet = Cabinet.new(plain_wires(3), [:sticky(1, 50ms), :slow(2, 30ms)])
+  var cabinet = Cabinet.new(plain_drawing(3), [:sticky(1, 50ms), :slow(2, 30ms)])
   start = Clock.monotonic()
   cabinet.switch_on([0, 1, 2], start)
   expect cabinet.sample(start + 9ms) == [false, false, false]
@@ -37,7 +37,7 @@ test "a relay takes its time both ways, and ignores a pulse that's too short" {
 }
 
 test "flicker spoils its share of the samples" {
-  var cabinet = Cabinet.new(plain_wires(1), [:flicker(0, 20)]), wrong = 0
+  var cabinet = Cabinet.new(plain_drawing(1), [:flicker(0, 20)]), wrong = 0
   for _ in 0..1000 {
     if cabinet.sample(Clock.monotonic())[0] { wrong += 1 }
   }
@@ -57,7 +57,7 @@ test "reads every kind of defect" {
     slow Q2 80
     sticky Q0 500
     """
-  expect parse_defects(text, plain_wires(3)) == [
+  expect parse_defects(text, plain_drawing(3)) == [
     :open(0),
     :swap(0, 1),
     :bridge(1, 2),
@@ -69,7 +69,7 @@ test "reads every kind of defect" {
 }
 
 fn refusal(text: Str) -> Text {
-  _ = parse_defects(text, plain_wires(3)) catch e { return "{e}" }
+  _ = parse_defects(text, plain_drawing(3)) catch e { return "{e}" }
   "accepted"
 }
 

@@ -1,5 +1,5 @@
 // Turns the evidence of a run into a verdict on each wire.
-import ./drawing { Contact, Wire }
+import ./drawing { Contact, Drawing }
 import ./scanner { Level }
 
 // What's known about an output.
@@ -29,26 +29,28 @@ pub table rest_level(contact: Contact) -> Level {
   :normally_closed => :on
 }
 
-// Each list has an item for each wire.
 pub data Findings {
-  wires: List<Wire>,
-  evidence: List<Evidence>,
-  at_rest: List<Level>,
+  drawing: Drawing,
+  evidence: List<Evidence>,    // for each output
+  at_rest: List<Level>,        // for each input
   erratic: Set<Size> = Set(),  // the inputs that were seen to move while their own output was off
 }
 
 pub fn Findings.verdicts(self) -> List<Verdict> {
-  claim result.size == @evidence.size
+  claim result.size == @drawing.wires.size
   claim every wire, verdict in result { verdict == @verdict(wire) }
 
-  List.filled_by(@evidence.size, wire => @verdict(wire))
+  List.filled_by(@drawing.wires.size, wire => @verdict(wire))
 }
+
+fn Findings.output_of(self, wire: Size) -> Size { @drawing.wires[wire].output }
+fn Findings.evidence_on(self, wire: Size) -> Evidence { @evidence[@output_of(wire)] }
 
 spec fn Findings.is_steady(self, input: Size) -> Bool { @at_rest.get(input) is some(:off | :on) }
 
 // The input rests at the level that this wire's contact should give it.
 spec fn Findings.is_upright(self, wire: Size, input: Size) -> Bool {
-  (@wires.get(wire)?.contact, @at_rest.get(input)) is (some(:normally_open), some(:off))
+  (@drawing.wires.get(wire)?.contact, @at_rest.get(input)) is (some(:normally_open), some(:off))
     | (some(:normally_closed), some(:on))
 }
 
@@ -68,9 +70,9 @@ spec fn Findings.shows(self, fault: Fault, wire: Size, inputs: [Size]) -> Bool {
     :strays(named) => named == inputs and goes_elsewhere and not @is_steady(wire)
     :bridged(named) => named == inputs and inputs.size >= 2
     :inverted(input) => inputs.has(input) and @is_steady(input) and not @is_upright(wire, input)
-    :shares_input(others) => inputs is [input]
-      and not others.is_empty()
-      and every other in others { other != wire and @has_reached(other, input) }
+    :shares_input(others) => inputs is [input] and not others.is_empty() and every other in others {
+      not @drawing.is_driven_by([other], wire) and @has_reached(other, input)
+    }
   }
 }
 
@@ -91,44 +93,49 @@ spec fn Findings.lists_all(self, faults: [Fault], wire: Size, inputs: [Size]) ->
     and every input in inputs {
       if @shows(:inverted(input), wire, inputs) {
         faults.has(:inverted(input))
-          or (input != wire and @has_reached(input, input) and not @is_upright(input, input))
+          or (input != wire
+            and @has_reached(@drawing.wires[input].output, input)
+            and not @is_upright(input, input))
       }
     }
 }
 
 pub fn Findings.verdict(self, wire: Size) -> Verdict {
   // A fault is only named once a retest has confirmed it.
-  claim if result is :faulty(faults) { @evidence[wire] is :confirmed(_) and not faults.is_empty() }
+  claim if result is :faulty(faults) {
+    @evidence_on(wire) is :confirmed(_) and not faults.is_empty()
+  }
 
   // Each fault is what that retest shows, and none rests on a flickering input.
-  claim if result is :faulty(faults) and @evidence[wire] is :confirmed(inputs) {
+  claim if result is :faulty(faults) and @evidence_on(wire) is :confirmed(inputs) {
     (every fault in faults { @shows(fault, wire, inputs) })
       and every input in inputs { @is_steady(input) }
   }
 
   // A steady answer that differs from the drawing is always a fault.
-  claim if @evidence[wire] is :confirmed(inputs)
+  claim if @evidence_on(wire) is :confirmed(inputs)
       and every input in inputs + [wire] { @is_steady(input) } {
     result is :faulty(_) or (inputs == [wire] and @is_upright(wire, wire))
   }
 
   // No fault that the retest shows by itself is left out.
-  claim if result is :faulty(faults) and @evidence[wire] is :confirmed(inputs) {
+  claim if result is :faulty(faults) and @evidence_on(wire) is :confirmed(inputs) {
     @lists_all(faults, wire, inputs)
   }
 
   // A cleared wire is good, unless its input has gone wrong.
-  claim if @evidence[wire] is :cleared and @is_upright(wire, wire) {
+  claim if @evidence_on(wire) is :cleared and @is_upright(wire, wire) {
     result is :good or @erratic.has(wire)
   }
 
   // A good wire's input rests at its drawn level, and has answered as drawn.
   claim if result is :good { @is_upright(wire, wire) and not @erratic.has(wire) }
   claim if result is :good {
-    @evidence[wire] is :cleared or (@evidence[wire] is :confirmed(inputs) and inputs == [wire])
+    @evidence_on(wire) is :cleared
+      or (@evidence_on(wire) is :confirmed(inputs) and inputs == [wire])
   }
 
-  match @evidence[wire] {
+  match @evidence_on(wire) {
     :over_limit => return :untested(:over_limit)
     :pending => return :untested(:unfinished)
     :inconsistent => return :untested(:inconsistent)
@@ -147,7 +154,7 @@ pub fn Findings.verdict(self, wire: Size) -> Verdict {
 }
 
 fn Findings.rests_as_drawn(self, wire: Size) -> Bool {
-  @at_rest[wire] == rest_level(@wires[wire].contact)
+  @at_rest[wire] == rest_level(@drawing.wires[wire].contact)
 }
 
 fn Findings.has_flickering(self, inputs: [Size]) -> Bool {
@@ -176,7 +183,7 @@ fn Findings.faults(self, wire: Size, inputs: [Size]) -> List<Fault> {
 
   if inputs.size > 1 { faults.push(:bridged(copy inputs)) }
   if inputs is [input] {
-    others = @outputs_reaching(input).filter(output => output != wire)
+    others = @outputs_reaching(input).filter(output => output != @output_of(wire))
     if not others.is_empty() { faults.push(:shares_input(others)) }
   }
 
@@ -184,7 +191,7 @@ fn Findings.faults(self, wire: Size, inputs: [Size]) -> List<Fault> {
   for at, input in inputs {
     invariant if faults.is_empty() and inputs[..at].has(wire) { @is_upright(wire, wire) }
 
-    if @at_rest[input] == rest_level(@wires[wire].contact) { continue }
+    if @at_rest[input] == rest_level(@drawing.wires[wire].contact) { continue }
     if input == wire or not reaches_own or not @finds_own_input_inverted(input) {
       faults.push(:inverted(input))
     }
@@ -194,7 +201,7 @@ fn Findings.faults(self, wire: Size, inputs: [Size]) -> List<Fault> {
 }
 
 fn Findings.finds_own_input_inverted(self, wire: Size) -> Bool {
-  @outputs_reaching(wire).has(wire) and not @rests_as_drawn(wire)
+  @evidence_on(wire) is :confirmed(inputs) and inputs.has(wire) and not @rests_as_drawn(wire)
 }
 
 fn Findings.outputs_reaching(self, input: Size) -> List<Size> {
@@ -210,28 +217,29 @@ fn Findings.outputs_reaching(self, input: Size) -> List<Size> {
 
 // The next output to retest alone, if any.
 pub fn Findings.next_suspect(self) -> Size? {
-  for wire, evidence in @evidence {
-    needs_retest = match evidence {
+  for wire in 0..@drawing.wires.size {
+    needs_retest = match @evidence_on(wire) {
       :pending => true
       :cleared => not @rests_as_drawn(wire)
       :confirmed(inputs) => @has_flickering(inputs)
       :over_limit | :inconsistent => false
     }
 
-    if needs_retest { return wire }
+    if needs_retest { return @output_of(wire) }
   }
 
   none
 }
 
-// A relay that was too slow for the rounds may move an input that they cleared. That input's wire
+// A relay that was too slow for the rounds may move an input that they cleared. That input's output
 // then becomes a suspect too.
-pub fn Findings.add_retest(edit self, wire: Size, take evidence: Evidence) {
+pub fn Findings.add_retest(edit self, output: Size, take evidence: Evidence) {
   if evidence is :confirmed(inputs) {
     for input in inputs {
-      if @evidence[input] is :cleared { @evidence[input] = :pending }
+      own = @output_of(input)
+      if @evidence[own] is :cleared { @evidence[own] = :pending }
     }
   }
 
-  @evidence[wire] = evidence
+  @evidence[output] = evidence
 }

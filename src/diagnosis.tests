@@ -1,9 +1,9 @@
-import ./samples { plain_wires, wires_with }
+import ./samples { drawing_with, plain_drawing }
 
 // Without `contacts`, every wire is NO.
 fn verdicts(evidence: [Evidence], at_rest: [Level], contacts: Str = "") -> List<Verdict> {
-  wires = if contacts.is_empty() { plain_wires(at_rest.size) } else { wires_with(contacts) }
-  Findings { wires, evidence: copy evidence, at_rest: copy at_rest }.verdicts()
+  drawing = if contacts.is_empty() { plain_drawing(at_rest.size) } else { drawing_with(contacts) }
+  Findings { drawing, evidence: copy evidence, at_rest: copy at_rest }.verdicts()
 }
 
 test "names each kind of fault" {
@@ -54,7 +54,7 @@ test "a flickering input is no evidence of a fault" {
 
 test "a retest that moves a cleared input makes its wire a suspect" {
   var findings = Findings {
-    wires: plain_wires(2),
+    drawing: plain_drawing(2),
     evidence: [:cleared, :pending],
     at_rest: [:off, :off],
   }

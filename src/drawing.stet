@@ -1,5 +1,5 @@
-// The drawing, which says how the cabinet should be wired. The other modules name a wire, its
-// output and its input by the wire's position in the drawing.
+// The drawing, which says how the cabinet should be wired. The other modules name an output by its
+// position among the outputs, and a wire and its input by the wire's position among the wires.
 import csv
 
 pub type Milliamps = Int where it >= 0, "can't be negative"
@@ -15,13 +15,34 @@ pub fn Contact.from_label(word: Str) -> Contact? {
   Contact.all.first_where(contact => word.equals_no_case_ascii(contact.label))
 }
 
-pub data Wire {
-  output: Text,
-  input: Text,
+pub data Output {
+  name: Text,
   current: Milliamps,
   settle: Duration,               // how long its relay may take to pull in or to drop out
-  never_with: Set<Size> = Set(),  // as declared, so the other wire needn't name this one
-  contact: Contact = :normally_open,
+  never_with: Set<Size> = Set(),  // as declared, so the other output needn't name this one
+}
+
+pub data Wire { output: Size, input: Text, contact: Contact = :normally_open }
+
+// The wires are in the order of their rows, and the outputs in that of their first rows.
+pub data Drawing { outputs: List<Output>, wires: List<Wire> }
+  where every wire in wires { wire.output < outputs.size }
+
+// The input is drawn to answer one of these outputs.
+pub spec fn Drawing.is_driven_by(self, outputs: [Size], input: Size) -> Bool {
+  input < @wires.size and outputs.has(@wires[input].output)
+}
+
+pub fn Drawing.inputs_of(self, outputs: [Size]) -> Set<Size> {
+  claim every input: Size { result.has(input) == @is_driven_by(outputs, input) }
+
+  wanted = Set.of(outputs)
+  var inputs = Set<Size>()
+  for input, wire in @wires {
+    if wanted.has(wire.output) { inputs.add(input) }
+  }
+
+  inputs
 }
 
 // A mistake on a line of one of the user's files.
@@ -58,15 +79,17 @@ fn read_rows(text: Str) -> List<(Int, Row)> {
   rows
 }
 
-pub fn parse(text: Str) -> List<Wire> {
+pub fn parse(text: Str) -> Drawing {
   rows = read_rows(text)
   if rows.is_empty() {
     fail Mistake { line: 1, problem: "the drawing has no wires" }
   }
 
-  var outputs = Map<Text, Size>(), inputs = Set<Text>()
-  for wire, (line, row) in rows {
-    if outputs.has(row.output) {
+  var outputs = List<Output>(), wires = List<Wire>()
+  var positions = Map<Text, Size>(), inputs = Set<Text>()
+  for (line, row) in rows {
+    contact = row.parse_contact(line)
+    if positions.has(row.output) {
       fail Mistake { line, problem: "output {row.output} is drawn twice" }
     }
 
@@ -74,31 +97,34 @@ pub fn parse(text: Str) -> List<Wire> {
       fail Mistake { line, problem: "input {row.input} is drawn twice" }
     }
 
-    outputs[row.output] = wire
+    positions[row.output] = outputs.size
+    wires.push(Wire { output: outputs.size, input: row.input, contact })
+    outputs.push(row.to_output())
   }
 
-  rows.map(((line, row)) => row.wire(line, outputs))
+  for wire, (line, row) in rows {
+    outputs[wires[wire].output].never_with.add_all(row.parse_never_with(line, positions))
+  }
+
+  Drawing { outputs, wires }
 }
 
-fn Row.wire(self, line: Int, outputs: Map<Text, Size>) -> Wire {
+fn Row.to_output(self) -> Output {
+  Output { name: @output, current: @current_ma, settle: Duration.from_ms(@settle_ms) }
+}
+
+fn Row.parse_never_with(self, line: Int, positions: Map<Text, Size>) -> Set<Size> {
   var never_with = Set<Size>()
   for name in @never_with.words() {
     if name == @output {
       fail Mistake { line, problem: "{name} is incompatible with itself" }
     }
 
-    other = outputs.get(name) else fail Mistake { line, problem: "there's no output {name}" }
+    other = positions.get(name) else fail Mistake { line, problem: "there's no output {name}" }
     never_with.add(other)
   }
 
-  Wire {
-    output: @output,
-    input: @input,
-    current: @current_ma,
-    settle: Duration.from_ms(@settle_ms),
-    never_with,
-    contact: @parse_contact(line),
-  }
+  never_with
 }
 
 fn Row.parse_contact(self, line: Int) -> Contact {

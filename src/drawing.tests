@@ -6,10 +6,12 @@ fn refusal(text: Str) -> Text {
 }
 
 test "reads each wire, with incompatible outputs from any line" {
-  expect parse(heading + "Q0, I0 ,120,15,Q2 Q1\r\n\nQ1,I1,0,0,\nQ2,I2,5,80,Q1") == [
-    Wire { output: "Q0", input: "I0", current: 120, settle: 15ms, never_with: Set.of([1, 2]) },
-    Wire { output: "Q1", input: "I1", current: 0, settle: 0ms },
-    Wire { output: "Q2", input: "I2", current: 5, settle: 80ms, never_with: Set.of([1]) },
+  parsed = parse(heading + "Q0, I0 ,120,15,Q2 Q1\r\n\nQ1,I1,0,0,\nQ2,I2,5,80,Q1")
+  expect parsed.wires == List.filled_by(3, n => Wire { output: n, input: "I{n}" })
+  expect parsed.outputs == [
+    Output { name: "Q0", current: 120, settle: 15ms, never_with: Set.of([1, 2]) },
+    Output { name: "Q1", current: 0, settle: 0ms },
+    Output { name: "Q2", current: 5, settle: 80ms, never_with: Set.of([1]) },
   ]
 }
 
@@ -39,7 +41,8 @@ const contact_heading = "output,input,current_ma,settle_ms,never_with,contact\n"
 
 test "a contact is NO or NC in any letter case, and NO if it's blank" {
   rows = "Q0,I0,1,1,,NO\nQ1,I1,1,1,, nC \nQ2,I2,1,1,,\nQ3,I3,1,1,, \nQ4,I4,1,1,,no"
-  expect parse(contact_heading + rows).map(wire => wire.contact.label).join(" ") == "NO NC NO NO NO"
+  expect parse(contact_heading + rows).wires.map(wire => wire.contact.label).join(" ")
+    == "NO NC NO NO NO"
   expect refusal(contact_heading + "Q0,I0,1,1,,{each("N", "N C", "NO NC", "closed")}")
     == "line 2: the contact of output Q0 has to be NO or NC"
 }

@@ -5,7 +5,7 @@ import system
 import tasks
 import unix { SignalKind }
 import ./cabinet { Cabinet, Defect }
-import ./drawing { Milliamps, Wire }
+import ./drawing { Drawing, Milliamps }
 import ./report
 import ./rig { Rig, SimulatedRig }
 import ./worker { Job, Outcome }
@@ -40,14 +40,14 @@ fn read_file(file: cli.File) -> Text {
   io.read_text(file.path()) catch e { fail Failure { exit: :bad_input, message: e.unquoted() } }
 }
 
-fn read_drawing(file: cli.File) -> List<Wire> {
+fn read_drawing(file: cli.File) -> Drawing {
   text = read_file(file)
   drawing.parse(text) catch e { fail Failure { exit: :bad_input, message: "{file}: {e}" } }
 }
 
-fn read_defects(file: cli.File, wires: [Wire]) -> List<Defect> {
+fn read_defects(file: cli.File, drawn: Drawing) -> List<Defect> {
   text = read_file(file)
-  cabinet.parse_defects(text, wires) catch e {
+  cabinet.parse_defects(text, drawn) catch e {
     fail Failure { exit: :bad_input, message: "{file}: {e}" }
   }
 }
@@ -84,8 +84,8 @@ fn run(options: Options) -> Exit {
   // The worker keeps to the user's own drawing and limit.
   claim before worker.run(given) {
     given.limit == options.limit
-      and last read_drawing returned wires
-      and identical(wires, given.wires)
+      and last read_drawing returned drawn
+      and identical(drawn, given.drawing)
   }
 
   // The report and the exit code are those of the worker's own outcome.
@@ -97,15 +97,18 @@ fn run(options: Options) -> Exit {
     any print_report returned exit { exit == result }
   }
 
-  job = Job { wires: read_drawing(options.drawing), limit: options.limit, grace: options.grace }
-  defects = if options.defects is some(file) { read_defects(file, job.wires) } else { [] }
-  var rig = SimulatedRig { cabinet: Cabinet.new(job.wires, defects) }
+  job = Job { drawing: read_drawing(options.drawing), limit: options.limit, grace: options.grace }
+  defects = if options.defects is some(file) { read_defects(file, job.drawing) } else { [] }
+  var rig = SimulatedRig { cabinet: Cabinet.new(job.drawing, defects) }
 
   // All signals stay caught until the report is out, so that a second one can't lose it.
   (exit, stop) = sockets.receive_signals(other_signals, others => {
     sockets.until_signal(stop_signals, 5s, () => {
       outcome = with Rig = edit rig { run_until_signal(job, others) }
-      if options.trace { io.print_error(report.render_trace(job.wires, rig.received)) }
+      if options.trace {
+        io.print_error(report.render_trace(job.drawing, rig.received))
+      }
+
       tasks.uncanceled(forever, () => print_report(job, outcome))
     })
   })
@@ -116,8 +119,9 @@ fn run(options: Options) -> Exit {
 
 fn print_report(job: Job, outcome: Outcome) -> Exit {
   claim if succeeds {
-    (result.code == 0)
-      == every wire in 0..outcome.findings.evidence.size { outcome.findings.verdict(wire) is :good }
+    (result.code == 0) == every wire in 0..outcome.findings.drawing.wires.size {
+      outcome.findings.verdict(wire) is :good
+    }
   }
 
   io.write_stdout(report.render(job, outcome)) catch e {

@@ -6,7 +6,7 @@
 //
 // Every pattern then has the same number of rounds, so none is contained in another. That's why
 // bridged outputs, whose patterns add up, can never imitate a single one.
-import ./drawing { Milliamps, Wire }
+import ./drawing { Milliamps, Output }
 import ./safety { can_join, can_switch, is_safe }
 
 // A flickering input can follow a pattern of a round or two by chance, so a short plan is repeated.
@@ -39,31 +39,33 @@ spec fn are_together(groups: [List<Size>], one: Size, other: Size) -> Bool {
   any group in groups { group.has(one) and group.has(other) }
 }
 
-fn switchable(wires: [Wire], limit: Milliamps) -> List<Size> {
+fn switchable(drawn: [Output], limit: Milliamps) -> List<Size> {
   claim every output: Size {
     result.count_of(output)
-      == if output < wires.size and wires[output].current <= limit { 1 } else { 0 }
+      == if output < drawn.size and drawn[output].current <= limit { 1 } else { 0 }
   }
 
   var outputs = List<Size>()
-  for output, wire in wires {
-    if can_switch(wire, limit) { outputs.push(output) }
+  for output in 0..drawn.size {
+    if can_switch(drawn[output], limit) { outputs.push(output) }
   }
 
   outputs
 }
 
 // An output that's over the limit by itself is in no round.
-pub fn plan(wires: [Wire], limit: Milliamps) -> List<Round> {
-  claim every round in result { is_safe(wires, limit, round) }
-  claim every output, wire in wires { wire.current > limit or has_own_pattern(result, output) }
+pub fn plan(drawn: [Output], limit: Milliamps) -> List<Round> {
+  claim every round in result { is_safe(drawn, limit, round) }
+  claim every output in 0..drawn.size {
+    drawn[output].current > limit or has_own_pattern(result, output)
+  }
 
-  outputs = switchable(wires, limit)
+  outputs = switchable(drawn, limit)
 
   // More passes of a few large rounds suit a generous limit, and fewer suit a tight one.
-  var best = plan_in_base(wires, limit, outputs, base_for(outputs.size, max_passes))
+  var best = plan_in_base(drawn, limit, outputs, base_for(outputs.size, max_passes))
   for passes in 1..max_passes {
-    rounds = plan_in_base(wires, limit, outputs, base_for(outputs.size, passes))
+    rounds = plan_in_base(drawn, limit, outputs, base_for(outputs.size, passes))
     if rounds.size < best.size { best = rounds }
   }
 
@@ -73,9 +75,9 @@ pub fn plan(wires: [Wire], limit: Milliamps) -> List<Round> {
 
 // A mix of bridged outputs is on whenever any of them is. Some round tells it from any other
 // output.
-pub proof fn no_mix_imitates(wires: [Wire], limit: Milliamps, output: Size, mix: [Size]) {
-  require output < wires.size and wires[output].current <= limit and not mix.has(output)
-  claim if plan(wires, limit) returns rounds {
+pub proof fn no_mix_imitates(drawn: [Output], limit: Milliamps, output: Size, mix: [Size]) {
+  require output < drawn.size and drawn[output].current <= limit and not mix.has(output)
+  claim if plan(drawn, limit) returns rounds {
     any round in rounds { round.has(output) != mix.any(other => round.has(other)) }
   }
 }
@@ -87,9 +89,9 @@ fn base_for(count: Size, digits: Int) -> Int {
   base
 }
 
-fn plan_in_base(wires: [Wire], limit: Milliamps, outputs: [Size], base: Int) -> List<Round> {
+fn plan_in_base(drawn: [Output], limit: Milliamps, outputs: [Size], base: Int) -> List<Round> {
   proved require every output: Size { outputs.count_of(output) <= 1 }
-  claim every round in result { is_safe(wires, limit, round) }
+  claim every round in result { is_safe(drawn, limit, round) }
   claim every output in outputs { has_own_pattern(result, output) }
 
   var rounds = List<Round>(), families: List<List<Size>> = [copy outputs]
@@ -102,7 +104,7 @@ fn plan_in_base(wires: [Wire], limit: Milliamps, outputs: [Size], base: Int) -> 
       }
     }
 
-    (pass, smaller) = plan_pass(wires, limit, families, base)
+    (pass, smaller) = plan_pass(drawn, limit, families, base)
     prove every round in pass {
       every output in round { times_in(pass, output) > 0 and outputs.has(output) }
     }
@@ -119,13 +121,13 @@ fn plan_in_base(wires: [Wire], limit: Milliamps, outputs: [Size], base: Int) -> 
 
 // Returns the rounds of one pass, and the families that still look alike after it.
 fn plan_pass(
-  wires: [Wire],
+  drawn: [Output],
   limit: Milliamps,
   families: [List<Size>],
   base: Int,
 ) -> (List<Round>, List<List<Size>>) {
   proved require every output: Size { times_in(families, output) <= 1 }
-  claim every round in result.0 { is_safe(wires, limit, round) }
+  claim every round in result.0 { is_safe(drawn, limit, round) }
   claim every output: Size { times_in(result.0, output) == times_in(families, output) }
   claim every output: Size { times_in(result.1, output) == times_in(families, output) }
   claim every one: Size, other: Size {
@@ -144,7 +146,7 @@ fn plan_pass(
     }
 
     proof families_are_apart(families, at)
-    smaller.append(deal(wires, limit, lookalikes, lookalikes.size.ceil_div(base), edit pass))
+    smaller.append(deal(drawn, limit, lookalikes, lookalikes.size.ceil_div(base), edit pass))
   }
 
   (pass, smaller)
@@ -162,14 +164,14 @@ proof fn families_are_apart(families: [List<Size>], at: Size) {
 // Puts each lookalike in the first round of the pass that can take it, with at most `share` of them
 // in any round. Returns the sets that still look alike.
 fn deal(
-  wires: [Wire],
+  drawn: [Output],
   limit: Milliamps,
   lookalikes: [Size],
   share: Int,
   edit pass: List<Round>,
 ) -> List<List<Size>> {
-  proved require every round in pass { is_safe(wires, limit, round) }
-  claim every round in pass { is_safe(wires, limit, round) }
+  proved require every round in pass { is_safe(drawn, limit, round) }
+  claim every round in pass { is_safe(drawn, limit, round) }
   claim every output: Size {
     times_in(pass, output) == times_in(old pass, output) + lookalikes.count_of(output)
   }
@@ -205,12 +207,12 @@ fn deal(
 
     var at = 0
     while at < pass.size
-        and not (dealt[at].size < share and can_join(wires, limit, pass[at], output)) {
+        and not (dealt[at].size < share and can_join(drawn, limit, pass[at], output)) {
       at += 1
     }
 
     if at == pass.size {
-      if not can_switch(wires[output], limit) { panic("only outputs within the limit are dealt") }
+      if not can_switch(drawn[output], limit) { panic("only outputs within the limit are dealt") }
       pass.push([output])
       dealt.push([output])
     } else {

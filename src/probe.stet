@@ -1,6 +1,6 @@
 // Pulses outputs, and finds which inputs answer.
 import tasks
-import ./drawing { Milliamps, Wire }
+import ./drawing { Drawing, Milliamps }
 import ./rig { Rig }
 import ./safety { can_overlap }
 import ./scanner { Interrupted, Level }
@@ -24,7 +24,7 @@ pub data Stuck { inputs: List<Size> }
 data Unseen { outputs: List<Size>, until: MonotonicTime }
 
 pub type Probe {
-  wires: List<Wire>,
+  pub readonly drawing: Drawing,
   limit: Milliamps,
 
   // Each input's level with every output off. An input that's ever found flickering is marked so
@@ -37,8 +37,8 @@ pub type Probe {
   unseen: List<Unseen> = [],  // oldest first
 }
 
-pub fn Probe.new(wires: [Wire], limit: Milliamps) -> Probe {
-  Probe { wires: copy wires, limit, at_rest: List.filled(wires.size, Level.off) }
+pub fn Probe.new(drawing: Drawing, limit: Milliamps) -> Probe {
+  Probe { drawing, limit, at_rest: List.filled(drawing.wires.size, Level.off) }
 }
 
 // This has to come before the first pulse.
@@ -71,7 +71,7 @@ pub fn Probe.pulse(edit self, outputs: [Size], settle: Duration) -> List<Size> {
 
   claim @erratic.has_all(old @erratic)
   claim if succeeds {
-    every input in result { outputs.has(input) or @erratic.has(input) }
+    every input in result { @drawing.is_driven_by(outputs, input) or @erratic.has(input) }
   }
 
   @make_room_for(outputs)
@@ -80,7 +80,7 @@ pub fn Probe.pulse(edit self, outputs: [Size], settle: Duration) -> List<Size> {
   wait(settle)
   answers = @read_answers()
   Rig.switch_all_off()
-  @erratic.add_all(Set.of(answers).difference(Set.of(outputs)))
+  @erratic.add_all(Set.of(answers).difference(@drawing.inputs_of(outputs)))
 
   // A relay may have needed all this time to pull in, so it gets as long to drop out.
   wait(Clock.monotonic() - start)
@@ -109,7 +109,12 @@ fn Probe.read_answers(edit self) -> List<Size> {
 fn Probe.make_room_for(edit self, outputs: [Size]) {
   now = Clock.monotonic()
   @unseen.retain(pulse => pulse.until > now)
-  while not can_overlap(@wires, @limit, outputs, @unseen.flat_map(pulse => pulse.outputs)) {
+  while not can_overlap(
+    @drawing.outputs,
+    @limit,
+    outputs,
+    @unseen.flat_map(pulse => pulse.outputs),
+  ) {
     wait(@unseen.remove(0).until - Clock.monotonic())
   }
 }
@@ -118,7 +123,11 @@ fn Probe.make_room_for(edit self, outputs: [Size]) {
 // on every relay, since the wires may be swapped.
 fn Probe.has_seen_release(self, outputs: [Size], answers: [Size]) -> Bool {
   steady = Set.of(answers.filter(input => @at_rest[input] != :flickering))
-  if outputs.size == 1 { not steady.is_empty() } else { steady.has_all(Set.of(outputs)) }
+  if outputs.size == 1 {
+    not steady.is_empty()
+  } else {
+    steady.has_all(@drawing.inputs_of(outputs))
+  }
 }
 
 // Waits until each input that has moved is seen back at rest. Flicker doesn't show that a relay has

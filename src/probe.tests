@@ -1,20 +1,20 @@
 import sim
 import ./cabinet { Cabinet, Defect }
 import ./rig { SimulatedRig }
-import ./samples { plain_wires }
+import ./samples { plain_drawing }
 import ./scanner { History, Scans }
 
 // Pulses the first and then the second of three outputs, and returns the answers to each.
 fn answers(defects: [Defect]) -> List<List<Size>> {
   sim.set_max_delay(0ms)
-  cabinet = Cabinet.new(plain_wires(3), defects)
+  cabinet = Cabinet.new(plain_drawing(3), defects)
   with Rig = SimulatedRig { cabinet }, Scans = History.new(3) {
     tasks.cancel_when(() => pulse_in_turn(), () => scanner.keep_scanning())
   }
 }
 
 fn pulse_in_turn() -> List<List<Size>> {
-  var probe = Probe.new(plain_wires(3), 300)
+  var probe = Probe.new(plain_drawing(3), 300)
   probe.read_rest(10ms)
   first = probe.pulse([0], 10ms)
   [first, probe.pulse([1], 10ms)]
@@ -52,7 +52,7 @@ test "an input that's misread at rest isn't taken for a stuck relay" {
   with Rig = NoisyRig { misread_samples: each(16, 32) }, Scans = History.new(1) {
     at_rest = tasks.cancel_when(
       () => {
-        var probe = Probe.new(plain_wires(1), 100)
+        var probe = Probe.new(plain_drawing(1), 100)
         probe.read_rest(0ms)
         expect probe.pulse([0], 10ms).is_empty()
         probe.at_rest

@@ -1,7 +1,7 @@
 // The repair list and the rig's trace, in the names that the drawing uses.
 import unicode
 import ./diagnosis { Fault, Reason, Verdict }
-import ./drawing { Wire }
+import ./drawing { Drawing, Wire }
 import ./rig { Received }
 import ./worker { Job, Outcome }
 
@@ -9,20 +9,20 @@ pub fn render(job: Job, outcome: Outcome) -> Text {
   verdicts = outcome.findings.verdicts()
   var repairs = List<List<Text>>(), untested = List<List<Text>>()
   for at, verdict in verdicts {
-    wire = job.wires[at]
-    drawn = "{wire.output} -> {wire.input}"
+    wire = job.drawing.wires[at]
+    drawn = "{job.drawing.outputs[wire.output].name} -> {wire.input}"
     match verdict {
       :good => {}
       :faulty(faults) => for fault in faults {
-        repairs.push([kind(fault), drawn, describe(fault, at, job.wires)])
+        repairs.push([kind(fault), drawn, describe(fault, at, job.drawing)])
       }
-      :untested(reason) => untested.push([drawn, explain(reason, wire, job.limit)])
+      :untested(reason) => untested.push([drawn, explain(reason, wire, job)])
     }
   }
 
   section("Repairs", repairs)
     + section("Untested", untested)
-    + ending_line(job.wires, outcome.ending)
+    + ending_line(job.drawing, outcome.ending)
     + summary(verdicts)
 }
 
@@ -40,41 +40,43 @@ table kind(fault: Fault) -> Str {
   :inverted(_)                    => "inverted"
 }
 
-fn describe(fault: Fault, wire: Size, wires: [Wire]) -> Text {
+fn describe(fault: Fault, wire: Size, drawing: Drawing) -> Text {
   match fault {
     :open => "no input answers"
     :open_or_swapped => "no steady input answers"
-    :stuck_on => "{wires[wire].input} stays on"
-    :swapped(inputs) => "reaches {input_names(wires, inputs)} instead"
-    :bridged(inputs) => "reaches {input_names(wires, inputs)} together"
-    :shares_input(outputs) => "shares an input with {output_names(wires, outputs)}"
-    :strays(inputs) => "reaches {input_names(wires, inputs)}, and {wires[wire].input} flickers"
-    :inverted(input) => match wires[wire].contact {
-      :normally_open => "{wires[input].input} is on at rest, and goes off"
-      :normally_closed => "{wires[input].input} is off at rest, and goes on"
+    :stuck_on => "{drawing.wires[wire].input} stays on"
+    :swapped(inputs) => "reaches {input_names(drawing, inputs)} instead"
+    :bridged(inputs) => "reaches {input_names(drawing, inputs)} together"
+    :shares_input(outputs) => "shares an input with {output_names(drawing, outputs)}"
+    :strays(inputs) =>
+      "reaches {input_names(drawing, inputs)}, and {drawing.wires[wire].input} flickers"
+    :inverted(input) => match drawing.wires[wire].contact {
+      :normally_open => "{drawing.wires[input].input} is on at rest, and goes off"
+      :normally_closed => "{drawing.wires[input].input} is off at rest, and goes on"
     }
   }
 }
 
-fn explain(reason: Reason, wire: Wire, limit: Int) -> Text {
+fn explain(reason: Reason, wire: Wire, job: Job) -> Text {
+  output = job.drawing.outputs[wire.output]
   match reason {
-    :over_limit => "needs {wire.current} mA, and the limit is {limit} mA"
+    :over_limit => "needs {output.current} mA, and the limit is {job.limit} mA"
     :flickering => "{wire.input} flickers too much to read"
     :erratic => match wire.contact {
-      :normally_open => "{wire.input} was also on while {wire.output} was off"
-      :normally_closed => "{wire.input} was also off while {wire.output} was off"
+      :normally_open => "{wire.input} was also on while {output.name} was off"
+      :normally_closed => "{wire.input} was also off while {output.name} was off"
     }
     :inconsistent => "its answer changed at every retest"
     :unfinished => "the run ended first"
   }
 }
 
-fn ending_line(wires: [Wire], ending: worker.Ending) -> Text {
+fn ending_line(drawing: Drawing, ending: worker.Ending) -> Text {
   match ending {
     :finished => ""
     :interrupted => "Interrupted.\n"
     :stuck(inputs) =>
-      "Stopped: {input_names(wires, inputs)} didn't return to rest, so a relay may be stuck on.\n"
+      "Stopped: {input_names(drawing, inputs)} didn't return to rest, so a relay may be stuck on.\n"
   }
 }
 
@@ -86,11 +88,11 @@ fn summary(verdicts: [Verdict]) -> Text {
 }
 
 // A line for each command, with the time since the first.
-pub fn render_trace(wires: [Wire], received: [Received]) -> Text {
+pub fn render_trace(drawing: Drawing, received: [Received]) -> Text {
   lines = received.map(entry => {
     ms = (entry.at - received[0].at).ms()
     match entry.command {
-      :on(outputs) => "{ms} ms: on {output_names(wires, outputs)}"
+      :on(outputs) => "{ms} ms: on {output_names(drawing, outputs)}"
       :all_off => "{ms} ms: all off"
     }
   })
@@ -98,10 +100,10 @@ pub fn render_trace(wires: [Wire], received: [Received]) -> Text {
   lines.join("\n")
 }
 
-fn output_names(wires: [Wire], outputs: [Size]) -> Text {
-  outputs.map(output => wires[output].output).join(", ")
+fn output_names(drawing: Drawing, outputs: [Size]) -> Text {
+  outputs.map(output => drawing.outputs[output].name).join(", ")
 }
 
-fn input_names(wires: [Wire], inputs: [Size]) -> Text {
-  inputs.map(input => wires[input].input).join(", ")
+fn input_names(drawing: Drawing, inputs: [Size]) -> Text {
+  inputs.map(input => drawing.wires[input].input).join(", ")
 }

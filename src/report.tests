@@ -1,15 +1,18 @@
 import ./diagnosis { Evidence, Findings }
-import ./samples { plain_wires, wires_with }
+import ./samples { drawing_with, plain_drawing }
 import ./scanner { Level }
 
 fn report_of(wires: [(Evidence, Level)], ending: worker.Ending = :finished) -> Text {
   findings = Findings {
-    wires: plain_wires(wires.size),
+    drawing: plain_drawing(wires.size),
     evidence: wires.map(wire => wire.0),
     at_rest: wires.map(wire => wire.1),
   }
 
-  render(Job { wires: plain_wires(wires.size), limit: 50, grace: 0s }, Outcome { findings, ending })
+  render(
+    Job { drawing: plain_drawing(wires.size), limit: 50, grace: 0s },
+    Outcome { findings, ending },
+  )
 }
 
 test "lists each repair" {
@@ -63,16 +66,16 @@ test "says why each wire is untested, and why the run stopped" {
 
 test "says when an input moved without its output" {
   (contact, rest, moved): (Str, Level, Str) = each(("NO", :off, "on"), ("NC", :on, "off"))
-  wires = wires_with(contact)
-  findings = Findings { wires, evidence: [:cleared], at_rest: [rest], erratic: Set.of([0]) }
-  expect render(Job { wires, limit: 100, grace: 0s }, Outcome { findings, ending: :finished })
+  drawing = drawing_with(contact)
+  findings = Findings { drawing, evidence: [:cleared], at_rest: [rest], erratic: Set.of([0]) }
+  expect render(Job { drawing, limit: 100, grace: 0s }, Outcome { findings, ending: :finished })
     .starts_with("Untested\nQ0 -> I0  I0 was also {moved} while Q0 was off\n")
 }
 
 test "says which way an NC wire's inverted input moves" {
-  wires = wires_with("NC")
-  findings = Findings { wires, evidence: [:confirmed([0])], at_rest: [:off] }
-  expect render(Job { wires, limit: 100, grace: 0s }, Outcome { findings, ending: :finished })
+  drawing = drawing_with("NC")
+  findings = Findings { drawing, evidence: [:confirmed([0])], at_rest: [:off] }
+  expect render(Job { drawing, limit: 100, grace: 0s }, Outcome { findings, ending: :finished })
     .starts_with("Repairs\ninverted  Q0 -> I0  I0 is off at rest, and goes on\n")
 }
 
@@ -82,5 +85,5 @@ test "the trace gives each command and its time" {
     Received { at: start, command: :all_off },
     Received { at: start + 25ms, command: :on([0, 2]) },
   ]
-  expect render_trace(plain_wires(3), received) == "0 ms: all off\n25 ms: on Q0, Q2"
+  expect render_trace(plain_drawing(3), received) == "0 ms: all off\n25 ms: on Q0, Q2"
 }

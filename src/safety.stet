@@ -1,40 +1,40 @@
 // Which outputs may be on together.
-import ./drawing { Milliamps, Wire }
+import ./drawing { Milliamps, Output }
 
-pub spec fn total_current(wires: [Wire], outputs: [Size]) -> Int {
-  outputs.sum(output => wires.get(output)?.current else 0)
+pub spec fn total_current(drawn: [Output], outputs: [Size]) -> Int {
+  outputs.sum(output => drawn.get(output)?.current else 0)
 }
 
 // The two safety rules, as the spec gives them.
-pub spec fn is_safe(wires: [Wire], limit: Int, outputs: [Size]) -> Bool {
-  total_current(wires, outputs) <= limit and every one in outputs {
-    one < wires.size
-      and every other in outputs { one == other or not wires[one].never_with.has(other) }
+pub spec fn is_safe(drawn: [Output], limit: Int, outputs: [Size]) -> Bool {
+  total_current(drawn, outputs) <= limit and every one in outputs {
+    one < drawn.size
+      and every other in outputs { one == other or not drawn[one].never_with.has(other) }
   }
 }
 
-pub fn can_switch(wire: Wire, limit: Milliamps) -> Bool { wire.current <= limit }
+pub fn can_switch(output: Output, limit: Milliamps) -> Bool { output.current <= limit }
 
-pub fn can_join(wires: [Wire], limit: Milliamps, group: [Size], output: Size) -> Bool {
-  claim if result and is_safe(wires, limit, group) { is_safe(wires, limit, group + [output]) }
+pub fn can_join(drawn: [Output], limit: Milliamps, group: [Size], output: Size) -> Bool {
+  claim if result and is_safe(drawn, limit, group) { is_safe(drawn, limit, group + [output]) }
 
   // Counting down from the limit can't overflow, however large the currents are.
-  var spare = limit - wires[output].current
+  var spare = limit - drawn[output].current
   for member in group {
     if spare < 0 { return false }
-    if wires[member].never_with.has(output) or wires[output].never_with.has(member) { return false }
-    spare -= wires[member].current
+    if drawn[member].never_with.has(output) or drawn[output].never_with.has(member) { return false }
+    spare -= drawn[member].current
   }
 
   spare >= 0
 }
 
 // Whether `others` may be on along with `group`. An output that's in both counts once.
-pub fn can_overlap(wires: [Wire], limit: Milliamps, group: [Size], others: [Size]) -> Bool {
+pub fn can_overlap(drawn: [Output], limit: Milliamps, group: [Size], others: [Size]) -> Bool {
   var together = copy group
   for output in others {
     if together.has(output) { continue }
-    if not can_join(wires, limit, together, output) { return false }
+    if not can_join(drawn, limit, together, output) { return false }
     together.push(output)
   }
 

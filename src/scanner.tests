@@ -1,12 +1,12 @@
 import sim
 import ./cabinet { Cabinet, Defect }
 import ./rig { SimulatedRig }
-import ./samples { plain_wires }
+import ./samples { plain_drawing }
 
 // Switches on the first two of three outputs, and reads the inputs after their drawn time.
 fn reading(defects: [Defect]) -> List<Level> {
   sim.set_max_delay(0ms)
-  with Rig = SimulatedRig { cabinet: Cabinet.new(plain_wires(3), defects) },
+  with Rig = SimulatedRig { cabinet: Cabinet.new(plain_drawing(3), defects) },
       Scans = History.new(3) {
     tasks.cancel_when(
       () => {

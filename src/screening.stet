@@ -1,4 +1,5 @@
 // Compares what the inputs did in the rounds with the patterns that the drawing predicts.
+import ./drawing { Drawing }
 import ./patterns { Round, has_own_pattern }
 
 // The input moved in each round that switched the output, and in no other.
@@ -13,43 +14,52 @@ pub spec fn ignores(rounds: [Round], answers: [List<Size>], output: Size, input:
     and any at, round in rounds { round.has(output) and not answers[at].has(input) }
 }
 
-// Returns the wires that the rounds cast doubt on: each whose input didn't follow its pattern, and
-// each whose output may have driven such an input. `answers` has the inputs that each round moved.
-pub fn suspects(wire_count: Size, rounds: [Round], answers: [List<Size>]) -> Set<Size> {
+// Returns the outputs that the rounds cast doubt on: each with an input that didn't follow its
+// pattern, and each that may have driven such an input. `answers` has the inputs that each round
+// moved.
+pub fn suspects(drawing: Drawing, rounds: [Round], answers: [List<Size>]) -> Set<Size> {
   proved require rounds.size == answers.size
-  claim every wire in 0..wire_count { result.has(wire) or follows(rounds, answers, wire, wire) }
-  claim every wire in 0..wire_count {
-    if has_own_pattern(rounds, wire) and not result.has(wire) {
-      every input in 0..wire_count { input == wire or ignores(rounds, answers, wire, input) }
+  claim every input, wire in drawing.wires {
+    result.has(wire.output) or follows(rounds, answers, wire.output, input)
+  }
+
+  claim every output in 0..drawing.outputs.size {
+    if has_own_pattern(rounds, output) and not result.has(output) {
+      every input, wire in drawing.wires {
+        wire.output == output or ignores(rounds, answers, output, input)
+      }
     }
   }
 
   // A cabinet that answers as drawn has no suspects.
-  claim if every wire in 0..wire_count { follows(rounds, answers, wire, wire) } {
+  claim if every input, wire in drawing.wires { follows(rounds, answers, wire.output, input) } {
     result.is_empty()
   }
 
-  switched_in = rounds_by_wire(wire_count, rounds)
-  answered_in = rounds_by_wire(wire_count, answers)
+  wires = drawing.wires
+  switched_in = rounds_of_each(drawing.outputs.size, rounds)
+  answered_in = rounds_of_each(wires.size, answers)
 
   var found = Set<Size>()
   for input, seen in answered_in {
     invariant every wire in 0..input {
-      follows(rounds, answers, wire, wire)
-        or (found.has(wire) and every output, pattern in switched_in {
+      follows(rounds, answers, wires[wire].output, wire)
+        or (found.has(wires[wire].output) and every output, pattern in switched_in {
           found.has(output) or pattern.is_empty() or ignores(rounds, answers, output, wire)
         })
     }
 
-    invariant found.is_empty() or any wire in 0..input { not follows(rounds, answers, wire, wire) }
+    invariant found.is_empty()
+      or any wire in 0..input { not follows(rounds, answers, wires[wire].output, wire) }
 
-    prove (seen == switched_in[input]) == follows(rounds, answers, input, input)
-    if seen == switched_in[input] { continue }
+    own = wires[input].output
+    prove (seen == switched_in[own]) == follows(rounds, answers, own, input)
+    if seen == switched_in[own] { continue }
     prove every output, pattern in switched_in {
       seen.has_all(pattern) or ignores(rounds, answers, output, input)
     }
 
-    found.add(input)
+    found.add(own)
     spec earlier = found
     for output, pattern in switched_in {
       invariant found.has_all(earlier)
@@ -64,32 +74,30 @@ pub fn suspects(wire_count: Size, rounds: [Round], answers: [List<Size>]) -> Set
   found
 }
 
-fn rounds_by_wire(wire_count: Size, wires_by_round: [List<Size>]) -> List<Set<Size>> {
-  claim result.size == wire_count
-  claim every wire, found in result {
+// Lists the rounds that each output, or each input, was in.
+fn rounds_of_each(count: Size, by_round: [List<Size>]) -> List<Set<Size>> {
+  claim result.size == count
+  claim every member, found in result {
     every round: Size {
-      found.has(round) == (round < wires_by_round.size and wires_by_round[round].has(wire))
+      found.has(round) == (round < by_round.size and by_round[round].has(member))
     }
   }
 
-  var rounds = List.filled(wire_count, Set<Size>())
-  for round, wires in wires_by_round {
-    invariant every wire, found in rounds {
-      every at: Size {
-        found.has(at) == (at < round and wires_by_round[at].has(wire))
-      }
+  var rounds = List.filled(count, Set<Size>())
+  for round, members in by_round {
+    invariant every member, found in rounds {
+      every at: Size { found.has(at) == (at < round and by_round[at].has(member)) }
     }
 
-    for done, wire in wires {
+    for done, member in members {
       invariant every one, found in rounds {
         every at: Size {
           found.has(at)
-            == (at < round and wires_by_round[at].has(one)
-              or at == round and wires[..done].has(one))
+            == (at < round and by_round[at].has(one) or at == round and members[..done].has(one))
         }
       }
 
-      rounds[wire].add(round)
+      rounds[member].add(round)
     }
   }
 

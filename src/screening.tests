@@ -1,5 +1,5 @@
 import ./patterns
-import ./samples { plain_wires }
+import ./samples { plain_drawing, plain_outputs }
 
 const wire_count = 9
 
@@ -8,7 +8,7 @@ data Link { output: Position, input: Position }
 
 // The suspects in a cabinet where each of these links is missing if drawn, and there if not.
 fn suspects_with(wrong: [Link], limit: Size = 900) -> List<Size> {
-  rounds = patterns.plan(plain_wires(wire_count), limit)
+  rounds = patterns.plan(plain_outputs(wire_count), limit)
   answers = rounds.map(round => {
     var inputs = List<Size>()
     for input in 0..wire_count {
@@ -20,7 +20,7 @@ fn suspects_with(wrong: [Link], limit: Size = 900) -> List<Size> {
     inputs
   })
 
-  suspects(wire_count, rounds, answers).keys().sorted()
+  suspects(plain_drawing(wire_count), rounds, answers).keys().sorted()
 }
 
 test "a good cabinet has no suspects" { expect suspects_with([]).is_empty() }
@@ -40,7 +40,8 @@ test "both ends of every wrong link are suspects" (wrong: List<Link>) {
 
 test "no bridge of two wires makes more than eight suspects, at any size and limit" {
   count: Size = each(2, 9, 16, 30, 100, 256, 400)
-  rounds = patterns.plan(plain_wires(count), 100 * each(1, 4, 40, 150, 400))
+  rounds = patterns.plan(plain_outputs(count), 100 * each(1, 4, 40, 150, 400))
+  drawing = plain_drawing(count)
   one: Size = each(0, count / 2)
   for other in 0..count {
     bridged: List<Size> = [one, other]
@@ -48,6 +49,6 @@ test "no bridge of two wires makes more than eight suspects, at any size and lim
       if round.has(one) or round.has(other) { round + bridged } else { round }
     })
 
-    expect suspects(count, rounds, answers).size <= 8
+    expect suspects(drawing, rounds, answers).size <= 8
   }
 }

@@ -1,7 +1,7 @@
 // Runs the whole check: the coded rounds, and then each suspect alone.
 import tasks
 import ./diagnosis { Evidence, Findings }
-import ./drawing { Milliamps, Wire }
+import ./drawing { Drawing, Milliamps, Output }
 import ./patterns { Round }
 import ./probe { Probe, Stuck }
 import ./rig { Rig }
@@ -12,7 +12,7 @@ import ./screening
 const max_pulses_per_retest = 4
 
 pub data Job {
-  wires: List<Wire>,
+  drawing: Drawing,
   limit: Milliamps,
   grace: Duration,  // how much longer than drawn a relay may take in a retest
 }
@@ -36,7 +36,7 @@ pub fn run(job: Job) -> Outcome {
 }
 
 fn check_while_scanning(job: Job) -> Outcome {
-  with Scans = History.new(job.wires.size) {
+  with Scans = History.new(job.drawing.wires.size) {
     tasks.cancel_when(() => check(job), () => scanner.keep_scanning())
   }
 }
@@ -45,12 +45,12 @@ spec fn is_all_off() -> Bool {
   after Rig.switch_on(_) returned _ { Rig.switch_all_off called }
 }
 
-// Whatever is filed as confirmed came from a retest of that wire's own output.
+// Whatever is filed as confirmed came from a retest of that output.
 spec fn has_retested(evidence: [Evidence]) -> Bool {
-  every wire, filed in evidence {
+  every output, filed in evidence {
     if filed is :confirmed(inputs) {
-      has_pulsed([wire], inputs)
-        and any retest(_, output, _) returned found { output == wire and found == filed }
+      has_pulsed([output], inputs)
+        and any retest(_, tested, _) returned found { tested == output and found == filed }
     }
   }
 }
@@ -59,40 +59,43 @@ spec fn has_pulsed(switched: [Size], answers: [Size]) -> Bool {
   any Probe.pulse(_, outputs, _) returned inputs { outputs == switched and inputs == answers }
 }
 
-// A wire is only cleared once its output has been switched and its input has answered. Each other
+// An output is only cleared once it has been switched and its inputs have answered. Each other
 // input stayed at rest in some pulse of that output.
-spec fn is_earned(evidence: [Evidence]) -> Bool {
-  every wire, filed in evidence {
+spec fn is_earned(drawing: Drawing, evidence: [Evidence]) -> Bool {
+  every output, filed in evidence {
     if filed is :cleared {
-      has_answered(wire) and every other in 0..evidence.size {
-        other == wire
-          or any Probe.pulse(_, outputs, _) returned inputs {
-            outputs.has(wire) and not inputs.has(other)
-          }
+      every input, wire in drawing.wires {
+        if wire.output == output { has_answered(output, input) } else { has_ignored(output, input) }
       }
     }
   }
 }
 
-spec fn has_answered(wire: Size) -> Bool {
-  any Probe.pulse(_, outputs, _) returned inputs { inputs.has(wire) and outputs.has(wire) }
+spec fn has_answered(output: Size, input: Size) -> Bool {
+  any Probe.pulse(_, outputs, _) returned inputs { inputs.has(input) and outputs.has(output) }
 }
 
-spec fn has_answered_others(wire: Size) -> Bool {
-  any Probe.pulse(_, outputs, _) returned inputs { inputs.has(wire) and not outputs.has(wire) }
+spec fn has_ignored(output: Size, input: Size) -> Bool {
+  any Probe.pulse(_, outputs, _) returned inputs { outputs.has(output) and not inputs.has(input) }
+}
+
+spec fn has_answered_without(output: Size, input: Size) -> Bool {
+  any Probe.pulse(_, outputs, _) returned inputs { inputs.has(input) and not outputs.has(output) }
 }
 
 // The probe forgets no erratic input, and has noted each one that these pulses showed.
 spec fn has_noted_erratic(earlier: Probe, probe: Probe) -> Bool {
   probe.erratic.has_all(earlier.erratic)
     and every Probe.pulse(_, outputs, _) returned inputs {
-      every input in inputs { outputs.has(input) or probe.erratic.has(input) }
+      every input in inputs {
+        earlier.drawing.is_driven_by(outputs, input) or probe.erratic.has(input)
+      }
     }
 }
 
 fn check(job: Job) -> Outcome {
   // Each set of outputs is safe, and is only switched on once all earlier ones are off.
-  claim before Rig.switch_on(outputs) { is_safe(job.wires, job.limit, outputs) }
+  claim before Rig.switch_on(outputs) { is_safe(job.drawing.outputs, job.limit, outputs) }
   claim before Rig.switch_on(_) { is_all_off() }
 
   // Whether it finishes, gives up or is interrupted, everything has been commanded off.
@@ -100,28 +103,31 @@ fn check(job: Job) -> Outcome {
 
   // The findings cover every wire, and say only what the pulses showed.
   claim has_retested(result.findings.evidence)
-  claim is_earned(result.findings.evidence)
-  claim result.findings.evidence.size == job.wires.size
-  claim every wire: Size {
-    result.findings.erratic.has(wire) or not has_answered_others(wire)
+  claim is_earned(job.drawing, result.findings.evidence)
+  claim identical(result.findings.drawing, job.drawing)
+  claim result.findings.evidence.size == job.drawing.outputs.size
+  claim every input, wire in job.drawing.wires {
+    result.findings.erratic.has(input) or not has_answered_without(wire.output, input)
   }
 
   // No wire is good unless its input has answered its output, and has never answered without it.
-  claim every wire in 0..job.wires.size {
-    if result.findings.verdict(wire) returns :good {
-      has_answered(wire) and not has_answered_others(wire)
+  claim every input, wire in job.drawing.wires {
+    if result.findings.verdict(input) returns :good {
+      has_answered(wire.output, input) and not has_answered_without(wire.output, input)
     }
   }
 
   // No wire is faulty unless a retest of its own output confirmed what it does.
-  claim every wire in 0..job.wires.size {
-    if result.findings.verdict(wire) is :faulty(_) { retest(output: wire) returned :confirmed(_) }
+  claim every at, wire in job.drawing.wires {
+    if result.findings.verdict(at) is :faulty(_) {
+      retest(output: wire.output) returned :confirmed(_)
+    }
   }
 
-  var probe = Probe.new(job.wires, job.limit)
+  var probe = Probe.new(job.drawing, job.limit)
   var findings = Findings {
-    wires: job.wires,
-    evidence: job.wires.map(wire => initial_evidence(wire, job.limit)),
+    drawing: job.drawing,
+    evidence: job.drawing.outputs.map(output => initial_evidence(output, job.limit)),
     at_rest: probe.at_rest,
   }
 
@@ -138,15 +144,17 @@ fn check(job: Job) -> Outcome {
   // A retest that was cut short may still have discredited an input.
   findings.at_rest = probe.at_rest
   findings.erratic = probe.erratic
-  prove every wire, filed in findings.evidence {
-    if filed is :confirmed(inputs) and inputs == [wire] { has_answered(wire) }
+  prove every output, filed in findings.evidence {
+    if filed is :confirmed(inputs) {
+      every input in inputs { has_answered(output, input) }
+    }
   }
 
   Outcome { findings, ending }
 }
 
-fn initial_evidence(wire: Wire, limit: Milliamps) -> Evidence {
-  if can_switch(wire, limit) { :pending } else { :over_limit }
+fn initial_evidence(output: Output, limit: Milliamps) -> Evidence {
+  if can_switch(output, limit) { :pending } else { :over_limit }
 }
 
 // Progress is only logged between pulses, so a stalled terminal can't hold an output on.
@@ -162,21 +170,24 @@ fn screen(job: Job, edit probe: Probe) -> List<Evidence> {
   claim has_noted_erratic(old probe, probe)
   claim before Rig.switch_on(_) { is_all_off() }
   claim if succeeds { is_all_off() }
-  claim if succeeds { result.size == job.wires.size and is_earned(result) }
-
-  // A cleared wire's input moved in each round that switched its output, and in no other.
   claim if succeeds {
-    every wire, evidence in result {
-      evidence is not :cleared
+    result.size == job.drawing.outputs.size and is_earned(job.drawing, result)
+  }
+
+  // A cleared output's inputs moved in each round that switched it, and in no other.
+  claim if succeeds {
+    every input, wire in job.drawing.wires {
+      result[wire.output] is not :cleared
         or every Probe.pulse(_, outputs, _) returned inputs {
-          outputs.has(wire) == inputs.has(wire)
+          outputs.has(wire.output) == inputs.has(input)
         }
     }
   }
 
-  rounds = patterns.plan(job.wires, job.limit)
+  drawn = job.drawing.outputs
+  rounds = patterns.plan(drawn, job.limit)
   Log.line("coded rounds to run: {rounds.size}")
-  probe.read_rest(slowest(job.wires.map(wire => wire.settle)) + job.grace)
+  probe.read_rest(slowest(drawn.map(output => output.settle)) + job.grace)
 
   var answers = List<List<Size>>()
   for done, round in rounds {
@@ -187,13 +198,13 @@ fn screen(job: Job, edit probe: Probe) -> List<Evidence> {
       any at in 0..done { outputs == rounds[at] and inputs == answers[at] }
     }
 
-    answers.push(probe.pulse(round, slowest(round.map(output => job.wires[output].settle))))
+    answers.push(probe.pulse(round, slowest(round.map(output => drawn[output].settle))))
   }
 
-  suspects = screening.suspects(job.wires.size, rounds, answers)
-  List.filled_by(job.wires.size, wire => {
-    evidence = initial_evidence(job.wires[wire], job.limit)
-    if evidence is :pending and not suspects.has(wire) { :cleared } else { evidence }
+  suspects = screening.suspects(job.drawing, rounds, answers)
+  List.filled_by(drawn.size, output => {
+    evidence = initial_evidence(drawn[output], job.limit)
+    if evidence is :pending and not suspects.has(output) { :cleared } else { evidence }
   })
 }
 
@@ -203,8 +214,8 @@ fn retest_suspects(job: Job, edit probe: Probe, edit findings: Findings) {
   claim before Rig.switch_on(_) { is_all_off() }
   claim has_retested(findings.evidence)
   claim findings.evidence.size == (old findings.evidence).size
-  claim every wire, filed in findings.evidence {
-    filed is not :cleared or (old findings.evidence)[wire] is :cleared
+  claim every output, filed in findings.evidence {
+    filed is not :cleared or (old findings.evidence)[output] is :cleared
   }
 
   loop {
@@ -213,10 +224,10 @@ fn retest_suspects(job: Job, edit probe: Probe, edit findings: Findings) {
 
     findings.at_rest = probe.at_rest
     suspect = findings.next_suspect() else return
-    wire = job.wires[suspect]
-    if not can_switch(wire, job.limit) { panic("an output over the limit is never a suspect") }
-    Log.line("retesting {wire.output} alone")
-    findings.add_retest(suspect, retest(edit probe, suspect, wire.settle + job.grace))
+    output = job.drawing.outputs[suspect]
+    if not can_switch(output, job.limit) { panic("an output over the limit is never a suspect") }
+    Log.line("retesting {output.name} alone")
+    findings.add_retest(suspect, retest(edit probe, suspect, output.settle + job.grace))
   }
 }
 

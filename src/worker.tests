@@ -1,7 +1,7 @@
 import sim
 import ./cabinet { Cabinet, Defect }
 import ./diagnosis { Fault, Reason, Verdict }
-import ./samples { Limit, Sketch, expect_safe, plain_wires, sketched_wires, wires_with }
+import ./samples { Limit, Sketch, drawing_with, expect_safe, plain_drawing, sketched_drawing }
 
 // For a while, the input changes at every sample. Unlike random flicker, that never looks steady.
 data Chatter { input: Size, start: MonotonicTime, end: MonotonicTime }
@@ -23,12 +23,12 @@ WatchedRig is Rig {
     @pulses.push(copy outputs)
     @commanded.extend(outputs)
     var live = copy @commanded
-    for output in 0..@job.wires.size {
+    for output in 0..@job.drawing.outputs.size {
       if @unwatchable.has(output) { continue }
       if @cabinet.is_relay_closed(output, now) { live.push_unique(output) }
     }
 
-    expect_safe(@job.wires, @job.limit, live)
+    expect_safe(@job.drawing.outputs, @job.limit, live)
     @cabinet.switch_on(outputs, now)
   }
 
@@ -50,14 +50,14 @@ WatchedRig is Rig {
 }
 
 fn watched(job: Job, defects: [Defect]) -> WatchedRig {
-  WatchedRig { job, cabinet: Cabinet.new(job.wires, defects) }
+  WatchedRig { job, cabinet: Cabinet.new(job.drawing, defects) }
 }
 
 // Nine wires, of which the first two are incompatible.
 fn small_job() -> Job {
-  var wires = plain_wires(9)
-  wires[0].never_with.add(1)
-  Job { wires, limit: 300, grace: 200ms }
+  var drawing = plain_drawing(9)
+  drawing.outputs[0].never_with.add(1)
+  Job { drawing, limit: 300, grace: 200ms }
 }
 
 // Runs a job under watch, and returns the verdicts that aren't good.
@@ -68,7 +68,7 @@ fn problems(job: Job, defects: [Defect], stop_after: Duration = forever) -> List
   expect rig.commanded.is_empty()
 
   var found = List<(Size, Verdict)>()
-  for wire in 0..job.wires.size {
+  for wire in 0..job.drawing.wires.size {
     verdict = outcome.findings.verdict(wire)
     if verdict is :faulty(_) { expect rig.pulses.count(outputs => outputs == [wire]) >= 2 }
     if verdict is not :good { found.push((wire, verdict)) }
@@ -81,14 +81,14 @@ test "a good cabinet needs only the rounds" with Rig = watched(small_job(), []) 
   outcome = run(small_job())
   expect outcome.ending == :finished
   expect outcome.findings.evidence.all(evidence => evidence is :cleared)
-  expect Rig.pulses == patterns.plan(small_job().wires, 300)
+  expect Rig.pulses == patterns.plan(small_job().drawing.outputs, 300)
 }
 
 test "a good cabinet with NC contacts needs no retests" {
-  job = Job { ..small_job(), wires: wires_with("NC NO NC NC NO") }
+  job = Job { ..small_job(), drawing: drawing_with("NC NO NC NC NO") }
   with Rig = watched(job, []) {
     expect run(job).findings.verdicts().all(verdict => verdict is :good)
-    expect Rig.pulses == patterns.plan(job.wires, 300)
+    expect Rig.pulses == patterns.plan(job.drawing.outputs, 300)
   }
 }
 
@@ -104,7 +104,7 @@ test "finds open, swapped, inverted and bridged wires in one run" {
 }
 
 test "a bridge between neighbors doesn't get the whole cabinet retested" {
-  job = Job { wires: plain_wires(256), limit: 30_000, grace: 200ms }
+  job = Job { drawing: plain_drawing(256), limit: 30_000, grace: 200ms }
   expect problems(job, [:bridge(127, 128)], stop_after: 20s).map(((wire, _)) => wire) == [127, 128]
 }
 
@@ -125,7 +125,7 @@ test "a sticking relay that no input shows has dropped out before its rival is s
 }
 
 test "an unseen relay only holds up the outputs that it can't be on with" {
-  var job = Job { wires: plain_wires(2), limit: 200, grace: 200ms }
+  var job = Job { drawing: plain_drawing(2), limit: 200, grace: 200ms }
   expect problems(job, [:open(0)], stop_after: 3s) == [(0, :faulty([:open]))]
   job.limit = 199
   expect problems(job, [:open(0)], stop_after: 3s).size == 2
@@ -137,30 +137,30 @@ test "heavy flicker leaves just its own wire untested" {
 }
 
 test "a wire that's swapped onto a flickering input isn't called open" {
-  job = Job { ..small_job(), wires: plain_wires(2) }
+  job = Job { ..small_job(), drawing: plain_drawing(2) }
   expect problems(job, [:swap(0, 1), :flicker(1, 50)])
     == [(0, :faulty([:open_or_swapped])), (1, :faulty([:strays([0])]))]
 }
 
 test "a short plan doesn't pass an open wire whose input flickers" {
   set_time_limit(120s)
-  var wires = plain_wires(each(1, 2))
-  wires[0].settle = 2ms * each(0..60)
-  found = problems(Job { ..small_job(), wires }, [:open(0), :flicker(0, each(35..=50))])
+  var drawing = plain_drawing(each(1, 2))
+  drawing.outputs[0].settle = 2ms * each(0..60)
+  found = problems(Job { ..small_job(), drawing }, [:open(0), :flicker(0, each(35..=50))])
   expect found.any(((wire, _)) => wire == 0)
 }
 
 test "an output over the limit is never switched, even if its input answers another" {
   var job = small_job()
-  job.wires[3].current = 301
+  job.drawing.outputs[3].current = 301
   expect problems(job, [:bridge(2, 3)])
     == [(2, :faulty([:bridged([2, 3])])), (3, :untested(:over_limit))]
 }
 
 test "a bridged wire doesn't pass when its slow relay closes in the middle of a reading" {
-  var job = Job { ..small_job(), wires: plain_wires(2) }
-  job.wires[0].current = 301
-  job.wires[0].settle = 2ms * each(0..40)
+  var job = Job { ..small_job(), drawing: plain_drawing(2) }
+  job.drawing.outputs[0].current = 301
+  job.drawing.outputs[0].settle = 2ms * each(0..40)
   expect problems(job, [:bridge(0, 1), :slow(1, 32ms), :flicker(0, 5), :flicker(1, 5)])
     == [(0, :untested(:over_limit)), (1, :faulty([:bridged([0, 1])]))]
 }
@@ -176,13 +176,13 @@ test "a bridge is found whenever its relay closes, and however long a reading ta
     :flicker(1, own),
     :flicker(2, each(0, 25)),  // This makes readings take several windows.
   ]
-  found = problems(Job { ..small_job(), wires: plain_wires(3) }, defects)
+  found = problems(Job { ..small_job(), drawing: plain_drawing(3) }, defects)
   expect found.has((1, :faulty([:bridged([0, 1])])))
 }
 
 test "an inverted input is listed, even if only a bridge can reach it" {
   var job = small_job()
-  job.wires[3].current = 301
+  job.drawing.outputs[3].current = 301
   expect problems(job, [:bridge(2, 3), :invert(3)])
     == [(2, :faulty([:bridged([2, 3]), :inverted(3)])), (3, :untested(:over_limit))]
 }
@@ -236,8 +236,8 @@ LooseRig is Rig {
 
 // It makes no contact in the rounds, and then does in these pulses of its retest.
 fn loose_verdict(contact_in: [Int]) -> Verdict {
-  job = Job { ..small_job(), wires: plain_wires(1) }
-  rounds = patterns.plan(job.wires, job.limit).size
+  job = Job { ..small_job(), drawing: plain_drawing(1) }
+  rounds = patterns.plan(job.drawing.outputs, job.limit).size
   with Rig = LooseRig { contact_in: contact_in.map(pulse => rounds + pulse) } {
     run(job).findings.verdict(0)
   }
@@ -328,15 +328,15 @@ fn Planted.defect(self, wire_count: Size) -> Defect {
 }
 
 // The inputs' levels before anything is switched, on a cabinet with no flicker.
-fn true_rest(wires: [Wire], defects: [Defect]) -> List<Bool> {
-  var cabinet = Cabinet.new(wires, defects.filter(defect => defect is not :flicker(_, _)))
+fn true_rest(drawing: Drawing, defects: [Defect]) -> List<Bool> {
+  var cabinet = Cabinet.new(drawing, defects.filter(defect => defect is not :flicker(_, _)))
   cabinet.sample(Clock.monotonic())
 }
 
 // The slow way: on a cabinet with no flicker, leave one output on for an hour. Returns each input
 // that changed, with its level at rest.
-fn true_answers(wires: [Wire], defects: [Defect], output: Size) -> List<(Size, Bool)> {
-  var cabinet = Cabinet.new(wires, defects.filter(defect => defect is not :flicker(_, _)))
+fn true_answers(drawing: Drawing, defects: [Defect], output: Size) -> List<(Size, Bool)> {
+  var cabinet = Cabinet.new(drawing, defects.filter(defect => defect is not :flicker(_, _)))
   now = Clock.monotonic()
   at_rest = cabinet.sample(now)
   cabinet.switch_on([output], now)
@@ -355,21 +355,21 @@ test "finds just what switching every output alone would" (
   limit: Limit,
   planted: List<Planted>,
 ) {
-  wires = sketched_wires([first] + more)
-  defects = planted.map(one => one.defect(wires.size))
-  found = Map.of_pairs(problems(Job { wires, limit, grace: 200ms }, defects))
+  drawing = sketched_drawing([first] + more)
+  defects = planted.map(one => one.defect(drawing.wires.size))
+  found = Map.of_pairs(problems(Job { drawing, limit, grace: 200ms }, defects))
 
-  for wire in 0..wires.size {
+  for wire in 0..drawing.wires.size {
     verdict = found.get(wire) else Verdict.good
-    truth = true_answers(wires, defects, wire)
+    truth = true_answers(drawing, defects, wire)
     inputs = truth.map(answer => answer.0)
-    if wires[wire].current > limit {
+    if drawing.outputs[wire].current > limit {
       expect verdict == :untested(:over_limit)
     } else if truth == [(wire, false)] {
       expect verdict == :good
     } else {
       :faulty(faults) = verdict else panic("wire {wire} is miswired, but was called {verdict}")
-      is_on = true_rest(wires, defects)[wire]
+      is_on = true_rest(drawing, defects)[wire]
       expect faults.has(:open) == (inputs.is_empty() and not is_on)
       expect faults.has(:stuck_on) == (inputs.is_empty() and is_on)
       expect faults.has(:swapped(inputs)) == (not inputs.is_empty() and not inputs.has(wire))
@@ -398,29 +398,32 @@ fn sticks_longer(defects: [Defect], output: Size, time: Duration) -> Bool {
 
 // This relay moves no steady input. It outlasts the 2 seconds that it's then given, or else a
 // bridge or chance flicker may answer in its place.
-fn is_unwatchable(wires: [Wire], defects: [Defect], output: Size) -> Bool {
+fn is_unwatchable(drawing: Drawing, defects: [Defect], output: Size) -> Bool {
   may_seem_watched = defects.any(defect => defect is :bridge(_, _))
     or defects.any(defect => defect is :flicker(input, _) and flickers_heavily(defects, input))
-  sticks_longer(defects, output, if may_seem_watched { wires[output].settle + 30ms } else { 2s })
-    and true_answers(wires, defects, output).all(answer => flickers_heavily(defects, answer.0))
+  sticks_longer(
+    defects,
+    output,
+    if may_seem_watched { drawing.outputs[output].settle + 30ms } else { 2s },
+  ) and true_answers(drawing, defects, output).all(answer => flickers_heavily(defects, answer.0))
 }
 
 // Whether an electrician who was sent to this wire would find this fault.
-fn is_real(fault: Fault, wire: Size, wires: [Wire], defects: [Defect]) -> Bool {
-  truth = true_answers(wires, defects, wire)
+fn is_real(fault: Fault, wire: Size, drawing: Drawing, defects: [Defect]) -> Bool {
+  truth = true_answers(drawing, defects, wire)
   reached = Set.of(truth.map(answer => answer.0))
   match fault {
     :open => reached.is_empty()
     :open_or_swapped => not reached.has(wire)
     :stuck_on => not reached.has(wire)
-      and true_rest(wires, defects)[wire]
+      and true_rest(drawing, defects)[wire]
       and reached.all(input => flickers_heavily(defects, input))
     :swapped(named) => not reached.has(wire) and reached.has_all(Set.of(named))
     :bridged(named) => named.size > 1 and reached.has_all(Set.of(named))
     :strays(named) => not named.has(wire) and reached.has_all(Set.of(named))
     :inverted(input) => truth.has((input, true))
     :shares_input(others) => others.all(other => {
-      other != wire and true_answers(wires, defects, other).any(answer => reached.has(answer.0))
+      other != wire and true_answers(drawing, defects, other).any(answer => reached.has(answer.0))
     })
   }
 }
@@ -428,8 +431,8 @@ fn is_real(fault: Fault, wire: Size, wires: [Wire], defects: [Defect]) -> Bool {
 fn expect_truthful(job: Job, defects: [Defect], stop_after: Duration) {
   sim.set_max_delay(0ms)
   var rig = watched(job, defects)
-  for output in 0..job.wires.size {
-    if is_unwatchable(job.wires, defects, output) { rig.unwatchable.push(output) }
+  for output in 0..job.drawing.outputs.size {
+    if is_unwatchable(job.drawing, defects, output) { rig.unwatchable.push(output) }
   }
 
   outcome = with Rig = edit rig { tasks.limit_waits(stop_after, () => run(job)) }
@@ -449,14 +452,14 @@ fn expect_truthful(job: Job, defects: [Defect], stop_after: Duration) {
   for wire, verdict in outcome.findings.verdicts() {
     if at_rest[wire] == :flickering { expect flickers_heavily(defects, wire) }
     visible =
-      true_answers(job.wires, defects, wire).filter(answer => at_rest[answer.0] != :flickering)
+      true_answers(job.drawing, defects, wire).filter(answer => at_rest[answer.0] != :flickering)
     match verdict {
       :good => expect visible == [(wire, false)]
       :faulty(faults) => {
         expect rig.pulses.count(outputs => outputs == [wire]) >= 2
-        expect faults.all(fault => is_real(fault, wire, job.wires, defects))
+        expect faults.all(fault => is_real(fault, wire, job.drawing, defects))
       }
-      :untested(:over_limit) => expect job.wires[wire].current > job.limit
+      :untested(:over_limit) => expect job.drawing.outputs[wire].current > job.limit
       :untested(:flickering) => {
         expect at_rest[wire] == :flickering
         if outcome.ending is :finished { expect visible.is_empty() }
@@ -468,7 +471,7 @@ fn expect_truthful(job: Job, defects: [Defect], stop_after: Duration) {
 }
 
 test "heavy flicker and a sticking relay meet each fault, at either of its ends" {
-  job = Job { wires: plain_wires(3), limit: each(100, 300), grace: 200ms }
+  job = Job { drawing: plain_drawing(3), limit: each(100, 300), grace: 200ms }
   fault: Defect = each(:open(0), :swap(0, 1), :bridge(0, 1), :invert(0))
   flicker = Defect.flicker(each(0..3), each(20, 35, 50))
   relay: Defect =
@@ -494,10 +497,10 @@ test "no verdict is false, however harsh the cabinet, and whenever the run is st
   planted: List<Planted>,
   stop_at: StopStep?,
 ) {
-  wires = sketched_wires(sketches)
-  defects = planted.map(one => one.harsh_defect(wires.size))
+  drawing = sketched_drawing(sketches)
+  defects = planted.map(one => one.harsh_defect(drawing.wires.size))
   stop_after = stop_at.map(step => 23ms * step) else forever
-  expect_truthful(Job { wires, limit, grace: 200ms }, defects, stop_after)
+  expect_truthful(Job { drawing, limit, grace: 200ms }, defects, stop_after)
 }
 
 // A wire whose relay takes up to 2 seconds to drop out, and whatever may hide that.
@@ -509,7 +512,7 @@ test "relays that drop out within 2 seconds never overlap, whether or not an inp
   limit: Limit,
 ) {
   sim.set_max_delay(0ms)
-  job = Job { wires: sketched_wires(drawn.map(wire => wire.sketch)), limit, grace: 200ms }
+  job = Job { drawing: sketched_drawing(drawn.map(wire => wire.sketch)), limit, grace: 200ms }
   var defects = List<Defect>(), chatter = List<Chatter>()
   for at, wire in drawn {
     defects.push(:sticky(at, 2s - 7ms * Int(wire.drop_out)))
@@ -521,7 +524,7 @@ test "relays that drop out within 2 seconds never overlap, whether or not an inp
     }
   }
 
-  with Rig = WatchedRig { job, cabinet: Cabinet.new(job.wires, defects), chatter } {
+  with Rig = WatchedRig { job, cabinet: Cabinet.new(job.drawing, defects), chatter } {
     ending = run(job).ending
 
     // It only stops for an input that chatters to the end of the wait, and so hides its release.
@@ -533,13 +536,13 @@ test "relays that drop out within 2 seconds never overlap, whether or not an inp
 
 test "a relay that was seen closed, and is never seen to open, stops the run" {
   sim.set_max_delay(0ms)
-  job = Job { ..small_job(), wires: plain_wires(1) }
+  job = Job { ..small_job(), drawing: plain_drawing(1) }
   (chatter_ends, ending): (Duration, Ending) = each((2s, :finished), (3s, :stuck([0])))
   now = Clock.monotonic()
   chatter = Chatter { input: 0, start: now + 1s, end: now + chatter_ends }
   with Rig = WatchedRig {
     job,
-    cabinet: Cabinet.new(job.wires, [:sticky(0, 1s)]),
+    cabinet: Cabinet.new(job.drawing, [:sticky(0, 1s)]),
     chatter: [chatter],
   } {
     expect run(job).ending == ending
@@ -563,7 +566,7 @@ test "nothing more is switched after a relay is seen to stick, whenever its inpu
   if is_inverted { defects.push(:invert(input)) }
   now = Clock.monotonic()
   chatter = Chatter { input, start: now + 1ms * start, end: now + 1ms * end }
-  cabinet = Cabinet.new(small_job().wires, defects)
+  cabinet = Cabinet.new(small_job().drawing, defects)
   with Rig = WatchedRig { job: small_job(), cabinet, chatter: [chatter] } {
     expect run(small_job()).ending == :stuck([input])
     expect Rig.pulses.size == 1

@@ -54,11 +54,15 @@ spec fn Findings.is_upright(self, wire: Size, input: Size) -> Bool {
     | (some(:normally_closed), some(:on))
 }
 
+spec fn Findings.moves_wrong_way(self, wire: Size, moved: [Size]) -> Bool {
+  moved.has(wire) and not @is_upright(wire, wire)
+}
+
 spec fn Findings.has_reached(self, output: Size, input: Size) -> Bool {
   @evidence.get(output) is some(:confirmed(inputs)) and inputs.has(input)
 }
 
-// What each kind of fault means, for a wire whose output moved just these inputs.
+// What each kind of fault means, for a wire that reaches just these inputs.
 spec fn Findings.shows(self, fault: Fault, wire: Size, inputs: [Size]) -> Bool {
   stays_off = inputs.is_empty() and @at_rest.get(wire) is some(:off)
   goes_elsewhere = not inputs.is_empty() and not inputs.has(wire)
@@ -94,8 +98,8 @@ spec fn Findings.lists_all(self, faults: [Fault], wire: Size, inputs: [Size]) ->
       if @shows(:inverted(input), wire, inputs) {
         faults.has(:inverted(input))
           or (input != wire
-            and @has_reached(@drawing.wires[input].output, input)
-            and not @is_upright(input, input))
+            and @evidence_on(input) is :confirmed(moved)
+            and @shows(:inverted(input), input, @share(input, moved)))
       }
     }
 }
@@ -107,20 +111,20 @@ pub fn Findings.verdict(self, wire: Size) -> Verdict {
   }
 
   // Each fault is what that retest shows, and none rests on a flickering input.
-  claim if result is :faulty(faults) and @evidence_on(wire) is :confirmed(inputs) {
-    (every fault in faults { @shows(fault, wire, inputs) })
-      and every input in inputs { @is_steady(input) }
+  claim if result is :faulty(faults) and @evidence_on(wire) is :confirmed(moved) {
+    (every fault in faults { @shows(fault, wire, @share(wire, moved)) })
+      and every input in moved { @is_steady(input) }
   }
 
   // A steady answer that differs from the drawing is always a fault.
-  claim if @evidence_on(wire) is :confirmed(inputs)
-      and every input in inputs + [wire] { @is_steady(input) } {
-    result is :faulty(_) or (inputs == [wire] and @is_upright(wire, wire))
+  claim if @evidence_on(wire) is :confirmed(moved)
+      and every input in moved + [wire] { @is_steady(input) } {
+    result is :faulty(_) or (@share(wire, moved) == [wire] and @is_upright(wire, wire))
   }
 
   // No fault that the retest shows by itself is left out.
-  claim if result is :faulty(faults) and @evidence_on(wire) is :confirmed(inputs) {
-    @lists_all(faults, wire, inputs)
+  claim if result is :faulty(faults) and @evidence_on(wire) is :confirmed(moved) {
+    @lists_all(faults, wire, @share(wire, moved))
   }
 
   // A cleared wire is good, unless its input has gone wrong.
@@ -132,7 +136,7 @@ pub fn Findings.verdict(self, wire: Size) -> Verdict {
   claim if result is :good { @is_upright(wire, wire) and not @erratic.has(wire) }
   claim if result is :good {
     @evidence_on(wire) is :cleared
-      or (@evidence_on(wire) is :confirmed(inputs) and inputs == [wire])
+      or (@evidence_on(wire) is :confirmed(moved) and @share(wire, moved) == [wire])
   }
 
   match @evidence_on(wire) {
@@ -140,10 +144,10 @@ pub fn Findings.verdict(self, wire: Size) -> Verdict {
     :pending => return :untested(:unfinished)
     :inconsistent => return :untested(:inconsistent)
     :cleared => {}
-    :confirmed(inputs) => {
+    :confirmed(moved) => {
       // An input may have been caught flickering since the retest, which has to be done again.
-      if @has_flickering(inputs) { return :untested(:unfinished) }
-      faults = @faults(wire, inputs)
+      if @has_flickering(moved) { return :untested(:unfinished) }
+      faults = @faults(wire, @share(wire, moved))
       if not faults.is_empty() { return :faulty(faults) }
     }
   }
@@ -153,12 +157,54 @@ pub fn Findings.verdict(self, wire: Size) -> Verdict {
   if @erratic.has(wire) { :untested(:erratic) } else { :good }
 }
 
-fn Findings.rests_as_drawn(self, wire: Size) -> Bool {
-  @at_rest[wire] == rest_level(@drawing.wires[wire].contact)
+fn Findings.suits_contact(self, wire: Size, input: Size) -> Bool {
+  @at_rest[input] == rest_level(@drawing.wires[wire].contact)
 }
+
+fn Findings.rests_as_drawn(self, wire: Size) -> Bool { @suits_contact(wire, wire) }
 
 fn Findings.has_flickering(self, inputs: [Size]) -> Bool {
   inputs.any(input => @at_rest[input] == :flickering)
+}
+
+// Which of the inputs that its output moved are put down to this wire.
+fn Findings.share(self, wire: Size, moved: [Size]) -> List<Size> {
+  claim every input in result { moved.has(input) }
+  claim match @drawing.partner(wire) {
+    none => result == moved
+    some(partner) => every input in moved {
+      are_traded = @moves_wrong_way(wire, moved) and @moves_wrong_way(partner, moved)
+      result.has(input)
+        == if input == wire {
+          not are_traded
+        } else if input == partner {
+          are_traded
+        } else {
+          @is_upright(wire, input)
+        }
+    }
+  }
+
+  partner = @drawing.partner(wire) else return copy moved
+  own: [Size] = [wire, partner]
+  are_traded = own.all(input => moved.has(input) and not @rests_as_drawn(input))
+  moved.filter(input => {
+    if own.has(input) { (input == wire) != are_traded } else { @suits_contact(wire, input) }
+  })
+}
+
+// Sharing out loses no input, and blames none on both wires.
+pub proof fn shares_each_once(findings: Findings, one: Size, other: Size, moved: [Size]) {
+  wires = findings.drawing.wires
+
+  require one < wires.size and other < wires.size and wires[one].contact != wires[other].contact
+  require findings.drawing.partner(one) == other and findings.drawing.partner(other) == one
+
+  claim every input in moved {
+    if findings.is_steady(input) {
+      findings.share(one, moved).has(input) != findings.share(other, moved).has(input)
+    }
+  }
 }
 
 fn Findings.faults(self, wire: Size, inputs: [Size]) -> List<Fault> {
@@ -191,7 +237,7 @@ fn Findings.faults(self, wire: Size, inputs: [Size]) -> List<Fault> {
   for at, input in inputs {
     invariant if faults.is_empty() and inputs[..at].has(wire) { @is_upright(wire, wire) }
 
-    if @at_rest[input] == rest_level(@drawing.wires[wire].contact) { continue }
+    if @suits_contact(wire, input) { continue }
     if input == wire or not reaches_own or not @finds_own_input_inverted(input) {
       faults.push(:inverted(input))
     }
@@ -201,7 +247,9 @@ fn Findings.faults(self, wire: Size, inputs: [Size]) -> List<Fault> {
 }
 
 fn Findings.finds_own_input_inverted(self, wire: Size) -> Bool {
-  @evidence_on(wire) is :confirmed(inputs) and inputs.has(wire) and not @rests_as_drawn(wire)
+  @evidence_on(wire) is :confirmed(moved)
+    and @share(wire, moved).has(wire)
+    and not @rests_as_drawn(wire)
 }
 
 fn Findings.outputs_reaching(self, input: Size) -> List<Size> {

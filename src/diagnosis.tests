@@ -86,3 +86,29 @@ test "an inversion isn't left to a wire that wouldn't list it" {
   expect verdicts([:confirmed([0, 1]), :confirmed([0, 1])], [:off, :on], "NO NC")
     == [:faulty([:bridged([0, 1]), :inverted(1)]), :faulty([:bridged([0, 1]), :inverted(0)])]
 }
+
+test "each of an output's own inputs goes to its own wire" {
+  expect verdicts([:confirmed([0, 1])], [:off, :on], "NO+NC") == [:good, :good]
+  expect verdicts([:confirmed([0, 1])], [:off, :off], "NO+NC") == [:good, :faulty([:inverted(1)])]
+  expect verdicts([:confirmed([1])], [:on, :off], "NO+NC")
+    == [:faulty([:stuck_on]), :faulty([:inverted(1)])]
+  expect verdicts([:confirmed([0])], [:off, :flickering], "NO+NC")
+    == [:good, :untested(:flickering)]
+}
+
+test "an output's own inputs trade if both move the wrong way" {
+  expect verdicts([:confirmed([0, 1])], [:on, :off], "NO+NC")
+    == [:faulty([:swapped([1])]), :faulty([:swapped([0])])]
+}
+
+test "another input goes to the NO wire if it comes on, and to the NC wire if it goes off" {
+  expect verdicts([:confirmed([0, 1, 2]), :over_limit], [:off, :on, :off], "NO+NC NC")[..2]
+    == [:faulty([:bridged([0, 2])]), :good]
+  expect verdicts([:confirmed([0, 1, 2]), :over_limit], [:on, :off, :on], "NC+NO NO")[..2]
+    == [:faulty([:bridged([0, 2])]), :good]
+}
+
+test "a shared input names the other output, and not its wire" {
+  expect verdicts([:confirmed([0, 1]), :confirmed([0, 2])], [:off, :on, :off], "NO+NC NO")
+    == [:faulty([:shares_input([1])]), :good, :faulty([:bridged([0, 2])])]
+}

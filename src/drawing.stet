@@ -28,6 +28,20 @@ pub data Wire { output: Size, input: Text, contact: Contact = :normally_open }
 pub data Drawing { outputs: List<Output>, wires: List<Wire> }
   where every wire in wires { wire.output < outputs.size }
 
+// The other wire of this wire's output, if it has two.
+pub fn Drawing.partner(self, wire: Size) -> Size? {
+  claim match result {
+    some(other) => other != wire and @is_driven_by([@wires[wire].output], other)
+    none => every other, drawn in @wires { other == wire or drawn.output != @wires[wire].output }
+  }
+
+  for other, drawn in @wires {
+    if other != wire and drawn.output == @wires[wire].output { return other }
+  }
+
+  none
+}
+
 // The input is drawn to answer one of these outputs.
 pub spec fn Drawing.is_driven_by(self, outputs: [Size], input: Size) -> Bool {
   input < @wires.size and outputs.has(@wires[input].output)

@@ -8,13 +8,15 @@ pub fn plain_outputs(count: Size) -> List<Output> {
 // Wire n goes from Qn to In.
 pub fn plain_drawing(count: Size) -> Drawing { drawing_with("NO ".repeat(count)) }
 
-// It has an output for each word of `contacts`, such as "NO NC".
+// It has an output for each word of `contacts`, and "NO+NC" gives one two wires.
 pub fn drawing_with(contacts: Str) -> Drawing {
   words = contacts.words().list()
   var wires = List<Wire>()
-  for output, label in words {
-    contact = Contact.from_label(label) else panic("{label} isn't a contact")
-    wires.push(Wire { output, input: "I{wires.size}", contact })
+  for output, word in words {
+    for label in word.split('+') {
+      contact = Contact.from_label(label) else panic("{label} isn't a contact")
+      wires.push(Wire { output, input: "I{wires.size}", contact })
+    }
   }
 
   Drawing { outputs: plain_outputs(words.size), wires }

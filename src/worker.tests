@@ -70,7 +70,8 @@ fn problems(job: Job, defects: [Defect], stop_after: Duration = forever) -> List
   var found = List<(Size, Verdict)>()
   for wire in 0..job.drawing.wires.size {
     verdict = outcome.findings.verdict(wire)
-    if verdict is :faulty(_) { expect rig.pulses.count(outputs => outputs == [wire]) >= 2 }
+    output = job.drawing.wires[wire].output
+    if verdict is :faulty(_) { expect rig.pulses.count(outputs => outputs == [output]) >= 2 }
     if verdict is not :good { found.push((wire, verdict)) }
   }
 
@@ -85,7 +86,7 @@ test "a good cabinet needs only the rounds" with Rig = watched(small_job(), []) 
 }
 
 test "a good cabinet with NC contacts needs no retests" {
-  job = Job { ..small_job(), drawing: drawing_with("NC NO NC NC NO") }
+  job = Job { ..small_job(), drawing: drawing_with("NC NO+NC NC NC+NO NO") }
   with Rig = watched(job, []) {
     expect run(job).findings.verdicts().all(verdict => verdict is :good)
     expect Rig.pulses == patterns.plan(job.drawing.outputs, 300)
@@ -100,6 +101,16 @@ test "finds open, swapped, inverted and bridged wires in one run" {
     (4, :faulty([:inverted(4)])),
     (5, :faulty([:bridged([5, 8])])),
     (8, :faulty([:bridged([5, 8])])),
+  ]
+}
+
+test "a fault in one of an output's wires leaves the other good" {
+  job = Job { ..small_job(), drawing: drawing_with("NO+NC NO+NC NO+NC NO") }
+  expect problems(job, [:open(1), :invert(3), :bridge(4, 6)]) == [
+    (1, :faulty([:open])),
+    (3, :faulty([:inverted(3)])),
+    (4, :faulty([:bridged([4, 6])])),
+    (6, :faulty([:bridged([4, 6])])),
   ]
 }
 

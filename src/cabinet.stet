@@ -126,9 +126,9 @@ type BadLine { problem: Text }
 
 fn parse_defect(line: Str, drawing: Drawing) -> Defect {
   match line.words().list() {
-    ["open", name] => :open(find_output(drawing, name))
-    ["swap", one, other] => :swap(find_output(drawing, one), find_output(drawing, other))
-    ["bridge", one, other] => :bridge(find_output(drawing, one), find_output(drawing, other))
+    ["open", name] => :open(find_wire(drawing, name))
+    ["swap", one, other] => :swap(find_wire(drawing, one), find_wire(drawing, other))
+    ["bridge", one, other] => :bridge(find_wire(drawing, one), find_wire(drawing, other))
     ["invert", name] => :invert(find_input(drawing, name))
     ["flicker", name, percent] => :flicker(find_input(drawing, name), parse_percent(percent))
     ["slow", name, ms] => :slow(find_output(drawing, name), parse_delay(ms))
@@ -143,6 +143,21 @@ const defect_forms = "open OUT, swap OUT OUT, bridge OUT OUT, invert IN, flicker
 fn find_output(drawing: Drawing, name: Str) -> Size {
   drawing.outputs.find_where(output => output.name == name)
     else fail BadLine { problem: "there's no output {name}" }
+}
+
+// A wire is named by its output, or as K1/NO or K1/NC. An output that really has such a name wins.
+fn find_wire(drawing: Drawing, name: Str) -> Size {
+  if not drawing.outputs.any(output => output.name == name)
+      and name.cut_last('/') is (before, some(label))
+      and Contact.from_label(label) is some(contact) {
+    output = find_output(drawing, before)
+    return drawing.wires.find_where(wire => wire.output == output and wire.contact == contact)
+      else fail BadLine { problem: "output {before} has no {contact.label} wire" }
+  }
+
+  [wire] = drawing.inputs_of([find_output(drawing, name)]).keys()
+    else fail BadLine { problem: "output {name} has two wires, so write {name}/NO or {name}/NC" }
+  wire
 }
 
 fn find_input(drawing: Drawing, name: Str) -> Size {

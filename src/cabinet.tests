@@ -68,8 +68,8 @@ test "reads every kind of defect" {
   ]
 }
 
-fn refusal(text: Str) -> Text {
-  _ = parse_defects(text, plain_drawing(3)) catch e { return "{e}" }
+fn refusal(text: Str, contacts: Str = "NO NO NO") -> Text {
+  _ = parse_defects(text, drawing_with(contacts)) catch e { return "{e}" }
   "accepted"
 }
 
@@ -79,4 +79,22 @@ test "refuses a defect that makes no sense" {
   expect refusal("flicker I0 51") == "line 1: 51 isn't a percentage from 0 to 50"
   expect refusal("slow Q0 -1") == "line 1: -1 isn't a number of milliseconds"
   expect refusal("swap Q0").starts_with("line 1: expected open OUT, swap OUT OUT")
+}
+
+test "an output with two wires needs a contact to name one, but not to name its relay" {
+  text = "open Q0/NO\nswap Q0/nc Q1\nbridge Q2/NO Q0/NO\nslow Q1 80"
+  expect parse_defects(text, drawing_with("NC+NO NC NO"))
+    == [:open(1), :swap(0, 2), :bridge(3, 1), :slow(1, 80ms)]
+  expect refusal(each("open Q0", "swap Q1 Q0", "bridge Q0 Q1"), "NO+NC NO")
+    == "line 1: output Q0 has two wires, so write Q0/NO or Q0/NC"
+  expect refusal("open Q1/NC", "NO+NC NO") == "line 1: output Q1 has no NC wire"
+  expect refusal("open Q0/ON", "NO+NC NO") == "line 1: there's no output Q0/ON"
+  expect refusal("slow Q0/NO 80", "NO+NC NO") == "line 1: there's no output Q0/NO"
+}
+
+test "an output that's really called Q0/NC wins" {
+  var drawing = drawing_with("NO+NC NO")
+  drawing.outputs[1].name = "Q0/NC"
+  expect parse_defects("open Q0/NC\nopen Q0/NO\nopen Q0/NC/NO", drawing)
+    == [:open(2), :open(0), :open(2)]
 }

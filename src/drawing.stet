@@ -100,20 +100,29 @@ pub fn parse(text: Str) -> Drawing {
   }
 
   var outputs = List<Output>(), wires = List<Wire>()
-  var positions = Map<Text, Size>(), inputs = Set<Text>()
+  var positions = Map<Text, Size>(), contacts = Set<(Size, Contact)>(), inputs = Set<Text>()
   for (line, row) in rows {
+    if not positions.has(row.output) {
+      positions[row.output] = outputs.size
+      outputs.push(row.to_output())
+    }
+
+    output = positions.get(row.output) else panic("the output was just added")
     contact = row.parse_contact(line)
-    if positions.has(row.output) {
-      fail Mistake { line, problem: "output {row.output} is drawn twice" }
+    if not contacts.add((output, contact)) {
+      kind = if row.contact is none { "" } else { " as {contact.label}" }
+      fail Mistake { line, problem: "output {row.output} is drawn twice{kind}" }
+    }
+
+    if row.column_differing_from(outputs[output]) is some(column) {
+      fail Mistake { line, problem: "the rows of output {row.output} differ in {column}" }
     }
 
     if not inputs.add(row.input) {
       fail Mistake { line, problem: "input {row.input} is drawn twice" }
     }
 
-    positions[row.output] = outputs.size
-    wires.push(Wire { output: outputs.size, input: row.input, contact })
-    outputs.push(row.to_output())
+    wires.push(Wire { output, input: row.input, contact })
   }
 
   for wire, (line, row) in rows {
@@ -125,6 +134,12 @@ pub fn parse(text: Str) -> Drawing {
 
 fn Row.to_output(self) -> Output {
   Output { name: @output, current: @current_ma, settle: Duration.from_ms(@settle_ms) }
+}
+
+fn Row.column_differing_from(self, first: Output) -> Text? {
+  output = @to_output()
+  if output.current != first.current { return "current_ma" }
+  if output.settle != first.settle { "settle_ms" } else { none }
 }
 
 fn Row.parse_never_with(self, line: Int, positions: Map<Text, Size>) -> Set<Size> {

@@ -46,3 +46,23 @@ test "a contact is NO or NC in any letter case, and NO if it's blank" {
   expect refusal(contact_heading + "Q0,I0,1,1,,{each("N", "N C", "NO NC", "closed")}")
     == "line 2: the contact of output Q0 has to be NO or NC"
 }
+
+test "an output's two rows can be anywhere, and both rows' incompatibilities apply" {
+  parsed = parse(contact_heading + "K1,X1,5,8,K2,NC\nK2,X2,1,1,,\nK3,X3,1,1,,\nK1,X4,5,8,K3,")
+  expect parsed.outputs.map(output => output.name).join(" ") == "K1 K2 K3"
+  expect parsed.outputs[0]
+    == Output { name: "K1", current: 5, settle: 8ms, never_with: Set.of([1, 2]) }
+  expect parsed.wires.map(wire => "{wire.output} {wire.input} {wire.contact.label}").join(", ")
+    == "0 X1 NC, 1 X2 NO, 2 X3 NO, 0 X4 NO"
+}
+
+test "refuses an output whose rows don't fit together" {
+  first = contact_heading + "K1,X1,5,8,,NO\n"
+  expect refusal(first + "K1,X2,5,8,,") == "line 3: output K1 is drawn twice"
+  expect refusal(first + "K1,X2,5,8,,no") == "line 3: output K1 is drawn twice as NO"
+  expect refusal(first + "K1,X2,5,8,,NC\nK1,X3,5,8,,NC") == "line 4: output K1 is drawn twice as NC"
+  expect refusal(first + "K1,X2,6,8,,NC") == "line 3: the rows of output K1 differ in current_ma"
+  expect refusal(first + "K1,X2,5,9,,NC") == "line 3: the rows of output K1 differ in settle_ms"
+  expect refusal(first + "K1,X1,5,8,,NC") == "line 3: input X1 is drawn twice"
+  expect refusal(first + "K1,X2,5,8,K1,NC") == "line 3: K1 is incompatible with itself"
+}

@@ -129,3 +129,60 @@ test "files and options that can't be used are refused" with scenarios {
     }
   })
 }
+
+// Checks a cabinet that has these rows and these defects, and expects its report and exit code.
+fn expect_report(rows: Str, defects: Str, report: Str, limit: Int = 1000, exit_code: Int = 1) {
+  with_tool(() => {
+    write_file("d.csv", "output,input,current_ma,settle_ms,never_with,contact\n{rows}")
+    write_file("d.defects", defects)
+    result = run_command("d.csv --limit-ma {limit} --grace 100ms --defects d.defects")
+    expect result.stdout == "{report}\n"
+    expect result.exit_code == exit_code
+  })
+}
+
+test "each of an output's rows is a wire, and its current counts once" with scenarios {
+  rows = "FWD,X1,180,10,REV,NO\nREV,X3,180,10,,nc\nLAMP,X4,30,10,,\nFWD,X2,180,10,,NC"
+  expect_report(rows, "", "4 wires: 4 good, 0 to repair, 0 untested.", limit: 180, exit_code: 0)
+}
+
+const reversing_starter = """
+  FWD,X1,180,10,,NO
+  FWD,X2,180,10,REV,NC
+  REV,X3,180,10,,NO
+  REV,X4,180,10,,NC
+  LAMP,X5,30,10,,
+  """
+
+test "a contactor's two wires are swapped with each other" with scenarios {
+  report = """
+    Repairs
+    swapped  FWD -> X1  reaches X2 instead
+    swapped  FWD -> X2  reaches X1 instead
+
+    5 wires: 3 good, 2 to repair, 0 untested.
+    """
+  expect_report(reversing_starter, "swap FWD/NO FWD/NC", report)
+}
+
+test "NC wires are swapped and inverted" with scenarios {
+  rows = "K1,X1,50,10,,NO\nK1,X2,50,10,,NC\nK2,X3,50,10,,NC\nK3,X4,50,10,,NC"
+  report = """
+    Repairs
+    swapped   K1 -> X2  reaches X3 instead
+    swapped   K2 -> X3  reaches X2 instead
+    inverted  K3 -> X4  X4 is off at rest, and goes on
+
+    4 wires: 1 good, 3 to repair, 0 untested.
+    """
+  expect_report(rows, "swap K1/NC K2\ninvert X4", report)
+}
+
+test "an output whose rows differ is refused" with scenarios {
+  with_tool(() => {
+    heading = "output,input,current_ma,settle_ms,never_with,contact\n"
+    write_file("x", heading + "PUMP,X1,180,10,,NO\nPUMP,X2,200,10,,NC\n")
+    expect run_command("x --limit-ma 1000")
+      == refused("x: line 3: the rows of output PUMP differ in current_ma")
+  })
+}

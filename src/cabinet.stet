@@ -13,16 +13,19 @@ pub type Defect =
   | flicker(Size, FlickerPercent)  // that share of the input's samples is wrong
   | slow(Size, Duration)           // the output's relay takes that long to pull in and to drop out
   | sticky(Size, Duration)         // the output's relay takes that long to drop out
+  | welded(Size)                   // the output's relay is pulled in from the start, and stays so
 
 type Relay {
   pull_in: Duration,
   drop_out: Duration,
+  is_welded: Bool = false,
   is_commanded: Bool = false,
   commanded_at: MonotonicTime = MonotonicTime.distant_past(),
   was_closed: Bool = false,
 }
 
 fn Relay.is_closed(self, now: MonotonicTime) -> Bool {
+  if @is_welded { return true }
   delay = if @is_commanded { @pull_in } else { @drop_out }
   if now - @commanded_at >= delay { @is_commanded } else { @was_closed }
 }
@@ -74,8 +77,13 @@ fn Cabinet.plant(edit self, defect: Defect) {
     }
     :invert(input) => @inputs[input].is_inverted = true
     :flicker(input, percent) => @inputs[input].flicker = percent
-    :slow(output, delay) => @relays[output] = Relay { pull_in: delay, drop_out: delay }
+    :slow(output, delay) => @relays[output] = Relay {
+      ..@relays[output],
+      pull_in: delay,
+      drop_out: delay,
+    }
     :sticky(output, delay) => @relays[output].drop_out = delay
+    :welded(output) => @relays[output].is_welded = true
   }
 }
 
@@ -133,12 +141,13 @@ fn parse_defect(line: Str, drawing: Drawing) -> Defect {
     ["flicker", name, percent] => :flicker(find_input(drawing, name), parse_percent(percent))
     ["slow", name, ms] => :slow(find_output(drawing, name), parse_delay(ms))
     ["sticky", name, ms] => :sticky(find_output(drawing, name), parse_delay(ms))
+    ["welded", name] => :welded(find_output(drawing, name))
     else => fail BadLine { problem: "expected {defect_forms}" }
   }
 }
 
 const defect_forms = "open OUT, swap OUT OUT, bridge OUT OUT, invert IN, flicker IN PERCENT, "
-  + "slow OUT MS or sticky OUT MS"
+  + "slow OUT MS, sticky OUT MS or welded OUT"
 
 fn find_output(drawing: Drawing, name: Str) -> Size {
   drawing.outputs.find_where(output => output.name == name)

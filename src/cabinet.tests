@@ -25,6 +25,11 @@ test "an NC contact feeds its wire until its relay pulls in" {
   expect inputs_after([:bridge(0, 1)], [0, 1], "NC NO") == "11"
 }
 
+test "a welded relay is pulled in from the start, whatever else is said of it" {
+  expect inputs_after([:welded(0)], [], "NO+NC NC") == "101"
+  expect inputs_after([:welded(0), :slow(0, 1h)], [0], "NO+NC NC") == "101"
+}
+
 test "a relay takes its time both ways, and ignores a pulse that's too short" {
   var cabinet = Cabinet.new(plain_drawing(3), [:sticky(1, 50ms), :slow(2, 30ms)])
   start = Clock.monotonic()
@@ -56,6 +61,7 @@ test "reads every kind of defect" {
     flicker I1 50
     slow Q2 80
     sticky Q0 500
+    welded Q1
     """
   expect parse_defects(text, plain_drawing(3)) == [
     :open(0),
@@ -65,6 +71,7 @@ test "reads every kind of defect" {
     :flicker(1, 50),
     :slow(2, 80ms),
     :sticky(0, 500ms),
+    :welded(1),
   ]
 }
 

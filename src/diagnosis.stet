@@ -31,9 +31,10 @@ pub table rest_level(contact: Contact) -> Level {
 
 pub data Findings {
   drawing: Drawing,
-  evidence: List<Evidence>,    // for each output
-  at_rest: List<Level>,        // for each input
+  evidence: List<Evidence>,  // for each output
+  at_rest: List<Level>,  // for each input
   erratic: Set<Size> = Set(),  // the inputs that were seen to move while their own output was off
+  may_be_welded: List<Size> = [],  // outputs, in order
 }
 
 pub fn Findings.verdicts(self) -> List<Verdict> {

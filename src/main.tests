@@ -178,6 +178,34 @@ test "NC wires are swapped and inverted" with scenarios {
   expect_report(rows, "swap K1/NC K2\ninvert X4", report)
 }
 
+test "a wire that's bridged to an NC wire is stuck on, and may look welded" with scenarios {
+  rows = "K1,X1,50,10,,NO\nK2,X2,50,10,,NC\nK3,X3,50,10,,NC\nK4,X4,50,10,,NC"
+  report = """
+    Repairs
+    stuck on  K1 -> X1  X1 stays on
+    bridged   K2 -> X2  reaches X1, X2 together
+    stuck on  K3 -> X3  X3 stays on
+    stuck on  K4 -> X4  X4 stays on
+
+    May be welded: K1.
+    4 wires: 0 good, 4 to repair, 0 untested.
+    """
+  expect_report(rows, "bridge K1 K2\nbridge K3 K4", report)
+}
+
+test "an open NC wire looks welded, unless its output moves another input" with scenarios {
+  rows = "K1,X1,50,10,,NO\nK1,X2,50,10,K3,NC\nK2,X3,50,10,,NC\nK3,X4,50,10,,NO"
+  report = """
+    Repairs
+    open  K1 -> X2  no input answers
+    open  K2 -> X3  no input answers
+
+    May be welded: K2.
+    4 wires: 2 good, 2 to repair, 0 untested.
+    """
+  expect_report(rows, "open K1/NC\nopen K2", report)
+}
+
 test "an output whose rows differ is refused" with scenarios {
   with_tool(() => {
     heading = "output,input,current_ma,settle_ms,never_with,contact\n"

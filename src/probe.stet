@@ -4,6 +4,7 @@ import ./drawing { Drawing, Milliamps }
 import ./rig { Rig }
 import ./safety { can_overlap }
 import ./scanner { Interrupted, Level }
+import ./welds
 
 // How long a relay may be late in dropping out before it counts as stuck.
 const release_timeout = 2s
@@ -34,6 +35,10 @@ pub type Probe {
   // The inputs that have answered a pulse that their own output wasn't in, or that got stuck.
   pub readonly erratic: Set<Size> = Set(),
 
+  // The outputs that looked welded before anything was switched, and haven't since been seen to
+  // move.
+  pub readonly may_be_welded: List<Size> = [],
+
   unseen: List<Unseen> = [],  // oldest first
 }
 
@@ -48,6 +53,15 @@ pub fn Probe.read_rest(edit self, settle: Duration) {
   @at_rest = scanner.read(_ => true)
   for _ in 1..readings_at_rest {
     for input in @changed_inputs() { @at_rest[input] = :flickering }
+  }
+
+  @may_be_welded = welds.doubtful_outputs(@drawing, @at_rest)
+}
+
+// Takes the inputs that a retest confirmed. A relay that moves a steady one isn't welded.
+pub fn Probe.note_retest(edit self, output: Size, moved: [Size]) {
+  if moved.any(input => @at_rest[input] != :flickering) {
+    @may_be_welded.retain(other => other != output)
   }
 }
 

@@ -23,6 +23,7 @@ pub fn render(job: Job, outcome: Outcome) -> Text {
   section("Repairs", repairs)
     + section("Untested", untested)
     + ending_line(job.drawing, outcome.ending)
+    + welds_line(job.drawing, outcome.findings.may_be_welded)
     + summary(verdicts)
 }
 
@@ -78,6 +79,10 @@ fn ending_line(drawing: Drawing, ending: worker.Ending) -> Text {
     :stuck(inputs) =>
       "Stopped: {input_names(drawing, inputs)} didn't return to rest, so a relay may be stuck on.\n"
   }
+}
+
+fn welds_line(drawing: Drawing, outputs: [Size]) -> Text {
+  if outputs.is_empty() { "" } else { "May be welded: {output_names(drawing, outputs)}.\n" }
 }
 
 fn summary(verdicts: [Verdict]) -> Text {

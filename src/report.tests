@@ -79,6 +79,21 @@ test "says which way an NC wire's inverted input moves" {
     .starts_with("Repairs\ninverted  Q0 -> I0  I0 is off at rest, and goes on\n")
 }
 
+test "the outputs that may be welded come just above the summary" {
+  drawing = plain_drawing(2)
+  findings = Findings {
+    drawing,
+    evidence: [:pending, :pending],
+    at_rest: [:on, :on],
+    may_be_welded: [0, 1],
+  }
+
+  expect render(Job { drawing, limit: 100, grace: 0s }, Outcome { findings, ending: :interrupted })
+    .ends_with(
+      "\nInterrupted.\nMay be welded: Q0, Q1.\n2 wires: 0 good, 0 to repair, 2 untested.\n"
+    )
+}
+
 test "the trace gives each command and its time" {
   start = Clock.monotonic()
   received = [

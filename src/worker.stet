@@ -144,6 +144,7 @@ fn check(job: Job) -> Outcome {
   // A retest that was cut short may still have discredited an input.
   findings.at_rest = probe.at_rest
   findings.erratic = probe.erratic
+  findings.may_be_welded = probe.may_be_welded
   prove every output, filed in findings.evidence {
     if filed is :confirmed(inputs) {
       every input in inputs { has_answered(output, input) }
@@ -256,7 +257,11 @@ fn retest(edit probe: Probe, output: Size, settle: Duration) -> Evidence {
     invariant has_noted_erratic(old probe, probe) and is_all_off()
 
     inputs = probe.pulse([output], settle)
-    if inputs == previous { return :confirmed(inputs) }
+    if inputs == previous {
+      probe.note_retest(output, inputs)
+      return :confirmed(inputs)
+    }
+
     previous = inputs
   }
 

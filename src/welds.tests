@@ -1,0 +1,15 @@
+import ./drawing { Wire }
+import ./samples { drawing_with }
+
+test "an output may be welded if any of its inputs is steadily at the wrong level" {
+  drawing = drawing_with("NO NC NO+NC")
+  expect doubtful_outputs(drawing, [:off, :on, :off, :on]).is_empty()
+  expect doubtful_outputs(drawing, [:on, :off, :on, :off]) == [0, 1, 2]
+  expect doubtful_outputs(drawing, [:flickering, :flickering, :flickering, :off]) == [2]
+}
+
+test "the outputs are in the order of their first rows" {
+  var drawing = drawing_with("NO NO")
+  drawing.wires.push(Wire { output: 0, input: "I2", contact: :normally_closed })
+  expect doubtful_outputs(drawing, [:off, :on, :off]) == [0, 1]
+}

@@ -1,11 +1,13 @@
 // Turns the evidence of a run into a verdict on each wire.
 import ./drawing { Contact, Drawing }
 import ./scanner { Level }
+import ./safety { clash }
+import ./welds
 
 // What's known about an output.
 pub type Evidence =
   | over_limit             // it can't be switched at all
-  | pending                // it's waiting for the rounds to end, or for its retest
+  | pending                // it's waiting for the rounds to end, for its retest, or to be freed
   | cleared                // the rounds cast no doubt on it
   | confirmed(List<Size>)  // switched alone, it moved these inputs twice in a row
   | inconsistent           // switched alone, it never did the same twice in a row
@@ -21,7 +23,14 @@ pub type Fault =
   | strays(List<Size>)        // it reaches these, and flicker hides whether it reaches its own
   | inverted(Size)            // this input moves the wrong way for the wire's contact
 
-pub type Reason = over_limit | flickering | erratic | inconsistent | unfinished
+pub type Reason =
+  | over_limit
+  | held_back(List<Size>)  // it can't be on with these outputs, which may be welded
+  | flickering
+  | erratic
+  | inconsistent
+  | unfinished
+
 pub type Verdict = good | faulty(List<Fault>) | untested(Reason)
 
 pub table rest_level(contact: Contact) -> Level {
@@ -128,6 +137,14 @@ pub fn Findings.verdict(self, wire: Size) -> Verdict {
     @lists_all(faults, wire, @share(wire, moved))
   }
 
+  // A wire that's held back names each incompatible output that may be welded, and no other.
+  claim if result is :untested(:held_back(named)) {
+    not named.is_empty() and every other: Size {
+      named.has(other)
+        == (@may_be_welded.has(other) and clash(@drawing.outputs, other, @output_of(wire)))
+    }
+  }
+
   // A cleared wire is good, unless its input has gone wrong.
   claim if @evidence_on(wire) is :cleared and @is_upright(wire, wire) {
     result is :good or @erratic.has(wire)
@@ -142,7 +159,10 @@ pub fn Findings.verdict(self, wire: Size) -> Verdict {
 
   match @evidence_on(wire) {
     :over_limit => return :untested(:over_limit)
-    :pending => return :untested(:unfinished)
+    :pending => {
+      holders = welds.holders(@drawing.outputs, @may_be_welded, @output_of(wire))
+      return :untested(if holders.is_empty() { :unfinished } else { :held_back(holders) })
+    }
     :inconsistent => return :untested(:inconsistent)
     :cleared => {}
     :confirmed(moved) => {
@@ -266,6 +286,8 @@ fn Findings.outputs_reaching(self, input: Size) -> List<Size> {
 
 // The next output to retest alone, if any.
 pub fn Findings.next_suspect(self) -> Size? {
+  claim if result is some(output) { not welds.is_held(@drawing.outputs, @may_be_welded, output) }
+
   for wire in 0..@drawing.wires.size {
     needs_retest = match @evidence_on(wire) {
       :pending => true
@@ -274,7 +296,10 @@ pub fn Findings.next_suspect(self) -> Size? {
       :over_limit | :inconsistent => false
     }
 
-    if needs_retest { return @output_of(wire) }
+    output = @output_of(wire)
+    if needs_retest and not welds.is_held_back(@drawing.outputs, @may_be_welded, output) {
+      return output
+    }
   }
 
   none

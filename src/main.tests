@@ -165,6 +165,43 @@ test "a contactor's two wires are swapped with each other" with scenarios {
   expect_report(reversing_starter, "swap FWD/NO FWD/NC", report)
 }
 
+test "a welded contactor holds back its rival" with scenarios {
+  report = """
+    Repairs
+    stuck on  FWD -> X1  X1 stays on
+    open      FWD -> X2  no input answers
+
+    Untested
+    REV -> X3  can't be on with FWD
+    REV -> X4  can't be on with FWD
+
+    May be welded: FWD.
+    5 wires: 1 good, 2 to repair, 2 untested.
+    """
+  expect_report(reversing_starter, "welded FWD", report)
+}
+
+test "two incompatible outputs that may be welded hold back each other" with scenarios {
+  rows = """
+    STAR,X1,180,10,DELTA,
+    DELTA,X2,180,10,,
+    BRAKE,X3,100,10,DELTA STAR,
+    HEATER,X4,900,10,STAR,
+    LAMP,X5,30,10,,
+    """
+  report = """
+    Untested
+    STAR -> X1    can't be on with DELTA
+    DELTA -> X2   can't be on with STAR
+    BRAKE -> X3   can't be on with STAR, DELTA
+    HEATER -> X4  needs 900 mA, and the limit is 600 mA
+
+    May be welded: STAR, DELTA.
+    5 wires: 1 good, 0 to repair, 4 untested.
+    """
+  expect_report(rows, "invert X1\ninvert X2", report, limit: 600)
+}
+
 test "NC wires are swapped and inverted" with scenarios {
   rows = "K1,X1,50,10,,NO\nK1,X2,50,10,,NC\nK2,X3,50,10,,NC\nK3,X4,50,10,,NC"
   report = """

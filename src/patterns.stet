@@ -8,6 +8,7 @@
 // bridged outputs, whose patterns add up, can never imitate a single one.
 import ./drawing { Milliamps, Output }
 import ./safety { can_join, can_switch, is_safe }
+import ./welds { is_held, is_held_back }
 
 // A flickering input can follow a pattern of a round or two by chance, so a short plan is repeated.
 const min_rounds = 6
@@ -39,28 +40,45 @@ spec fn are_together(groups: [List<Size>], one: Size, other: Size) -> Bool {
   any group in groups { group.has(one) and group.has(other) }
 }
 
-fn switchable(drawn: [Output], limit: Milliamps) -> List<Size> {
+pub spec fn is_switchable(
+  drawn: [Output],
+  limit: Int,
+  may_be_welded: [Size],
+  output: Size,
+) -> Bool {
+  output < drawn.size
+    and drawn[output].current <= limit
+    and not is_held(drawn, may_be_welded, output)
+}
+
+fn switchable(drawn: [Output], limit: Milliamps, may_be_welded: [Size]) -> List<Size> {
   claim every output: Size {
     result.count_of(output)
-      == if output < drawn.size and drawn[output].current <= limit { 1 } else { 0 }
+      == if is_switchable(drawn, limit, may_be_welded, output) { 1 } else { 0 }
   }
 
   var outputs = List<Size>()
   for output in 0..drawn.size {
-    if can_switch(drawn[output], limit) { outputs.push(output) }
+    if can_switch(drawn[output], limit) and not is_held_back(drawn, may_be_welded, output) {
+      outputs.push(output)
+    }
   }
 
   outputs
 }
 
-// An output that's over the limit by itself is in no round.
-pub fn plan(drawn: [Output], limit: Milliamps) -> List<Round> {
+// An output that's over the limit by itself, or that's held back, is in no round.
+pub fn plan(drawn: [Output], limit: Milliamps, may_be_welded: [Size] = []) -> List<Round> {
   claim every round in result { is_safe(drawn, limit, round) }
   claim every output in 0..drawn.size {
-    drawn[output].current > limit or has_own_pattern(result, output)
+    if is_switchable(drawn, limit, may_be_welded, output) { has_own_pattern(result, output) }
   }
 
-  outputs = switchable(drawn, limit)
+  claim every round in result {
+    every output in round { not is_held(drawn, may_be_welded, output) }
+  }
+
+  outputs = switchable(drawn, limit, may_be_welded)
 
   // More passes of a few large rounds suit a generous limit, and fewer suit a tight one.
   var best = plan_in_base(drawn, limit, outputs, base_for(outputs.size, max_passes))
@@ -75,9 +93,15 @@ pub fn plan(drawn: [Output], limit: Milliamps) -> List<Round> {
 
 // A mix of bridged outputs is on whenever any of them is. Some round tells it from any other
 // output.
-pub proof fn no_mix_imitates(drawn: [Output], limit: Milliamps, output: Size, mix: [Size]) {
-  require output < drawn.size and drawn[output].current <= limit and not mix.has(output)
-  claim if plan(drawn, limit) returns rounds {
+pub proof fn no_mix_imitates(
+  drawn: [Output],
+  limit: Milliamps,
+  may_be_welded: [Size],
+  output: Size,
+  mix: [Size],
+) {
+  require is_switchable(drawn, limit, may_be_welded, output) and not mix.has(output)
+  claim if plan(drawn, limit, may_be_welded) returns rounds {
     any round in rounds { round.has(output) != mix.any(other => round.has(other)) }
   }
 }
@@ -93,6 +117,9 @@ fn plan_in_base(drawn: [Output], limit: Milliamps, outputs: [Size], base: Int) -
   proved require every output: Size { outputs.count_of(output) <= 1 }
   claim every round in result { is_safe(drawn, limit, round) }
   claim every output in outputs { has_own_pattern(result, output) }
+  claim every round in result {
+    every output in round { outputs.has(output) }
+  }
 
   var rounds = List<Round>(), families: List<List<Size>> = [copy outputs]
   loop {

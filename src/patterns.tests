@@ -51,3 +51,11 @@ test "outputs that are all incompatible take turns" {
 
   expect plan(drawn, 1_000).map(round => round.size) == [1; 10]
 }
+
+test "an output that's held back is in no round, whichever side declares it" {
+  var drawn = plain_outputs(4)
+  drawn[0].never_with.add(1)
+  drawn[2].never_with.add(0)
+  expect plan(drawn, 100, may_be_welded: [0]) == [[0], [3], [0], [3], [0], [3], [0], [3]]
+  expect plan(drawn, 100, may_be_welded: [0, 1]).all(round => round == [3])
+}

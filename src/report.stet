@@ -62,6 +62,7 @@ fn explain(reason: Reason, wire: Wire, job: Job) -> Text {
   output = job.drawing.outputs[wire.output]
   match reason {
     :over_limit => "needs {output.current} mA, and the limit is {job.limit} mA"
+    :held_back(outputs) => "can't be on with {output_names(job.drawing, outputs)}"
     :flickering => "{wire.input} flickers too much to read"
     :erratic => match wire.contact {
       :normally_open => "{wire.input} was also on while {output.name} was off"

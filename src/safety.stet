@@ -15,6 +15,16 @@ pub spec fn is_safe(drawn: [Output], limit: Int, outputs: [Size]) -> Bool {
 
 pub fn can_switch(output: Output, limit: Milliamps) -> Bool { output.current <= limit }
 
+// Either output declares that it's never on with the other.
+pub spec fn clash(drawn: [Output], one: Size, other: Size) -> Bool {
+  (one < drawn.size and drawn[one].never_with.has(other))
+    or (other < drawn.size and drawn[other].never_with.has(one))
+}
+
+pub fn are_incompatible(drawn: [Output], one: Size, other: Size) -> Bool {
+  drawn[one].never_with.has(other) or drawn[other].never_with.has(one)
+}
+
 pub fn can_join(drawn: [Output], limit: Milliamps, group: [Size], output: Size) -> Bool {
   claim if result and is_safe(drawn, limit, group) { is_safe(drawn, limit, group + [output]) }
 
@@ -22,7 +32,7 @@ pub fn can_join(drawn: [Output], limit: Milliamps, group: [Size], output: Size) 
   var spare = limit - drawn[output].current
   for member in group {
     if spare < 0 { return false }
-    if drawn[member].never_with.has(output) or drawn[output].never_with.has(member) { return false }
+    if are_incompatible(drawn, member, output) { return false }
     spare -= drawn[member].current
   }
 

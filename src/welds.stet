@@ -1,5 +1,6 @@
-// Which outputs may have been welded before the run.
-import ./drawing { Drawing }
+// Which outputs may have been welded before the run, and which are held back because of them.
+import ./drawing { Drawing, Output }
+import ./safety { are_incompatible, clash }
 import ./scanner { Level }
 
 // One of the output's inputs is steadily on though its contact is NO, or off though it's NC.
@@ -22,4 +23,23 @@ pub fn doubtful_outputs(drawing: Drawing, at_rest: [Level]) -> List<Size> {
   }
 
   outputs.keys().sorted()
+}
+
+// The outputs that may be welded, and that this one can't be on with.
+pub fn holders(drawn: [Output], may_be_welded: [Size], output: Size) -> List<Size> {
+  claim every other: Size {
+    result.has(other) == (may_be_welded.has(other) and clash(drawn, other, output))
+  }
+
+  may_be_welded.filter(other => are_incompatible(drawn, other, output))
+}
+
+pub spec fn is_held(drawn: [Output], may_be_welded: [Size], output: Size) -> Bool {
+  any other in may_be_welded { clash(drawn, other, output) }
+}
+
+pub fn is_held_back(drawn: [Output], may_be_welded: [Size], output: Size) -> Bool {
+  claim result == is_held(drawn, may_be_welded, output)
+
+  may_be_welded.any(other => are_incompatible(drawn, other, output))
 }

@@ -8,6 +8,7 @@ import ./rig { Rig }
 import ./safety { can_switch, is_safe }
 import ./scanner { History, Interrupted, Scans }
 import ./screening
+import ./welds { is_held_back }
 
 const max_pulses_per_retest = 4
 
@@ -162,6 +163,7 @@ fn initial_evidence(output: Output, limit: Milliamps) -> Evidence {
 fn gather_evidence(job: Job, edit probe: Probe, edit findings: Findings) {
   claim has_noted_erratic(old probe, probe)
 
+  probe.read_rest(slowest(job.drawing.outputs.map(output => output.settle)) + job.grace)
   findings.evidence = screen(job, edit probe)
   retest_suspects(job, edit probe, edit findings)
 }
@@ -186,9 +188,8 @@ fn screen(job: Job, edit probe: Probe) -> List<Evidence> {
   }
 
   drawn = job.drawing.outputs
-  rounds = patterns.plan(drawn, job.limit)
+  rounds = patterns.plan(drawn, job.limit, probe.may_be_welded)
   Log.line("coded rounds to run: {rounds.size}")
-  probe.read_rest(slowest(drawn.map(output => output.settle)) + job.grace)
 
   var answers = List<List<Size>>()
   for done, round in rounds {
@@ -205,7 +206,8 @@ fn screen(job: Job, edit probe: Probe) -> List<Evidence> {
   suspects = screening.suspects(job.drawing, rounds, answers)
   List.filled_by(drawn.size, output => {
     evidence = initial_evidence(drawn[output], job.limit)
-    if evidence is :pending and not suspects.has(output) { :cleared } else { evidence }
+    is_in_doubt = suspects.has(output) or is_held_back(drawn, probe.may_be_welded, output)
+    if evidence is :pending and not is_in_doubt { :cleared } else { evidence }
   })
 }
 
@@ -224,6 +226,7 @@ fn retest_suspects(job: Job, edit probe: Probe, edit findings: Findings) {
     invariant has_retested(findings.evidence)
 
     findings.at_rest = probe.at_rest
+    findings.may_be_welded = probe.may_be_welded
     suspect = findings.next_suspect() else return
     output = job.drawing.outputs[suspect]
     if not can_switch(output, job.limit) { panic("an output over the limit is never a suspect") }

@@ -13,6 +13,7 @@ shared type WatchedRig {
   commanded: List<Size> = [],
   pulses: List<List<Size>> = [],
   unwatchable: List<Size> = [],  // These only count while they're commanded on.
+  welded: List<Size> = [],       // These only draw current while they're commanded on.
   chatter: List<Chatter> = [],
   samples: Int = 0,
 }
@@ -28,7 +29,12 @@ WatchedRig is Rig {
       if @cabinet.is_relay_closed(output, now) { live.push_unique(output) }
     }
 
-    expect_safe(@job.drawing.outputs, @job.limit, live)
+    var drawn = copy @job.drawing.outputs
+    for output in @welded {
+      if not @commanded.has(output) { drawn[output].current = 0 }
+    }
+
+    expect_safe(drawn, @job.limit, live)
     @cabinet.switch_on(outputs, now)
   }
 
@@ -50,7 +56,8 @@ WatchedRig is Rig {
 }
 
 fn watched(job: Job, defects: [Defect]) -> WatchedRig {
-  WatchedRig { job, cabinet: Cabinet.new(job.drawing, defects) }
+  welded = defects.filter_map(defect => if defect is :welded(output) { output } else { none })
+  WatchedRig { job, cabinet: Cabinet.new(job.drawing, defects), welded }
 }
 
 // Nine wires, of which the first two are incompatible.
@@ -196,6 +203,35 @@ test "an inverted input is listed, even if only a bridge can reach it" {
   job.drawing.outputs[3].current = 301
   expect problems(job, [:bridge(2, 3), :invert(3)])
     == [(2, :faulty([:bridged([2, 3]), :inverted(3)])), (3, :untested(:over_limit))]
+}
+
+test "a welded relay's rival is never switched, and everything else is checked" {
+  expect problems(small_job(), [:welded(0), :open(4)])
+    == [(0, :faulty([:stuck_on])), (1, :untested(:held_back([0]))), (4, :faulty([:open]))]
+  expect problems(small_job(), [:welded(1)])
+    == [(0, :untested(:held_back([1]))), (1, :faulty([:stuck_on]))]
+}
+
+test "a retest that moves an input frees the output's rival" {
+  expect problems(small_job(), [:invert(0)]) == [(0, :faulty([:inverted(0)]))]
+  expect problems(small_job(), [:invert(1), :open(0)])
+    == [(0, :faulty([:open])), (1, :faulty([:inverted(1)]))]
+}
+
+test "an output over the limit can't be retested, so it holds back its rival for good" {
+  var job = small_job()
+  job.drawing.outputs[0].current = 301
+  expect problems(job, [:invert(0)])
+    == [(0, :untested(:over_limit)), (1, :untested(:held_back([0])))]
+}
+
+test "an output still may be welded after its input starts to flicker" {
+  sim.set_max_delay(0ms)
+  start = Clock.monotonic() + 330ms + 50ms * each(0..40)
+  var rig = watched(small_job(), [:welded(0)])
+  rig.chatter.push(Chatter { input: 0, start, end: start + 1h })
+  findings = with Rig = edit rig { run(small_job()).findings }
+  expect findings.may_be_welded == [0] and findings.verdict(1) == :untested(:held_back([0]))
 }
 
 test "a stuck relay stops the run" with Rig = watched(small_job(), [:sticky(0, 1h)]) {
@@ -360,6 +396,36 @@ fn true_answers(drawing: Drawing, defects: [Defect], output: Size) -> List<(Size
   answers
 }
 
+fn true_rivals(drawing: Drawing, output: Size) -> List<Size> {
+  drawn = drawing.outputs
+  var rivals = List<Size>()
+  for other in 0..drawn.size {
+    if drawn[other].never_with.has(output) or drawn[output].never_with.has(other) {
+      rivals.push(other)
+    }
+  }
+
+  rivals
+}
+
+// The output's inputs that start at the wrong level.
+fn wrong_at_rest(drawing: Drawing, defects: [Defect], output: Size) -> List<Size> {
+  at_rest = true_rest(drawing, defects)
+  drawing.inputs_of([output]).keys().filter(input => {
+    at_rest[input] != (drawing.wires[input].contact == :normally_closed)
+  })
+}
+
+// Its inputs start wrong, and either it can't be retested or it moves nothing.
+fn stays_in_doubt(job: Job, defects: [Defect], output: Size) -> Bool {
+  drawing = job.drawing
+  if wrong_at_rest(drawing, defects, output).is_empty() { return false }
+  drawing.outputs[output].current > job.limit
+    or true_rivals(drawing, output)
+      .any(rival => not wrong_at_rest(drawing, defects, rival).is_empty())
+    or true_answers(drawing, defects, output).is_empty()
+}
+
 test "finds just what switching every output alone would" (
   first: Sketch,
   more: List<Sketch>,
@@ -368,14 +434,18 @@ test "finds just what switching every output alone would" (
 ) {
   drawing = sketched_drawing([first] + more)
   defects = planted.map(one => one.defect(drawing.wires.size))
-  found = Map.of_pairs(problems(Job { drawing, limit, grace: 200ms }, defects))
+  job = Job { drawing, limit, grace: 200ms }
+  found = Map.of_pairs(problems(job, defects))
 
   for wire in 0..drawing.wires.size {
     verdict = found.get(wire) else Verdict.good
     truth = true_answers(drawing, defects, wire)
     inputs = truth.map(answer => answer.0)
+    holders = true_rivals(drawing, wire).filter(rival => stays_in_doubt(job, defects, rival))
     if drawing.outputs[wire].current > limit {
       expect verdict == :untested(:over_limit)
+    } else if not holders.is_empty() {
+      expect verdict == :untested(:held_back(holders))
     } else if truth == [(wire, false)] {
       expect verdict == :good
     } else {
@@ -471,6 +541,13 @@ fn expect_truthful(job: Job, defects: [Defect], stop_after: Duration) {
         expect faults.all(fault => is_real(fault, wire, job.drawing, defects))
       }
       :untested(:over_limit) => expect job.drawing.outputs[wire].current > job.limit
+      :untested(:held_back(holders)) => {
+        expect rig.pulses.all(outputs => not outputs.has(wire))
+        expect holders.all(holder => {
+          true_rivals(job.drawing, wire).has(holder)
+            and not wrong_at_rest(job.drawing, defects, holder).is_empty()
+        })
+      }
       :untested(:flickering) => {
         expect at_rest[wire] == :flickering
         if outcome.ending is :finished { expect visible.is_empty() }
@@ -577,9 +654,12 @@ test "nothing more is switched after a relay is seen to stick, whenever its inpu
   if is_inverted { defects.push(:invert(input)) }
   now = Clock.monotonic()
   chatter = Chatter { input, start: now + 1ms * start, end: now + 1ms * end }
-  cabinet = Cabinet.new(small_job().drawing, defects)
-  with Rig = WatchedRig { job: small_job(), cabinet, chatter: [chatter] } {
-    expect run(small_job()).ending == :stuck([input])
+
+  // With nothing incompatible, an inverted input can't keep the sticking relay out of the first
+  // pulse.
+  job = Job { ..small_job(), drawing: plain_drawing(9) }
+  with Rig = WatchedRig { job, cabinet: Cabinet.new(job.drawing, defects), chatter: [chatter] } {
+    expect run(job).ending == :stuck([input])
     expect Rig.pulses.size == 1
   }
 }

@@ -6,7 +6,7 @@ ulimit -c 0  # QUIT and XCPU would dump core.
 # Long names make the report too big for a pipe to hold.
 awk 'BEGIN {
   print "output,input,current_ma,settle_ms,never_with"
-  for (n = 1; n <= 1000; n++) printf "Q%01000d,I%01000d,10,1000,\n", n, n
+  for (n = 1; n <= 1000; n++) printf "Q%01000d,I%01000d,10,100,\n", n, n
 }' > drawing.csv
 mkfifo report progress
 

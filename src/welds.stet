@@ -1,6 +1,6 @@
 // Which outputs may have been welded before the run, and which are held back because of them.
-import ./drawing { Drawing, Output }
-import ./safety { are_incompatible, clash }
+import ./drawing { Drawing, Milliamps, Output }
+import ./safety { are_incompatible, can_switch, clash }
 import ./scanner { Level }
 
 // One of the output's inputs is steadily on though its contact is NO, or off though it's NC.
@@ -42,4 +42,22 @@ pub fn is_held_back(drawn: [Output], may_be_welded: [Size], output: Size) -> Boo
   claim result == is_held(drawn, may_be_welded, output)
 
   may_be_welded.any(other => are_incompatible(drawn, other, output))
+}
+
+// Whether a retest of this output, which may be welded, is allowed and could free another.
+pub fn could_free_others(
+  drawn: [Output],
+  limit: Milliamps,
+  may_be_welded: [Size],
+  output: Size,
+) -> Bool {
+  if not can_switch(drawn[output], limit) or is_held_back(drawn, may_be_welded, output) {
+    return false
+  }
+
+  for other in 0..drawn.size {
+    if are_incompatible(drawn, other, output) { return true }
+  }
+
+  false
 }

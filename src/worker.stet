@@ -1,4 +1,5 @@
-// Runs the whole check: the coded rounds, and then each suspect alone.
+// Runs the whole check: the coded rounds, and then each suspect alone. An output that may be
+// welded is retested first, if it holds others back.
 import tasks
 import ./diagnosis { Evidence, Findings }
 import ./drawing { Drawing, Milliamps, Output }
@@ -8,7 +9,7 @@ import ./rig { Rig }
 import ./safety { can_switch, is_safe }
 import ./scanner { History, Interrupted, Scans }
 import ./screening
-import ./welds { is_held_back }
+import ./welds { could_free_others, is_held_back }
 
 const max_pulses_per_retest = 4
 
@@ -46,13 +47,17 @@ spec fn is_all_off() -> Bool {
   after Rig.switch_on(_) returned _ { Rig.switch_all_off called }
 }
 
-// Whatever is filed as confirmed came from a retest of that output.
-spec fn has_retested(evidence: [Evidence]) -> Bool {
-  every output, filed in evidence {
-    if filed is :confirmed(inputs) {
-      has_pulsed([output], inputs)
-        and any retest(_, tested, _) returned found { tested == output and found == filed }
-    }
+// If it's confirmed, it came from a retest of that output.
+spec fn is_from_retest(output: Size, filed: Evidence) -> Bool {
+  if filed is :confirmed(inputs) {
+    has_pulsed([output], inputs)
+      and any retest(_, tested, _) returned found { tested == output and found == filed }
+  }
+}
+
+spec fn has_only_added_retests(earlier: [Evidence], evidence: [Evidence]) -> Bool {
+  evidence.size == earlier.size and every output, filed in evidence {
+    filed == earlier[output] or (filed is not :cleared and is_from_retest(output, filed))
   }
 }
 
@@ -103,7 +108,7 @@ fn check(job: Job) -> Outcome {
   claim is_all_off()
 
   // The findings cover every wire, and say only what the pulses showed.
-  claim has_retested(result.findings.evidence)
+  claim every output, filed in result.findings.evidence { is_from_retest(output, filed) }
   claim is_earned(job.drawing, result.findings.evidence)
   claim identical(result.findings.drawing, job.drawing)
   claim result.findings.evidence.size == job.drawing.outputs.size
@@ -164,8 +169,24 @@ fn gather_evidence(job: Job, edit probe: Probe, edit findings: Findings) {
   claim has_noted_erratic(old probe, probe)
 
   probe.read_rest(slowest(job.drawing.outputs.map(output => output.settle)) + job.grace)
+  early = retest_holders(job, edit probe)
   findings.evidence = screen(job, edit probe)
+
+  // These only count now, since it may take the rounds to show that a wire is erratic.
+  for (output, evidence) in early { findings.add_retest(output, evidence) }
   retest_suspects(job, edit probe, edit findings)
+}
+
+// Retests the outputs that hold others back, so that those they free can take part in the rounds.
+fn retest_holders(job: Job, edit probe: Probe) -> List<(Size, Evidence)> {
+  var found = List<(Size, Evidence)>()
+  for output in copy probe.may_be_welded {
+    if could_free_others(job.drawing.outputs, job.limit, probe.may_be_welded, output) {
+      found.push((output, retest(edit probe, output, job)))
+    }
+  }
+
+  found
 }
 
 // Runs the coded rounds, and clears each output that they cast no doubt on.
@@ -212,32 +233,24 @@ fn screen(job: Job, edit probe: Probe) -> List<Evidence> {
 }
 
 fn retest_suspects(job: Job, edit probe: Probe, edit findings: Findings) {
-  proved require every evidence in findings.evidence { evidence is not :confirmed(_) }
   claim has_noted_erratic(old probe, probe)
   claim before Rig.switch_on(_) { is_all_off() }
-  claim has_retested(findings.evidence)
-  claim findings.evidence.size == (old findings.evidence).size
-  claim every output, filed in findings.evidence {
-    filed is not :cleared or (old findings.evidence)[output] is :cleared
-  }
+  claim has_only_added_retests(old findings.evidence, findings.evidence)
 
   loop {
     invariant has_noted_erratic(old probe, probe)
-    invariant has_retested(findings.evidence)
+    invariant has_only_added_retests(old findings.evidence, findings.evidence)
 
     findings.at_rest = probe.at_rest
     findings.may_be_welded = probe.may_be_welded
     suspect = findings.next_suspect() else return
-    output = job.drawing.outputs[suspect]
-    if not can_switch(output, job.limit) { panic("an output over the limit is never a suspect") }
-    Log.line("retesting {output.name} alone")
-    findings.add_retest(suspect, retest(edit probe, suspect, output.settle + job.grace))
+    findings.add_retest(suspect, retest(edit probe, suspect, job))
   }
 }
 
 fn slowest(times: [Duration]) -> Duration { times.max() else 0s }
 
-fn retest(edit probe: Probe, output: Size, settle: Duration) -> Evidence {
+fn retest(edit probe: Probe, output: Size, job: Job) -> Evidence {
   // It switches nothing but this output, and only confirms what its last two pulses both showed.
   claim before Rig.switch_on(outputs) { outputs == [output] }
   claim if succeeds and result is :confirmed(inputs) {
@@ -252,6 +265,11 @@ fn retest(edit probe: Probe, output: Size, settle: Duration) -> Evidence {
   claim before Rig.switch_on(_) { is_all_off() }
   claim if succeeds { is_all_off() }
 
+  drawn = job.drawing.outputs[output]
+  if not can_switch(drawn, job.limit) { panic("an output over the limit is never retested") }
+  Log.line("retesting {drawn.name} alone")
+
+  settle = drawn.settle + job.grace
   var previous = probe.pulse([output], settle)
   for _ in 1..max_pulses_per_retest {
     // `previous` holds the latest pulse's answers.

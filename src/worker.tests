@@ -218,6 +218,22 @@ test "a retest that moves an input frees the output's rival" {
     == [(0, :faulty([:open])), (1, :faulty([:inverted(1)]))]
 }
 
+test "the outputs that a retest frees take part in the rounds, and it isn't repeated" {
+  sim.set_max_delay(0ms)
+  var job = Job { drawing: plain_drawing(100), limit: 1000, grace: 200ms }
+  for rival in 1..100 { job.drawing.outputs[0].never_with.add(rival) }
+  with Rig = watched(job, [:invert(0)]) {
+    expect run(job).findings.verdicts().count(verdict => verdict is :good) == 99
+    expect Rig.pulses[..2] == [[0], [0]]
+    expect Rig.pulses[2..] == patterns.plan(job.drawing.outputs, job.limit)
+  }
+}
+
+test "a run that stops in the rounds leaves every wire untested, even after an early retest" {
+  found = problems(small_job(), [:invert(0), :sticky(8, 1h)])
+  expect found.count(((_, verdict)) => verdict == :untested(:unfinished)) == 9
+}
+
 test "an output over the limit can't be retested, so it holds back its rival for good" {
   var job = small_job()
   job.drawing.outputs[0].current = 301

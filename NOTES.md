@@ -40,7 +40,8 @@
   back at rest. If one isn't after 2 more seconds, the run stops, since a relay may be stuck on.
 - If a round leaves one of its own inputs silent or flickering, all of its relays count as closed for
   those 2 seconds. So does the relay of a retest that moves no steady input. Only outputs that
-  can't be on with them have to wait.
+  can't be on with them have to wait, and so does the retest of an NC wire whose input is on at
+  rest, since a bridge would let them change its answer.
 - An input that's unsteady in four windows of 16 samples in a row is ignored from then on, and so
   are its earlier answers. So is one whose three readings at rest don't agree. Its wire is untested,
   unless its output is seen to reach another input.

@@ -133,6 +133,18 @@ fn Probe.make_room_for(edit self, outputs: [Size]) {
   }
 }
 
+// A closed relay that shows at no input can still change an NC wire's answer, if their wires touch.
+// So the retest of a live NC wire waits for every other unseen relay.
+pub fn Probe.prepare_retest(self, output: Size) {
+  has_live_nc_wire = @drawing.inputs_of([output]).any(input => {
+    @drawing.wires[input].contact == :normally_closed and @at_rest[input] == :on
+  })
+
+  if has_live_nc_wire and @unseen.last_where(pulse => pulse.outputs != [output]) is some(latest) {
+    wait(latest.until - Clock.monotonic())
+  }
+}
+
 // A lone output shows at any steady input that it moves. In a group, one silent input casts doubt
 // on every relay, since the wires may be swapped.
 fn Probe.has_seen_release(self, outputs: [Size], answers: [Size]) -> Bool {

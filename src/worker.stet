@@ -270,6 +270,7 @@ fn retest(edit probe: Probe, output: Size, job: Job) -> Evidence {
   Log.line("retesting {drawn.name} alone")
 
   settle = drawn.settle + job.grace
+  probe.prepare_retest(output)
   var previous = probe.pulse([output], settle)
   for _ in 1..max_pulses_per_retest {
     // `previous` holds the latest pulse's answers.

@@ -121,6 +121,14 @@ test "a fault in one of an output's wires leaves the other good" {
   ]
 }
 
+test "a sticking relay doesn't change what a retest finds of an NC wire that it's bridged to" {
+  sticky = Defect.sticky(0, 100ms * each(0..=20))
+  expect problems(Job { ..small_job(), drawing: drawing_with("NO NC") }, [:bridge(0, 1), sticky])
+    == [(0, :faulty([:stuck_on])), (1, :faulty([:bridged([0, 1])]))]
+  expect problems(Job { ..small_job(), drawing: drawing_with("NC NC") }, [:bridge(0, 1), sticky])
+    == [(0, :faulty([:stuck_on])), (1, :faulty([:stuck_on]))]
+}
+
 test "a bridge between neighbors doesn't get the whole cabinet retested" {
   job = Job { drawing: plain_drawing(256), limit: 30_000, grace: 200ms }
   expect problems(job, [:bridge(127, 128)], stop_after: 20s).map(((wire, _)) => wire) == [127, 128]

@@ -28,6 +28,9 @@ pub type Limit = Int where 0 <= it <= 30
 pub type SettleMs = Int where 0 <= it <= 30
 pub data Sketch { current: Current, settle_ms: SettleMs, never_with: u8? }
 
+// An output's contacts, in the order of their rows.
+pub type Contacts = one(Contact) | two(first: Contact)
+
 pub fn sketched_drawing(sketches: [Sketch]) -> Drawing {
   var drawing = plain_drawing(sketches.size)
   for n, sketch in sketches {
@@ -35,6 +38,22 @@ pub fn sketched_drawing(sketches: [Sketch]) -> Drawing {
     drawing.outputs[n].settle = 1ms * sketch.settle_ms
     if sketch.never_with is some(pick) and Int(pick) % sketches.size != n {
       drawing.outputs[n].never_with.add(Int(pick) % sketches.size)
+    }
+  }
+
+  drawing
+}
+
+// Gives the first outputs these contacts. Second rows go at the end of the drawing.
+pub fn with_contacts(take drawing: Drawing, contacts: [Contacts]) -> Drawing {
+  for output, kind in contacts.first_items(drawing.outputs.size) {
+    match kind {
+      :one(contact) => drawing.wires[output].contact = contact
+      :two(first) => {
+        drawing.wires[output].contact = first
+        contact: Contact = if first == :normally_open { :normally_closed } else { :normally_open }
+        drawing.wires.push(Wire { output, input: "I{drawing.wires.size}", contact })
+      }
     }
   }
 

@@ -1,7 +1,10 @@
 import sim
 import ./cabinet { Cabinet, Defect }
-import ./diagnosis { Fault, Reason, Verdict }
-import ./samples { Limit, Sketch, drawing_with, expect_safe, plain_drawing, sketched_drawing }
+import ./diagnosis { Fault, Findings, Reason, Verdict }
+import ./samples {
+  Contacts, Limit, Sketch, drawing_with, expect_safe, plain_drawing, sketched_drawing,
+  with_contacts,
+}
 
 // For a while, the input changes at every sample. Unlike random flicker, that never looks steady.
 data Chatter { input: Size, start: MonotonicTime, end: MonotonicTime }
@@ -13,7 +16,7 @@ shared type WatchedRig {
   commanded: List<Size> = [],
   pulses: List<List<Size>> = [],
   unwatchable: List<Size> = [],  // These only count while they're commanded on.
-  welded: List<Size> = [],       // These only draw current while they're commanded on.
+  welded: List<Size> = [],
   chatter: List<Chatter> = [],
   samples: Int = 0,
 }
@@ -26,15 +29,15 @@ WatchedRig is Rig {
     var live = copy @commanded
     for output in 0..@job.drawing.outputs.size {
       if @unwatchable.has(output) { continue }
-      if @cabinet.is_relay_closed(output, now) { live.push_unique(output) }
+      if @welded.has(output) {
+        // It draws no current unless it's commanded on.
+        expect true_rivals(@job.drawing, output).all(rival => not outputs.has(rival))
+      } else if @cabinet.is_relay_closed(output, now) {
+        live.push_unique(output)
+      }
     }
 
-    var drawn = copy @job.drawing.outputs
-    for output in @welded {
-      if not @commanded.has(output) { drawn[output].current = 0 }
-    }
-
-    expect_safe(drawn, @job.limit, live)
+    expect_safe(@job.drawing.outputs, @job.limit, live)
     @cabinet.switch_on(outputs, now)
   }
 
@@ -57,7 +60,10 @@ WatchedRig is Rig {
 
 fn watched(job: Job, defects: [Defect]) -> WatchedRig {
   welded = defects.filter_map(defect => if defect is :welded(output) { output } else { none })
-  WatchedRig { job, cabinet: Cabinet.new(job.drawing, defects), welded }
+
+  // Nothing warns of a weld that leaves its own output's inputs at their drawn levels.
+  unwatchable = welded.filter(output => not looks_welded(job.drawing, defects, output))
+  WatchedRig { job, cabinet: Cabinet.new(job.drawing, defects), welded, unwatchable }
 }
 
 // Nine wires, of which the first two are incompatible.
@@ -73,6 +79,7 @@ fn problems(job: Job, defects: [Defect], stop_after: Duration = forever) -> List
   var rig = watched(job, defects)
   outcome = with Rig = edit rig { tasks.limit_waits(stop_after, () => run(job)) }
   expect rig.commanded.is_empty()
+  expect_no_rival_of_a_weld(job.drawing, defects, rig.pulses)
 
   var found = List<(Size, Verdict)>()
   for wire in 0..job.drawing.wires.size {
@@ -382,19 +389,21 @@ test "a panic still switches everything off" with Rig = BrokenRig {} {
   expect Rig.switch_on called and not Rig.is_on
 }
 
-type Kind = open | swap | bridge | invert | slow | sticky | flicker
+type Kind = open | swap | bridge | invert | slow | sticky | flicker | welded
 data Planted { kind: Kind, one: u8, other: u8 }
 
-fn Planted.defect(self, wire_count: Size) -> Defect {
-  (one, other) = (Int(@one) % wire_count, Int(@other) % wire_count)
+fn Planted.defect(self, drawing: Drawing) -> Defect {
+  (one, other) = (Int(@one) % drawing.wires.size, Int(@other) % drawing.wires.size)
+  output = drawing.wires[one].output
   match @kind {
     :open => :open(one)
     :swap => :swap(one, other)
     :bridge => :bridge(one, other)
     :invert => :invert(one)
-    :slow => :slow(one, 1ms * (Int(@other) % 201))
-    :sticky => :sticky(one, 30ms)
+    :slow => :slow(output, 1ms * (Int(@other) % 201))
+    :sticky => :sticky(output, 30ms)
     :flicker => :flicker(one, 5)
+    :welded => :welded(output)
   }
 }
 
@@ -450,44 +459,113 @@ fn stays_in_doubt(job: Job, defects: [Defect], output: Size) -> Bool {
     or true_answers(drawing, defects, output).is_empty()
 }
 
-test "finds just what switching every output alone would" (
-  first: Sketch,
-  more: List<Sketch>,
-  limit: Limit,
-  planted: List<Planted>,
-) {
-  drawing = sketched_drawing([first] + more)
-  defects = planted.map(one => one.defect(drawing.wires.size))
-  job = Job { drawing, limit, grace: 200ms }
-  found = Map.of_pairs(problems(job, defects))
+// One of them isn't lost to flicker.
+fn looks_welded(drawing: Drawing, defects: [Defect], output: Size) -> Bool {
+  wrong_at_rest(drawing, defects, output).any(input => not flickers_heavily(defects, input))
+}
 
-  for wire in 0..drawing.wires.size {
+fn true_holders(job: Job, defects: [Defect], output: Size) -> List<Size> {
+  true_rivals(job.drawing, output).filter(rival => stays_in_doubt(job, defects, rival))
+}
+
+// Shares out an output's answers as the ticket says, and returns this wire's.
+fn share_of(drawing: Drawing, wire: Size, answers: [(Size, Bool)]) -> List<(Size, Bool)> {
+  own = drawing.inputs_of([drawing.wires[wire].output]).keys()
+  if own.size == 1 { return copy answers }
+
+  [no_wire, nc_wire] = own.sorted_by(input => drawing.wires[input].contact == :normally_closed)
+    else panic("an output has one wire or two")
+  are_traded = answers.has((no_wire, true)) and answers.has((nc_wire, false))
+  answers.filter(((input, goes_off)) => {
+    if own.has(input) and not are_traded { return input == wire }
+    wire == if goes_off { nc_wire } else { no_wire }
+  })
+}
+
+// What a sound wire answers: its own input, from the level that its contact gives it.
+fn drawn_answer(drawing: Drawing, wire: Size) -> (Size, Bool) {
+  (wire, drawing.wires[wire].contact == :normally_closed)
+}
+
+// The other outputs that can be switched, and that move this input.
+fn others_reaching(job: Job, defects: [Defect], output: Size, input: Size) -> List<Size> {
+  List.filled_by(job.drawing.outputs.size, other => Size(other)).filter(other => {
+    other != output
+      and true_answers(job.drawing, defects, other).any(answer => answer.0 == input)
+      and job.drawing.outputs[other].current <= job.limit
+      and true_holders(job, defects, other).is_empty()
+  })
+}
+
+fn expect_as_if_alone(job: Job, defects: [Defect]) {
+  drawing = job.drawing
+  found = Map.of_pairs(problems(job, defects))
+  for wire, drawn in drawing.wires {
     verdict = found.get(wire) else Verdict.good
-    truth = true_answers(drawing, defects, wire)
+    truth = share_of(drawing, wire, true_answers(drawing, defects, drawn.output))
     inputs = truth.map(answer => answer.0)
-    holders = true_rivals(drawing, wire).filter(rival => stays_in_doubt(job, defects, rival))
-    if drawing.outputs[wire].current > limit {
+    sharers = if inputs is [input] {
+      others_reaching(job, defects, drawn.output, input)
+    } else {
+      []
+    }
+
+    holders = true_holders(job, defects, drawn.output)
+    if drawing.outputs[drawn.output].current > job.limit {
       expect verdict == :untested(:over_limit)
     } else if not holders.is_empty() {
       expect verdict == :untested(:held_back(holders))
-    } else if truth == [(wire, false)] {
+    } else if truth == [drawn_answer(drawing, wire)] and sharers.is_empty() {
       expect verdict == :good
     } else {
       :faulty(faults) = verdict else panic("wire {wire} is miswired, but was called {verdict}")
       is_on = true_rest(drawing, defects)[wire]
+      wrong_rest = drawn.contact == :normally_open
       expect faults.has(:open) == (inputs.is_empty() and not is_on)
       expect faults.has(:stuck_on) == (inputs.is_empty() and is_on)
       expect faults.has(:swapped(inputs)) == (not inputs.is_empty() and not inputs.has(wire))
       expect faults.has(:bridged(inputs)) == (inputs.size > 1)
-      if truth.has((wire, true)) { expect faults.has(:inverted(wire)) }
+      expect faults.has(:shares_input(sharers)) == not sharers.is_empty()
+      if truth.has((wire, wrong_rest)) { expect faults.has(:inverted(wire)) }
       expect faults.all(fault => match fault {
         :open | :stuck_on => true
         :swapped(named) | :bridged(named) => named == inputs
-        :inverted(input) => truth.has((input, true))
-        :open_or_swapped | :shares_input(_) | :strays(_) => false
+        :shares_input(named) => named == sharers
+        :inverted(input) => truth.has((input, wrong_rest))
+        :open_or_swapped | :strays(_) => false
       })
     }
   }
+}
+
+test "finds just what switching every output alone would" (
+  first: Sketch,
+  more: List<Sketch>,
+  contacts: List<Contacts>,
+  limit: Limit,
+  planted: List<Planted>,
+) {
+  drawing = with_contacts(sketched_drawing([first] + more), contacts)
+  expect_as_if_alone(Job { drawing, limit, grace: 200ms }, planted.map(one => one.defect(drawing)))
+}
+
+// Each defect that changes the answers of two outputs, which have `count` wires between them.
+fn wiring_defects(count: Size) -> List<Defect> {
+  var defects: List<Defect> = [:welded(0), :welded(1)]
+  for one in 0..count {
+    defects.extend([:open(one), :invert(one)])
+    for other in 0..one { defects.extend([:swap(one, other), :bridge(one, other)]) }
+  }
+
+  defects
+}
+
+test "any two defects meet on a pair of outputs, with each kind of contact" {
+  set_time_limit(120s)
+  var drawing = drawing_with(each("NO+NC NO", "NO+NC NC", "NO NC"))
+  if each(false, true) { drawing.outputs[0].never_with.add(1) }
+  defects = wiring_defects(drawing.wires.size)
+  expect_as_if_alone(Job { drawing, limit: 200, grace: 200ms }, [each(defects), each(defects)])
 }
 
 // The rest of these tests allow any flicker, and relays that stick for long enough to stop the run.
@@ -513,10 +591,54 @@ fn is_unwatchable(drawing: Drawing, defects: [Defect], output: Size) -> Bool {
   ) and true_answers(drawing, defects, output).all(answer => flickers_heavily(defects, answer.0))
 }
 
+// A relay that sticks is bridged to an NC wire, so it may change the answers to later pulses
+// unseen.
+fn has_masking_relay(drawing: Drawing, defects: [Defect]) -> Bool {
+  var nets = List.filled_by(drawing.wires.size, wire => wire)
+  for defect in defects {
+    :bridge(one, other) = defect else continue
+    (kept, merged) = (nets[one], nets[other])
+    nets = nets.map(net => if net == merged { kept } else { net })
+  }
+
+  for one, wire in drawing.wires {
+    if not sticks_longer(defects, wire.output, 30ms) { continue }
+    for other, touching in drawing.wires {
+      if one != other and nets[one] == nets[other] and touching.contact == :normally_closed {
+        return true
+      }
+    }
+  }
+
+  false
+}
+
+// What a wire's output moves, leaving out the inputs that the run gave up on, and its partner's
+// share.
+fn visible_share(findings: Findings, defects: [Defect], wire: Size) -> List<(Size, Bool)> {
+  answers = true_answers(findings.drawing, defects, findings.drawing.wires[wire].output)
+  share_of(
+    findings.drawing,
+    wire,
+    answers.filter(answer => findings.at_rest[answer.0] != :flickering),
+  )
+}
+
 // Whether an electrician who was sent to this wire would find this fault.
-fn is_real(fault: Fault, wire: Size, drawing: Drawing, defects: [Defect]) -> Bool {
-  truth = true_answers(drawing, defects, wire)
-  reached = Set.of(truth.map(answer => answer.0))
+fn is_real(fault: Fault, wire: Size, findings: Findings, defects: [Defect]) -> Bool {
+  drawing = findings.drawing
+  drawn = drawing.wires[wire]
+  visible = visible_share(findings, defects, wire)
+  truth = share_of(drawing, wire, true_answers(drawing, defects, drawn.output))
+
+  // If an output's two wires trade, and one input flickers, the other goes to its own wire.
+  answers = if visible == truth.filter(answer => findings.at_rest[answer.0] != :flickering) {
+    truth
+  } else {
+    visible
+  }
+
+  reached = Set.of(answers.map(answer => answer.0))
   match fault {
     :open => reached.is_empty()
     :open_or_swapped => not reached.has(wire)
@@ -526,10 +648,23 @@ fn is_real(fault: Fault, wire: Size, drawing: Drawing, defects: [Defect]) -> Boo
     :swapped(named) => not reached.has(wire) and reached.has_all(Set.of(named))
     :bridged(named) => named.size > 1 and reached.has_all(Set.of(named))
     :strays(named) => not named.has(wire) and reached.has_all(Set.of(named))
-    :inverted(input) => truth.has((input, true))
+    :inverted(input) => answers.has((input, drawn.contact == :normally_open))
     :shares_input(others) => others.all(other => {
-      other != wire and true_answers(drawing, defects, other).any(answer => reached.has(answer.0))
+      other != drawn.output
+        and true_answers(drawing, defects, other).any(answer => reached.has(answer.0))
     })
+  }
+}
+
+// Nothing that's incompatible with an output that looked welded was switched before that output had
+// been pulsed alone twice, nor at all if it really is welded.
+fn expect_no_rival_of_a_weld(drawing: Drawing, defects: [Defect], pulses: [List<Size>]) {
+  for output in 0..drawing.outputs.size {
+    if not looks_welded(drawing, defects, output) { continue }
+    rivals = true_rivals(drawing, output)
+    first = pulses.find_where(outputs => outputs.any(other => rivals.has(other))) else continue
+    expect pulses[..first].count(outputs => outputs == [output]) >= 2
+    expect not defects.has(:welded(output))
   }
 }
 
@@ -542,6 +677,9 @@ fn expect_truthful(job: Job, defects: [Defect], stop_after: Duration) {
 
   outcome = with Rig = edit rig { tasks.limit_waits(stop_after, () => run(job)) }
   expect rig.commanded.is_empty()
+  expect_no_rival_of_a_weld(job.drawing, defects, rig.pulses)
+  if has_masking_relay(job.drawing, defects) { return }  // README.md gives this as a limit.
+
   match outcome.ending {
     :finished => {}
     :interrupted => expect stop_after != forever
@@ -556,19 +694,19 @@ fn expect_truthful(job: Job, defects: [Defect], stop_after: Duration) {
   at_rest = outcome.findings.at_rest
   for wire, verdict in outcome.findings.verdicts() {
     if at_rest[wire] == :flickering { expect flickers_heavily(defects, wire) }
-    visible =
-      true_answers(job.drawing, defects, wire).filter(answer => at_rest[answer.0] != :flickering)
+    output = job.drawing.wires[wire].output
+    visible = visible_share(outcome.findings, defects, wire)
     match verdict {
-      :good => expect visible == [(wire, false)]
+      :good => expect visible == [drawn_answer(job.drawing, wire)]
       :faulty(faults) => {
-        expect rig.pulses.count(outputs => outputs == [wire]) >= 2
-        expect faults.all(fault => is_real(fault, wire, job.drawing, defects))
+        expect rig.pulses.count(outputs => outputs == [output]) >= 2
+        expect faults.all(fault => is_real(fault, wire, outcome.findings, defects))
       }
-      :untested(:over_limit) => expect job.drawing.outputs[wire].current > job.limit
+      :untested(:over_limit) => expect job.drawing.outputs[output].current > job.limit
       :untested(:held_back(holders)) => {
-        expect rig.pulses.all(outputs => not outputs.has(wire))
+        expect rig.pulses.all(outputs => not outputs.has(output))
         expect holders.all(holder => {
-          true_rivals(job.drawing, wire).has(holder)
+          true_rivals(job.drawing, output).has(holder)
             and not wrong_at_rest(job.drawing, defects, holder).is_empty()
         })
       }
@@ -591,8 +729,8 @@ test "heavy flicker and a sticking relay meet each fault, at either of its ends"
   expect_truthful(job, [fault, flicker, relay], forever)
 }
 
-fn Planted.harsh_defect(self, wire_count: Size) -> Defect {
-  match @defect(wire_count) {
+fn Planted.harsh_defect(self, drawing: Drawing) -> Defect {
+  match @defect(drawing) {
     :sticky(output, _) => :sticky(output, 12ms * Int(@other))
     :flicker(input, _) => :flicker(input, 50 - Int(@other) % 50)
     defect => defect
@@ -605,12 +743,13 @@ type StopStep = Int where 0 <= it <= 750
 
 test "no verdict is false, however harsh the cabinet, and whenever the run is stopped" (
   sketches: FewSketches,
+  contacts: List<Contacts>,
   limit: Limit,
   planted: List<Planted>,
   stop_at: StopStep?,
 ) {
-  drawing = sketched_drawing(sketches)
-  defects = planted.map(one => one.harsh_defect(drawing.wires.size))
+  drawing = with_contacts(sketched_drawing(sketches), contacts)
+  defects = planted.map(one => one.harsh_defect(drawing))
   stop_after = stop_at.map(step => 23ms * step) else forever
   expect_truthful(Job { drawing, limit, grace: 200ms }, defects, stop_after)
 }
@@ -621,15 +760,17 @@ type FewSticking = List<Sticking> where 1 <= it.size <= 6
 
 test "relays that drop out within 2 seconds never overlap, whether or not an input shows them" (
   drawn: FewSticking,
+  contacts: List<Contacts>,
   limit: Limit,
 ) {
   sim.set_max_delay(0ms)
-  job = Job { drawing: sketched_drawing(drawn.map(wire => wire.sketch)), limit, grace: 200ms }
+  drawing = with_contacts(sketched_drawing(drawn.map(wire => wire.sketch)), contacts)
+  job = Job { drawing, limit, grace: 200ms }
   var defects = List<Defect>(), chatter = List<Chatter>()
   for at, wire in drawn {
     defects.push(:sticky(at, 2s - 7ms * Int(wire.drop_out)))
     if wire.is_open { defects.push(:open(at)) }
-    if wire.swap_with is some(other) { defects.push(:swap(at, Int(other) % drawn.size)) }
+    if wire.swap_with is some(other) { defects.push(:swap(at, Int(other) % drawing.wires.size)) }
     if wire.chatter is some((delay, length)) {
       start = Clock.monotonic() + 20ms * Int(delay)
       chatter.push(Chatter { input: at, start, end: start + 20ms * Int(length) })

@@ -221,9 +221,9 @@ pub proof fn shares_each_once(findings: Findings, one: Size, other: Size, moved:
   require one < wires.size and other < wires.size and wires[one].contact != wires[other].contact
   require findings.drawing.partner(one) == other and findings.drawing.partner(other) == one
 
-  claim every input in moved {
-    if findings.is_steady(input) {
-      findings.share(one, moved).has(input) != findings.share(other, moved).has(input)
+  claim if findings.share(one, moved) returns mine and findings.share(other, moved) returns theirs {
+    every input in moved {
+      if findings.is_steady(input) { mine.has(input) != theirs.has(input) }
     }
   }
 }
@@ -308,6 +308,14 @@ pub fn Findings.next_suspect(self) -> Size? {
 // A relay that was too slow for the rounds may move an input that they cleared. That input's output
 // then becomes a suspect too.
 pub fn Findings.add_retest(edit self, output: Size, take evidence: Evidence) {
+  claim @evidence.size == (old @evidence).size and every other, filed in @evidence {
+    if other == output {
+      filed == evidence
+    } else {
+      filed == (old @evidence)[other] or filed is :pending
+    }
+  }
+
   if evidence is :confirmed(inputs) {
     for input in inputs {
       own = @output_of(input)

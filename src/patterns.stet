@@ -59,6 +59,11 @@ fn switchable(drawn: [Output], limit: Milliamps, may_be_welded: [Size]) -> List<
 
   var outputs = List<Size>()
   for output in 0..drawn.size {
+    invariant every one: Size {
+      outputs.count_of(one)
+        == if one < output and is_switchable(drawn, limit, may_be_welded, one) { 1 } else { 0 }
+    }
+
     if can_switch(drawn[output], limit) and not is_held_back(drawn, may_be_welded, output) {
       outputs.push(output)
     }
@@ -103,6 +108,11 @@ pub proof fn no_mix_imitates(
   require is_switchable(drawn, limit, may_be_welded, output) and not mix.has(output)
   claim if plan(drawn, limit, may_be_welded) returns rounds {
     any round in rounds { round.has(output) != mix.any(other => round.has(other)) }
+  }
+
+  // Bridged NC wires only answer when all of their outputs are on.
+  claim if not mix.is_empty() and plan(drawn, limit, may_be_welded) returns rounds {
+    any round in rounds { round.has(output) and not mix.all(other => round.has(other)) }
   }
 }
 

@@ -3,11 +3,15 @@ import ./drawing { Drawing, Milliamps, Output }
 import ./safety { are_incompatible, can_switch, clash }
 import ./scanner { Level }
 
-// One of the output's inputs is steadily on though its contact is NO, or off though it's NC.
+// The input is steadily on though its contact is NO, or off though it's NC.
+spec fn rests_wrong(drawing: Drawing, at_rest: [Level], input: Size) -> Bool {
+  (drawing.wires.get(input)?.contact, at_rest.get(input)) is (some(:normally_open), some(:on))
+    | (some(:normally_closed), some(:off))
+}
+
 pub spec fn looks_welded(drawing: Drawing, at_rest: [Level], output: Size) -> Bool {
   any input, wire in drawing.wires {
-    wire.output == output
-      and at_rest.get(input) == if wire.contact == :normally_open { Level.on } else { Level.off }
+    wire.output == output and rests_wrong(drawing, at_rest, input)
   }
 }
 
@@ -17,6 +21,12 @@ pub fn doubtful_outputs(drawing: Drawing, at_rest: [Level]) -> List<Size> {
 
   var outputs = Set<Size>()
   for input, wire in drawing.wires {
+    invariant every output: Size {
+      outputs.has(output) == any done in 0..input {
+        drawing.wires[done].output == output and rests_wrong(drawing, at_rest, done)
+      }
+    }
+
     if (wire.contact, at_rest[input]) is (:normally_open, :on) | (:normally_closed, :off) {
       outputs.add(wire.output)
     }

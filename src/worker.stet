@@ -6,10 +6,10 @@ import ./drawing { Drawing, Milliamps, Output }
 import ./patterns { Round }
 import ./probe { Probe, Stuck }
 import ./rig { Rig }
-import ./safety { can_switch, is_safe }
+import ./safety { can_switch, clash, is_safe }
 import ./scanner { History, Interrupted, Scans }
 import ./screening
-import ./welds { could_free_others, is_held_back }
+import ./welds { could_free_others, is_held, is_held_back, looks_welded }
 
 const max_pulses_per_retest = 4
 
@@ -99,10 +99,63 @@ spec fn has_noted_erratic(earlier: Probe, probe: Probe) -> Bool {
     }
 }
 
+// An input's level at rest never changes, except to flickering.
+spec fn has_kept_levels(earlier: Probe, probe: Probe) -> Bool {
+  probe.at_rest.size == earlier.at_rest.size and every input, level in probe.at_rest {
+    level == :flickering or level == earlier.at_rest[input]
+  }
+}
+
+// A retest of this output alone confirmed that it moves an input which was steady.
+spec fn is_freed(output: Size) -> Bool {
+  any retest(probe, tested, _) returned found { tested == output and shows_movement(probe, found) }
+}
+
+spec fn shows_movement(probe: Probe, found: Evidence) -> Bool {
+  found is :confirmed(inputs)
+    and any input in inputs { probe.at_rest.get(input) is some(:off | :on) }
+}
+
+spec fn may_be_welded(drawing: Drawing, output: Size) -> Bool {
+  not is_freed(output)
+    and any Probe.read_rest(probe, _) returned _ { looks_welded(drawing, probe.at_rest, output) }
+}
+
+spec fn is_clear_of_welds(drawing: Drawing, outputs: [Size]) -> Bool {
+  Probe.read_rest returned _ and every other: Size {
+    if may_be_welded(drawing, other) {
+      every output in outputs { not clash(drawing.outputs, other, output) }
+    }
+  }
+}
+
+// The probe doubts the outputs that it did before, apart from those that these retests freed.
+spec fn has_kept_doubts(earlier: Probe, probe: Probe) -> Bool {
+  every output: Size {
+    probe.may_be_welded.has(output) == (earlier.may_be_welded.has(output) and not is_freed(output))
+  }
+}
+
+spec fn avoids_welds(drawn: [Output], doubted: [Size], outputs: [Size]) -> Bool {
+  every other in doubted {
+    is_freed(other) or every output in outputs { not clash(drawn, other, output) }
+  }
+}
+
 fn check(job: Job) -> Outcome {
   // Each set of outputs is safe, and is only switched on once all earlier ones are off.
   claim before Rig.switch_on(outputs) { is_safe(job.drawing.outputs, job.limit, outputs) }
   claim before Rig.switch_on(_) { is_all_off() }
+
+  // The claims of `gather_evidence` on welds cover every output that's switched on.
+  claim never uses Rig.switch_on except [gather_evidence]
+  claim before gather_evidence(given, _, _) { identical(given, job) }
+  claim gather_evidence.calls.size <= 1
+
+  // The findings list just the outputs that still may be welded.
+  claim every output: Size {
+    result.findings.may_be_welded.has(output) == may_be_welded(job.drawing, output)
+  }
 
   // Whether it finishes, gives up or is interrupted, everything has been commanded off.
   claim is_all_off()
@@ -120,6 +173,16 @@ fn check(job: Job) -> Outcome {
   claim every input, wire in job.drawing.wires {
     if result.findings.verdict(input) returns :good {
       has_answered(wire.output, input) and not has_answered_without(wire.output, input)
+    }
+  }
+
+  // Nor unless its input was read at its drawn level before anything was switched.
+  claim every input, wire in job.drawing.wires {
+    if result.findings.verdict(input) returns :good {
+      any Probe.read_rest(probe, _) returned _ {
+        (wire.contact, probe.at_rest.get(input)) is (:normally_open, some(:off))
+          | (:normally_closed, some(:on))
+      }
     }
   }
 
@@ -166,21 +229,71 @@ fn initial_evidence(output: Output, limit: Milliamps) -> Evidence {
 
 // Progress is only logged between pulses, so a stalled terminal can't hold an output on.
 fn gather_evidence(job: Job, edit probe: Probe, edit findings: Findings) {
+  proved require probe.may_be_welded.is_empty() and identical(probe.drawing, job.drawing)
+  proved require identical(findings.drawing, job.drawing)
+  proved require every filed in findings.evidence { filed is :pending | :over_limit }
+
+  // The inputs are read at rest before anything is switched. While an output may then be welded,
+  // nothing incompatible with it is switched on.
+  claim before Probe.read_rest(_, _) { Rig.switch_on never called }
+  claim before Rig.switch_on(outputs) { is_clear_of_welds(job.drawing, outputs) }
+
   claim has_noted_erratic(old probe, probe)
+  claim every output, filed in findings.evidence { is_from_retest(output, filed) }
+  claim is_earned(job.drawing, findings.evidence)
+  claim (every filed in findings.evidence { filed is :pending | :over_limit })
+    or any Probe.read_rest(first, _) returned _ { has_kept_levels(first, probe) }
+  claim every output: Size {
+    probe.may_be_welded.has(output) == may_be_welded(job.drawing, output)
+  }
 
   probe.read_rest(slowest(job.drawing.outputs.map(output => output.settle)) + job.grace)
+  spec doubted = probe.may_be_welded
+  prove every output: Size {
+    doubted.has(output) == looks_welded(job.drawing, probe.at_rest, output)
+  }
+
   early = retest_holders(job, edit probe)
   findings.evidence = screen(job, edit probe)
 
   // These only count now, since it may take the rounds to show that a wire is erratic.
-  for (output, evidence) in early { findings.add_retest(output, evidence) }
+  prove is_all_off()
+  spec screened = findings.evidence
+  for (output, evidence) in early {
+    invariant every at, filed in findings.evidence { is_from_retest(at, filed) }
+    invariant has_only_added_retests(screened, findings.evidence)
+
+    findings.add_retest(output, evidence)
+  }
+
   retest_suspects(job, edit probe, edit findings)
 }
 
 // Retests the outputs that hold others back, so that those they free can take part in the rounds.
 fn retest_holders(job: Job, edit probe: Probe) -> List<(Size, Evidence)> {
+  claim has_noted_erratic(old probe, probe)
+    and has_kept_levels(old probe, probe)
+    and has_kept_doubts(old probe, probe)
+  claim before Rig.switch_on(outputs) {
+    avoids_welds(job.drawing.outputs, (old probe).may_be_welded, outputs)
+  }
+
+  claim before Rig.switch_on(_) { is_all_off() }
+  claim if succeeds { is_all_off() }
+  claim if succeeds {
+    every (output, filed) in result { filed is not :cleared and is_from_retest(output, filed) }
+  }
+
   var found = List<(Size, Evidence)>()
   for output in copy probe.may_be_welded {
+    invariant has_noted_erratic(old probe, probe)
+      and has_kept_levels(old probe, probe)
+      and has_kept_doubts(old probe, probe)
+      and is_all_off()
+    invariant every (tested, filed) in found {
+      filed is not :cleared and is_from_retest(tested, filed)
+    }
+
     if could_free_others(job.drawing.outputs, job.limit, probe.may_be_welded, output) {
       found.push((output, retest(edit probe, output, job)))
     }
@@ -191,7 +304,13 @@ fn retest_holders(job: Job, edit probe: Probe) -> List<(Size, Evidence)> {
 
 // Runs the coded rounds, and clears each output that they cast no doubt on.
 fn screen(job: Job, edit probe: Probe) -> List<Evidence> {
-  claim has_noted_erratic(old probe, probe)
+  claim before Rig.switch_on(outputs) {
+    every output in outputs {
+      not is_held(job.drawing.outputs, (old probe).may_be_welded, output)
+    }
+  }
+
+  claim has_noted_erratic(old probe, probe) and has_kept_levels(old probe, probe)
   claim before Rig.switch_on(_) { is_all_off() }
   claim if succeeds { is_all_off() }
   claim if succeeds {
@@ -214,7 +333,7 @@ fn screen(job: Job, edit probe: Probe) -> List<Evidence> {
 
   var answers = List<List<Size>>()
   for done, round in rounds {
-    invariant has_noted_erratic(old probe, probe)
+    invariant has_noted_erratic(old probe, probe) and has_kept_levels(old probe, probe)
     invariant answers.size == done
     invariant every at, inputs in answers { has_pulsed(rounds[at], inputs) }
     invariant every Probe.pulse(_, outputs, _) returned inputs {
@@ -234,12 +353,20 @@ fn screen(job: Job, edit probe: Probe) -> List<Evidence> {
 
 fn retest_suspects(job: Job, edit probe: Probe, edit findings: Findings) {
   claim has_noted_erratic(old probe, probe)
+    and has_kept_levels(old probe, probe)
+    and has_kept_doubts(old probe, probe)
+  claim before Rig.switch_on(outputs) {
+    avoids_welds((old findings).drawing.outputs, (old probe).may_be_welded, outputs)
+  }
+
   claim before Rig.switch_on(_) { is_all_off() }
   claim has_only_added_retests(old findings.evidence, findings.evidence)
 
   loop {
     invariant has_noted_erratic(old probe, probe)
-    invariant has_only_added_retests(old findings.evidence, findings.evidence)
+      and has_kept_levels(old probe, probe)
+      and has_kept_doubts(old probe, probe)
+    invariant has_only_added_retests(old findings.evidence, findings.evidence) and is_all_off()
 
     findings.at_rest = probe.at_rest
     findings.may_be_welded = probe.may_be_welded
@@ -260,8 +387,17 @@ fn retest(edit probe: Probe, output: Size, job: Job) -> Evidence {
       and pulses[pulses.size - 1].result == inputs
   }
 
+  claim if succeeds { result is :confirmed(_) | :inconsistent }
   claim if succeeds and result is :confirmed(inputs) { has_pulsed([output], inputs) }
-  claim has_noted_erratic(old probe, probe)
+
+  // Only this output can be freed, and just if it's confirmed to move a steady input.
+  claim every other: Size {
+    probe.may_be_welded.has(other)
+      == ((old probe).may_be_welded.has(other)
+        and not (succeeds and other == output and shows_movement(probe, result)))
+  }
+
+  claim has_noted_erratic(old probe, probe) and has_kept_levels(old probe, probe)
   claim before Rig.switch_on(_) { is_all_off() }
   claim if succeeds { is_all_off() }
 
@@ -276,7 +412,9 @@ fn retest(edit probe: Probe, output: Size, job: Job) -> Evidence {
     // `previous` holds the latest pulse's answers.
     invariant Probe.pulse.calls.size >= 1
       and Probe.pulse.calls[Probe.pulse.calls.size - 1].result == previous
-    invariant has_noted_erratic(old probe, probe) and is_all_off()
+    invariant has_noted_erratic(old probe, probe)
+      and has_kept_levels(old probe, probe)
+      and is_all_off()
 
     inputs = probe.pulse([output], settle)
     if inputs == previous {

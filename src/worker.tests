@@ -62,7 +62,7 @@ fn watched(job: Job, defects: [Defect]) -> WatchedRig {
   welded = defects.filter_map(defect => if defect is :welded(output) { output } else { none })
 
   // Nothing warns of a weld that leaves its own output's inputs at their drawn levels.
-  unwatchable = welded.filter(output => not looks_welded(job.drawing, defects, output))
+  unwatchable = welded.filter(output => not starts_wrong(job.drawing, defects, output))
   WatchedRig { job, cabinet: Cabinet.new(job.drawing, defects), welded, unwatchable }
 }
 
@@ -459,8 +459,8 @@ fn stays_in_doubt(job: Job, defects: [Defect], output: Size) -> Bool {
     or true_answers(drawing, defects, output).is_empty()
 }
 
-// One of them isn't lost to flicker.
-fn looks_welded(drawing: Drawing, defects: [Defect], output: Size) -> Bool {
+// One of its inputs starts at the wrong level, and isn't lost to flicker.
+fn starts_wrong(drawing: Drawing, defects: [Defect], output: Size) -> Bool {
   wrong_at_rest(drawing, defects, output).any(input => not flickers_heavily(defects, input))
 }
 
@@ -660,7 +660,7 @@ fn is_real(fault: Fault, wire: Size, findings: Findings, defects: [Defect]) -> B
 // been pulsed alone twice, nor at all if it really is welded.
 fn expect_no_rival_of_a_weld(drawing: Drawing, defects: [Defect], pulses: [List<Size>]) {
   for output in 0..drawing.outputs.size {
-    if not looks_welded(drawing, defects, output) { continue }
+    if not starts_wrong(drawing, defects, output) { continue }
     rivals = true_rivals(drawing, output)
     first = pulses.find_where(outputs => outputs.any(other => rivals.has(other))) else continue
     expect pulses[..first].count(outputs => outputs == [output]) >= 2

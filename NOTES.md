@@ -6,6 +6,10 @@
   heavy flicker may not show at all. Its incompatible outputs are then switched, despite rule 1. For
   now only the input's own output may be welded, as the ticket says. The swap could be covered by
   switching no output that has an incompatible one until every wrong level is explained.
+- Should a bridge that's found on one of an output's two wires leave the other untested? If the
+  stray input is inverted, the ticket's sharing blames the wrong wire, and the bridged one can pass
+  despite rule 5. No reading tells the two apart, so for now it passes, and the run doesn't exit
+  with 0.
 
 ## Rules that must always hold
 1. Outputs that I declared incompatible are never on together.
@@ -38,8 +42,8 @@
   failed to return to rest. It's untested, unless a retest names its fault.
 - After each pulse, everything stays off for as long as it was on, and then until the inputs are
   back at rest. If one isn't after 2 more seconds, the run stops, since a relay may be stuck on.
-- If a round leaves one of its own inputs silent or flickering, all of its relays count as closed for
-  those 2 seconds. So does the relay of a retest that moves no steady input. Only outputs that
+- If a round leaves one of its own inputs silent or flickering, all of its relays count as closed
+  for those 2 seconds. So does the relay of a retest that moves no steady input. Only outputs that
   can't be on with them have to wait, and so does the retest of an NC wire whose input is on at
   rest, since a bridge would let them change its answer.
 - An input that's unsteady in four windows of 16 samples in a row is ignored from then on, and so

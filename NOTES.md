@@ -1,15 +1,10 @@
 # Notes
 
 ## Open questions
-- Should a wrong level at rest cast doubt on more than that input's own output? A welded relay whose
-  wire is swapped shows at another output's input, and one behind an open NO wire, an inversion or
-  heavy flicker may not show at all. Its incompatible outputs are then switched, despite rule 1. For
-  now only the input's own output may be welded, as the ticket says. The swap could be covered by
-  switching no output that has an incompatible one until every wrong level is explained.
-- Should a bridge that's found on one of an output's two wires leave the other untested? If the
-  stray input is inverted, the ticket's sharing blames the wrong wire, and the bridged one can pass
-  despite rule 5. No reading tells the two apart, so for now it passes, and the run doesn't exit
-  with 0.
+- Should a recheck pass while a left-out input flickers? A named wire that's bridged to that input
+  reads just like a sound one, and only switching the left-out output would show the bridge. For now
+  flicker voids no other wire, as in a whole check, so the wire passes despite rule 5, and the
+  recheck can exit with 0. The alternative is that no recheck passes until all flicker is cured.
 
 ## Rules that must always hold
 1. Outputs that I declared incompatible are never on together.
@@ -17,9 +12,12 @@
 3. Every output is commanded off when the run ends, even if I interrupt it.
 4. I'm never sent to repair a wire unless a retest of its output alone confirmed the fault.
 5. A wire that's miswired, or that couldn't be tested, is never reported as good.
-6. Every output that can be switched has its own pattern, which no mix of other outputs can imitate.
+6. Every output that can be switched, and isn't left out, has its own pattern, which no mix of other
+   outputs can imitate.
 7. While an output may be welded, nothing incompatible with it is commanded on.
 8. A wire is never good unless its input rests at its drawn level, and follows its own output.
+9. With `--only`, an output that I didn't name is never commanded on.
+10. The summary counts every wire of the drawing exactly once.
 
 ## Other rules
 - An output may be welded if any of its inputs is steadily at the wrong level before anything is
@@ -27,6 +25,12 @@
   that it moves an input which is steady at the time. It adds nothing to the current while it's off.
 - An output that may be welded, and has incompatible outputs, is retested before the rounds, so that
   those it frees can take part in them. Two such outputs that are incompatible are never switched.
+- A left-out output that may be welded can't be retested, so it holds back the named outputs that
+  are incompatible with it. It's listed after "May be welded" even if it holds back none, which
+  doesn't change the exit code.
+- A recheck still watches every input, so it first waits for the slowest relay of the whole drawing
+  to drop out. A named wire's faults can name left-out inputs, and one that doesn't return to rest
+  stops the run.
 - A wire that's held back is untested, and names its incompatible outputs that may still be welded.
   If it's over the limit, that's the only reason given.
 - An output with two wires shares out the inputs that its retest moves. Each of its own goes to its
@@ -53,7 +57,7 @@
   stops the run if it has been read as moved ten times, and not at rest since.
 - While any input flickers, a wire that would be open is listed as "open or swapped", since it may
   land on the flickering one.
-- A run that ends before the rounds are over leaves every wire untested.
+- A run that ends before the rounds are over leaves every wire untested that isn't left out.
 - A wire that moves nothing is "stuck on" if its input is steadily on at rest, whatever its contact.
 - The report follows the drawing's order, and an output's place is that of its first row. A swap or
   a bridge has a line for each of its wires. An inverted input in a bridge is listed under its own

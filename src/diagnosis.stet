@@ -6,6 +6,7 @@ import ./welds
 
 // What's known about an output.
 pub type Evidence =
+  | left_out               // the user asked for other outputs only
   | over_limit             // it can't be switched at all
   | pending                // it's waiting for the rounds to end, for its retest, or to be freed
   | cleared                // the rounds cast no doubt on it
@@ -31,7 +32,7 @@ pub type Reason =
   | inconsistent
   | unfinished
 
-pub type Verdict = good | faulty(List<Fault>) | untested(Reason)
+pub type Verdict = good | faulty(List<Fault>) | untested(Reason) | left_out
 
 pub table rest_level(contact: Contact) -> Level {
   :normally_open   => :off
@@ -158,6 +159,7 @@ pub fn Findings.verdict(self, wire: Size) -> Verdict {
   }
 
   match @evidence_on(wire) {
+    :left_out => return :left_out
     :over_limit => return :untested(:over_limit)
     :pending => {
       holders = welds.holders(@drawing.outputs, @may_be_welded, @output_of(wire))
@@ -293,7 +295,7 @@ pub fn Findings.next_suspect(self) -> Size? {
       :pending => true
       :cleared => not @rests_as_drawn(wire)
       :confirmed(inputs) => @has_flickering(inputs)
-      :over_limit | :inconsistent => false
+      :left_out | :over_limit | :inconsistent => false
     }
 
     output = @output_of(wire)

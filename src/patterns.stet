@@ -8,6 +8,7 @@
 // bridged outputs, whose patterns add up, can never imitate a single one.
 import ./drawing { Milliamps, Output }
 import ./safety { can_join, can_switch, is_safe }
+import ./scope { Scope }
 import ./welds { is_held, is_held_back }
 
 // A flickering input can follow a pattern of a round or two by chance, so a short plan is repeated.
@@ -44,26 +45,38 @@ pub spec fn is_switchable(
   drawn: [Output],
   limit: Int,
   may_be_welded: [Size],
+  scope: Scope,
   output: Size,
 ) -> Bool {
   output < drawn.size
+    and scope.has(output)
     and drawn[output].current <= limit
     and not is_held(drawn, may_be_welded, output)
 }
 
-fn switchable(drawn: [Output], limit: Milliamps, may_be_welded: [Size]) -> List<Size> {
+fn switchable(
+  drawn: [Output],
+  limit: Milliamps,
+  may_be_welded: [Size],
+  scope: Scope,
+) -> List<Size> {
   claim every output: Size {
     result.count_of(output)
-      == if is_switchable(drawn, limit, may_be_welded, output) { 1 } else { 0 }
+      == if is_switchable(drawn, limit, may_be_welded, scope, output) { 1 } else { 0 }
   }
 
   var outputs = List<Size>()
   for output in 0..drawn.size {
     invariant every one: Size {
       outputs.count_of(one)
-        == if one < output and is_switchable(drawn, limit, may_be_welded, one) { 1 } else { 0 }
+        == if one < output and is_switchable(drawn, limit, may_be_welded, scope, one) {
+          1
+        } else {
+          0
+        }
     }
 
+    if not scope.has(output) { continue }
     if can_switch(drawn[output], limit) and not is_held_back(drawn, may_be_welded, output) {
       outputs.push(output)
     }
@@ -72,18 +85,23 @@ fn switchable(drawn: [Output], limit: Milliamps, may_be_welded: [Size]) -> List<
   outputs
 }
 
-// An output that's over the limit by itself, or that's held back, is in no round.
-pub fn plan(drawn: [Output], limit: Milliamps, may_be_welded: [Size] = []) -> List<Round> {
+// An output that's over the limit by itself, held back or left out is in no round.
+pub fn plan(
+  drawn: [Output],
+  limit: Milliamps,
+  may_be_welded: [Size] = [],
+  scope: Scope = :whole,
+) -> List<Round> {
   claim every round in result { is_safe(drawn, limit, round) }
   claim every output in 0..drawn.size {
-    if is_switchable(drawn, limit, may_be_welded, output) { has_own_pattern(result, output) }
+    if is_switchable(drawn, limit, may_be_welded, scope, output) { has_own_pattern(result, output) }
   }
 
   claim every round in result {
     every output in round { not is_held(drawn, may_be_welded, output) }
   }
 
-  outputs = switchable(drawn, limit, may_be_welded)
+  outputs = switchable(drawn, limit, may_be_welded, scope)
 
   // More passes of a few large rounds suit a generous limit, and fewer suit a tight one.
   var best = plan_in_base(drawn, limit, outputs, base_for(outputs.size, max_passes))
@@ -102,16 +120,17 @@ pub proof fn no_mix_imitates(
   drawn: [Output],
   limit: Milliamps,
   may_be_welded: [Size],
+  scope: Scope,
   output: Size,
   mix: [Size],
 ) {
-  require is_switchable(drawn, limit, may_be_welded, output) and not mix.has(output)
-  claim if plan(drawn, limit, may_be_welded) returns rounds {
+  require is_switchable(drawn, limit, may_be_welded, scope, output) and not mix.has(output)
+  claim if plan(drawn, limit, may_be_welded, scope) returns rounds {
     any round in rounds { round.has(output) != mix.any(other => round.has(other)) }
   }
 
   // Bridged NC wires only answer when all of their outputs are on.
-  claim if not mix.is_empty() and plan(drawn, limit, may_be_welded) returns rounds {
+  claim if not mix.is_empty() and plan(drawn, limit, may_be_welded, scope) returns rounds {
     any round in rounds { round.has(output) and not mix.all(other => round.has(other)) }
   }
 }

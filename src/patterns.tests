@@ -59,3 +59,8 @@ test "an output that's held back is in no round, whichever side declares it" {
   expect plan(drawn, 100, may_be_welded: [0]) == [[0], [3], [0], [3], [0], [3], [0], [3]]
   expect plan(drawn, 100, may_be_welded: [0, 1]).all(round => round == [3])
 }
+
+test "an output that's left out is in no round, and adds none" {
+  expect plan(plain_outputs(400), 100, scope: :only(Set.of([399, 7, 30])))
+    == [[7], [30], [399], [7], [30], [399]]
+}

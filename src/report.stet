@@ -3,6 +3,7 @@ import unicode
 import ./diagnosis { Fault, Reason, Verdict }
 import ./drawing { Drawing, Wire }
 import ./rig { Received }
+import ./scope { Scope }
 import ./worker { Job, Outcome }
 
 pub fn render(job: Job, outcome: Outcome) -> Text {
@@ -12,7 +13,7 @@ pub fn render(job: Job, outcome: Outcome) -> Text {
     wire = job.drawing.wires[at]
     drawn = "{job.drawing.outputs[wire.output].name} -> {wire.input}"
     match verdict {
-      :good => {}
+      :good | :left_out => {}
       :faulty(faults) => for fault in faults {
         repairs.push([kind(fault), drawn, describe(fault, at, job.drawing)])
       }
@@ -24,7 +25,7 @@ pub fn render(job: Job, outcome: Outcome) -> Text {
     + section("Untested", untested)
     + ending_line(job.drawing, outcome.ending)
     + welds_line(job.drawing, outcome.findings.may_be_welded)
-    + summary(verdicts)
+    + summary(verdicts, job.scope)
 }
 
 fn section(title: Str, rows: [List<Text>]) -> Text {
@@ -86,11 +87,26 @@ fn welds_line(drawing: Drawing, outputs: [Size]) -> Text {
   if outputs.is_empty() { "" } else { "May be welded: {output_names(drawing, outputs)}.\n" }
 }
 
-fn summary(verdicts: [Verdict]) -> Text {
-  good = verdicts.count(verdict => verdict is :good).with_commas()
-  faulty = verdicts.count(verdict => verdict is :faulty(_)).with_commas()
-  untested = verdicts.count(verdict => verdict is :untested(_)).with_commas()
-  "{verdicts.size.with_noun("wire", "wires")}: {good} good, {faulty} to repair, {untested} untested.\n"
+data Tally { good: Int, faulty: Int, untested: Int, left_out: Int }
+
+fn tally(verdicts: [Verdict]) -> Tally {
+  Tally {
+    good: verdicts.count(verdict => verdict is :good),
+    faulty: verdicts.count(verdict => verdict is :faulty(_)),
+    untested: verdicts.count(verdict => verdict is :untested(_)),
+    left_out: verdicts.count(verdict => verdict is :left_out),
+  }
+}
+
+fn summary(verdicts: [Verdict], scope: Scope) -> Text {
+  counts = tally(verdicts)
+  var parts: List<Text> = [
+    "{counts.good.with_commas()} good",
+    "{counts.faulty.with_commas()} to repair",
+    "{counts.untested.with_commas()} untested",
+  ]
+  if scope is :only(_) { parts.push("{counts.left_out.with_commas()} left out") }
+  "{verdicts.size.with_noun("wire", "wires")}: {parts.join(", ")}.\n"
 }
 
 // A line for each command, with the time since the first.

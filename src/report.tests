@@ -94,6 +94,20 @@ test "the outputs that may be welded come just above the summary" {
     )
 }
 
+test "left-out wires are only counted, however the run ends" {
+  drawing = plain_drawing(1001)
+  findings = Findings {
+    drawing,
+    evidence: List.filled(1000, Evidence.left_out) + [Evidence.cleared],
+    at_rest: List.filled(1001, Level.off),
+  }
+
+  job = Job { drawing, limit: 100, grace: 0s, scope: :only(Set.of([1000])) }
+  summary_line = "1,001 wires: 1 good, 0 to repair, 0 untested, 1,000 left out.\n"
+  expect render(job, Outcome { findings, ending: :finished }) == summary_line
+  expect render(job, Outcome { findings, ending: :interrupted }) == "Interrupted.\n{summary_line}"
+}
+
 test "the trace gives each command and its time" {
   start = Clock.monotonic()
   received = [

@@ -8,6 +8,7 @@ import ./probe { Probe, Stuck }
 import ./rig { Rig }
 import ./safety { can_switch, clash, is_safe }
 import ./scanner { History, Interrupted, Scans }
+import ./scope { Scope }
 import ./screening
 import ./welds { could_free_others, is_held, is_held_back, looks_welded }
 
@@ -17,6 +18,7 @@ pub data Job {
   drawing: Drawing,
   limit: Milliamps,
   grace: Duration,  // how much longer than drawn a relay may take in a retest
+  scope: Scope = :whole,
 }
 
 pub type Ending = finished | interrupted | stuck(inputs: List<Size>)
@@ -196,7 +198,7 @@ fn check(job: Job) -> Outcome {
   var probe = Probe.new(job.drawing, job.limit)
   var findings = Findings {
     drawing: job.drawing,
-    evidence: job.drawing.outputs.map(output => initial_evidence(output, job.limit)),
+    evidence: List.filled_by(job.drawing.outputs.size, output => initial_evidence(job, output)),
     at_rest: probe.at_rest,
   }
 
@@ -223,15 +225,16 @@ fn check(job: Job) -> Outcome {
   Outcome { findings, ending }
 }
 
-fn initial_evidence(output: Output, limit: Milliamps) -> Evidence {
-  if can_switch(output, limit) { :pending } else { :over_limit }
+fn initial_evidence(job: Job, output: Size) -> Evidence {
+  if not job.scope.has(output) { return :left_out }
+  if can_switch(job.drawing.outputs[output], job.limit) { :pending } else { :over_limit }
 }
 
 // Progress is only logged between pulses, so a stalled terminal can't hold an output on.
 fn gather_evidence(job: Job, edit probe: Probe, edit findings: Findings) {
   proved require probe.may_be_welded.is_empty() and identical(probe.drawing, job.drawing)
   proved require identical(findings.drawing, job.drawing)
-  proved require every filed in findings.evidence { filed is :pending | :over_limit }
+  proved require every filed in findings.evidence { filed is :pending | :over_limit | :left_out }
 
   // The inputs are read at rest before anything is switched. While an output may then be welded,
   // nothing incompatible with it is switched on.
@@ -241,12 +244,13 @@ fn gather_evidence(job: Job, edit probe: Probe, edit findings: Findings) {
   claim has_noted_erratic(old probe, probe)
   claim every output, filed in findings.evidence { is_from_retest(output, filed) }
   claim is_earned(job.drawing, findings.evidence)
-  claim (every filed in findings.evidence { filed is :pending | :over_limit })
+  claim (every filed in findings.evidence { filed is :pending | :over_limit | :left_out })
     or any Probe.read_rest(first, _) returned _ { has_kept_levels(first, probe) }
   claim every output: Size {
     probe.may_be_welded.has(output) == may_be_welded(job.drawing, output)
   }
 
+  // A left-out relay may still be dropping out too, and every input is read.
   probe.read_rest(slowest(job.drawing.outputs.map(output => output.settle)) + job.grace)
   spec doubted = probe.may_be_welded
   prove every output: Size {
@@ -294,6 +298,7 @@ fn retest_holders(job: Job, edit probe: Probe) -> List<(Size, Evidence)> {
       filed is not :cleared and is_from_retest(tested, filed)
     }
 
+    if not job.scope.has(output) { continue }
     if could_free_others(job.drawing.outputs, job.limit, probe.may_be_welded, output) {
       found.push((output, retest(edit probe, output, job)))
     }
@@ -328,7 +333,7 @@ fn screen(job: Job, edit probe: Probe) -> List<Evidence> {
   }
 
   drawn = job.drawing.outputs
-  rounds = patterns.plan(drawn, job.limit, probe.may_be_welded)
+  rounds = patterns.plan(drawn, job.limit, probe.may_be_welded, job.scope)
   Log.line("coded rounds to run: {rounds.size}")
 
   var answers = List<List<Size>>()
@@ -345,7 +350,7 @@ fn screen(job: Job, edit probe: Probe) -> List<Evidence> {
 
   suspects = screening.suspects(job.drawing, rounds, answers)
   List.filled_by(drawn.size, output => {
-    evidence = initial_evidence(drawn[output], job.limit)
+    evidence = initial_evidence(job, output)
     is_in_doubt = suspects.has(output) or is_held_back(drawn, probe.may_be_welded, output)
     if evidence is :pending and not is_in_doubt { :cleared } else { evidence }
   })

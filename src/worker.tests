@@ -24,6 +24,7 @@ shared type WatchedRig {
 WatchedRig is Rig {
   fn switch_on(edit self, outputs: [Size]) {
     now = Clock.monotonic()
+    expect outputs.all(output => @job.scope.has(output))
     @pulses.push(copy outputs)
     @commanded.extend(outputs)
     var live = copy @commanded
@@ -73,7 +74,7 @@ fn small_job() -> Job {
   Job { drawing, limit: 300, grace: 200ms }
 }
 
-// Runs a job under watch, and returns the verdicts that aren't good.
+// Runs a job under watch, and returns the verdicts that aren't good or left out.
 fn problems(job: Job, defects: [Defect], stop_after: Duration = forever) -> List<(Size, Verdict)> {
   sim.set_max_delay(0ms)
   var rig = watched(job, defects)
@@ -86,7 +87,8 @@ fn problems(job: Job, defects: [Defect], stop_after: Duration = forever) -> List
     verdict = outcome.findings.verdict(wire)
     output = job.drawing.wires[wire].output
     if verdict is :faulty(_) { expect rig.pulses.count(outputs => outputs == [output]) >= 2 }
-    if verdict is not :good { found.push((wire, verdict)) }
+    expect (verdict is :left_out) == not job.scope.has(output)
+    if verdict is not :good | :left_out { found.push((wire, verdict)) }
   }
 
   found
@@ -297,6 +299,49 @@ test "the order and lateness of the tasks change nothing"
   outcome = simulate(only: [], () => run(small_job()))
   expect outcome.findings.evidence[..2] == [:confirmed([1]), :confirmed([0])]
   expect outcome.findings.evidence[2..].all(evidence => evidence is :cleared)
+}
+
+fn recheck(outputs: [Size]) -> Job { Job { ..small_job(), scope: :only(Set.of(outputs)) } }
+
+test "a recheck of good wires needs no retests, whatever is wrong with the others" {
+  var job = recheck([0, 2])
+  job.drawing.outputs[8].current = 301
+  with Rig = watched(job, [:open(1), :swap(3, 4), :bridge(4, 5), :invert(6), :welded(7)]) {
+    expect run(job).findings.verdicts().filter(verdict => verdict is not :left_out)
+      == [:good, :good]
+    expect Rig.pulses == [[0], [2], [0], [2], [0], [2], [0], [2]]
+  }
+}
+
+test "a recheck sees a wire reach a left-out input, and doesn't switch that input's output" {
+  expect problems(recheck([2]), [:swap(2, 3)]) == [(2, :faulty([:swapped([3])]))]
+  expect problems(recheck([2]), [:bridge(2, 3), :slow(2, each(10ms, 200ms))])
+    == [(2, :faulty([:bridged([2, 3])]))]
+  expect problems(recheck([2]), [:bridge(2, 3), :invert(3)])
+    == [(2, :faulty([:bridged([2, 3]), :inverted(3)]))]
+}
+
+test "a left-out output that may be welded holds back its rival, and isn't retested to free it" {
+  defect: Defect = each(:welded(0), :invert(0))
+  expect problems(recheck([1, 2]), [defect]) == [(1, :untested(:held_back([0])))]
+}
+
+test "a named output that may be welded is retested, and frees its rival" {
+  expect problems(recheck([0, 1]), [:invert(0)]) == [(0, :faulty([:inverted(0)]))]
+}
+
+test "a recheck lets a slow left-out rival drop out, if it was on before the run" {
+  var job = recheck([0])
+  job.drawing.outputs[1].settle = 2s
+  var rig = watched(job, [])
+  rig.cabinet.switch_on([1], Clock.monotonic())
+  expect tasks.sleep(2s) is :woke
+  with Rig = edit rig { expect run(job).findings.verdict(0) == :good }
+}
+
+test "a recheck that's interrupted at any moment still leaves the other wires out" {
+  found = problems(recheck([2]), [:swap(2, 3)], stop_after: 23ms * each(0..200))
+  expect found == [(2, :untested(:unfinished))] or found == [(2, :faulty([:swapped([3])]))]
 }
 
 // One wire with a loose terminal, which only makes contact in these pulses, counting from 1.
@@ -696,7 +741,9 @@ fn expect_truthful(job: Job, defects: [Defect], stop_after: Duration) {
     if at_rest[wire] == :flickering { expect flickers_heavily(defects, wire) }
     output = job.drawing.wires[wire].output
     visible = visible_share(outcome.findings, defects, wire)
+    expect (verdict is :left_out) == not job.scope.has(output)
     match verdict {
+      :left_out => {}
       :good => expect visible == [drawn_answer(job.drawing, wire)]
       :faulty(faults) => {
         expect rig.pulses.count(outputs => outputs == [output]) >= 2

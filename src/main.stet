@@ -8,6 +8,7 @@ import ./cabinet { Cabinet, Defect }
 import ./drawing { Drawing, Milliamps }
 import ./report
 import ./rig { Rig, SimulatedRig }
+import ./scope { Scope }
 import ./worker { Job, Outcome }
 
 // The worker's claims cover every output that this program switches on.
@@ -17,14 +18,17 @@ type Grace = Duration where it >= 0s, "can't be negative"
 
 // Checks a control cabinet's wiring against its drawing, on a simulated test rig.
 data Options {
-  drawing: cli.File,     // a CSV of output, input, current_ma, settle_ms, never_with and contact
-  limit: Milliamps,      // the most current that the outputs may draw together
-  defects: cli.File?,    // what's wrong with the simulated cabinet
-  grace: Grace = 200ms,  // how much longer than drawn a retest waits for a relay
-  trace: Bool,           // afterward, list each command that the rig received
+  drawing: cli.File,        // a CSV of output, input, current_ma, settle_ms, never_with and contact
+  limit: Milliamps,         // the most current that the outputs may draw together
+  defects: cli.File?,       // what's wrong with the simulated cabinet
+  grace: Grace = 200ms,     // how much longer than drawn a retest waits for a relay
+  only: List<cli.AnyText>,  // check this output, and leave out those that aren't named
+  trace: Bool,              // afterward, list each command that the rig received
 }
 
-Options is cli.Cli { drawing as "DRAWING", limit as "--limit-ma MILLIAMPS" }
+Options is cli.Cli {
+  drawing as "DRAWING", limit as "--limit-ma MILLIAMPS", only as "--only OUTPUT"
+}
 
 table Exit        | code: u8 {
   all_good        | 0
@@ -50,6 +54,20 @@ fn read_defects(file: cli.File, drawn: Drawing) -> List<Defect> {
   cabinet.parse_defects(text, drawn) catch e {
     fail Failure { exit: :bad_input, message: "{file}: {e}" }
   }
+}
+
+fn find_scope(names: [cli.AnyText], drawn: Drawing) -> Scope {
+  if names.is_empty() { return :whole }
+
+  var outputs = Set<Size>()
+  for argument in names {
+    name = argument.text()
+    found = drawn.outputs.find_where(output => output.name == name)
+      else fail Failure { exit: :bad_input, message: "--only: there's no output {name}" }
+    outputs.add(found)
+  }
+
+  :only(outputs)
 }
 
 // These ask the program to stop, and end it by force if it hasn't within a few seconds.
@@ -97,8 +115,15 @@ fn run(options: Options) -> Exit {
     any print_report returned exit { exit == result }
   }
 
-  job = Job { drawing: read_drawing(options.drawing), limit: options.limit, grace: options.grace }
-  defects = if options.defects is some(file) { read_defects(file, job.drawing) } else { [] }
+  parsed = read_drawing(options.drawing)
+  defects = if options.defects is some(file) { read_defects(file, parsed) } else { [] }
+  job = Job {
+    drawing: parsed,
+    limit: options.limit,
+    grace: options.grace,
+    scope: find_scope(options.only, parsed),
+  }
+
   var rig = SimulatedRig { cabinet: Cabinet.new(job.drawing, defects) }
 
   // All signals stay caught until the report is out, so that a second one can't lose it.
@@ -120,7 +145,7 @@ fn run(options: Options) -> Exit {
 fn print_report(job: Job, outcome: Outcome) -> Exit {
   claim if succeeds {
     (result.code == 0) == every wire in 0..outcome.findings.drawing.wires.size {
-      outcome.findings.verdict(wire) is :good
+      outcome.findings.verdict(wire) is :good | :left_out
     }
   }
 
@@ -128,7 +153,7 @@ fn print_report(job: Job, outcome: Outcome) -> Exit {
     fail Failure { exit: :no_report, message: "the report was lost: {e}" }
   }
 
-  if outcome.findings.verdicts().all(verdict => verdict is :good) {
+  if outcome.findings.verdicts().all(verdict => verdict is :good | :left_out) {
     :all_good
   } else {
     :needs_attention

@@ -131,11 +131,19 @@ test "files and options that can't be used are refused" with scenarios {
 }
 
 // Checks a cabinet that has these rows and these defects, and expects its report and exit code.
-fn expect_report(rows: Str, defects: Str, report: Str, limit: Int = 1000, exit_code: Int = 1) {
+fn expect_report(
+  rows: Str,
+  defects: Str,
+  report: Str,
+  limit: Int = 1000,
+  exit_code: Int = 1,
+  only: [Str] = [],
+) {
   with_tool(() => {
     write_file("d.csv", "output,input,current_ma,settle_ms,never_with,contact\n{rows}")
     write_file("d.defects", defects)
-    result = run_command("d.csv --limit-ma {limit} --grace 100ms --defects d.defects")
+    names = only.map(name => " --only {name}").join("")
+    result = run_command("d.csv --limit-ma {limit} --grace 100ms --defects d.defects{names}")
     expect result.stdout == "{report}\n"
     expect result.exit_code == exit_code
   })
@@ -249,5 +257,138 @@ test "an output whose rows differ is refused" with scenarios {
     write_file("x", heading + "PUMP,X1,180,10,,NO\nPUMP,X2,200,10,,NC\n")
     expect run_command("x --limit-ma 1000")
       == refused("x: line 3: the rows of output PUMP differ in current_ma")
+  })
+}
+
+const six_wires = """
+  FWD,X1,180,10,REV,
+  REV,X2,180,10,,
+  FAN,X3,100,10,,
+  HEATER,X4,900,10,,
+  RUN,X5,30,10,,
+  FAULT,X6,30,10,,
+  """
+
+test "a recheck passes, whatever is wrong with the wires that it leaves out" with scenarios {
+  report = "6 wires: 2 good, 0 to repair, 0 untested, 4 left out."
+  defects = each("open FAN\nbridge RUN FAULT", "flicker X3 50")
+  expect_report(six_wires, defects, report, limit: 600, exit_code: 0, only: ["FWD", "REV"])
+}
+
+test "a recheck reports in the drawing's order, and a repeated name counts once" with scenarios {
+  report = """
+    Repairs
+    swapped  RUN -> X5    reaches X6 instead
+    swapped  FAULT -> X6  reaches X5 instead
+
+    6 wires: 1 good, 2 to repair, 0 untested, 3 left out.
+    """
+  only: [Str] = ["FAULT", "FWD", "RUN", "FAULT"]
+  expect_report(six_wires, "swap RUN FAULT\nopen FAN", report, limit: 600, only: only)
+}
+
+test "a named output that's over the limit is untested" with scenarios {
+  report = """
+    Untested
+    HEATER -> X4  needs 900 mA, and the limit is 600 mA
+
+    6 wires: 0 good, 0 to repair, 1 untested, 5 left out.
+    """
+  expect_report(six_wires, "", report, limit: 600, only: ["HEATER"])
+}
+
+const split_contactor = "K1,X1,50,10,,NO\nK2,X3,50,10,,NC\nLAMP,X4,30,10,,\nK1,X2,50,10,,NC"
+
+test "naming an output checks both of its wires" with scenarios {
+  report = """
+    Repairs
+    open  K1 -> X1  no input answers
+
+    4 wires: 1 good, 1 to repair, 0 untested, 2 left out.
+    """
+  expect_report(split_contactor, "open K1/NO\nopen LAMP", report, only: ["K1"])
+}
+
+test "a recheck gives the count of left-out wires, even if it's 0" with scenarios {
+  report = "4 wires: 4 good, 0 to repair, 0 untested, 0 left out."
+  expect_report(split_contactor, "", report, exit_code: 0, only: ["LAMP", "K2", "K1"])
+}
+
+test "a name may begin with a dash" with scenarios {
+  report = "2 wires: 1 good, 0 to repair, 0 untested, 1 left out."
+  expect_report("-K1,X1,50,10,,\n-K2,X2,50,10,,", "open -K2", report, exit_code: 0, only: ["-K1"])
+}
+
+test "a left-out output that may be welded holds back a named rival" with scenarios {
+  report = """
+    Untested
+    REV -> X2  can't be on with FWD
+
+    May be welded: FWD.
+    6 wires: 0 good, 0 to repair, 1 untested, 5 left out.
+    """
+  expect_report(six_wires, each("welded FWD", "invert X1"), report, only: ["REV"])
+}
+
+test "a possible weld that holds back no named output is listed, and the recheck passes"
+    with scenarios {
+  report = "May be welded: FWD.\n6 wires: 1 good, 0 to repair, 0 untested, 5 left out."
+  expect_report(six_wires, "welded FWD", report, exit_code: 0, only: ["FAN"])
+}
+
+const slow_valves = """
+  output,input,current_ma,settle_ms,never_with
+  VALVE1,X1,200,2000,
+  LAMP,X2,30,10,
+  VALVE2,X3,200,2000,
+  """
+
+test "a recheck doesn't work the slow valves, and only waits for them once" with scenarios {
+  with_tool(() => {
+    write_file("d.csv", slow_valves)
+    process = start_command("d.csv --limit-ma 600 --grace 100ms --only LAMP --trace")
+    expect process.wait_for_exit(4s) == 0
+    expect process.stdout() == "3 wires: 1 good, 0 to repair, 0 untested, 2 left out.\n"
+    expect process.stderr().contains("on LAMP") and not process.stderr().contains("VALVE")
+  })
+}
+
+test "an interrupted recheck still counts the left-out wires" with scenarios {
+  with_tool(() => {
+    write_file("d.csv", slow_valves)
+    process = start_command("d.csv --limit-ma 600 --only LAMP")
+    scenarios.wait(each(1s, 2500ms))
+    process.signal(:int)
+    expect process.wait_for_exit(1s) == 130
+    expect process.stdout() == """
+      Untested
+      LAMP -> X2  the run ended first
+
+      Interrupted.
+      3 wires: 0 good, 0 to repair, 1 untested, 2 left out.\n
+      """
+  })
+}
+
+test "a name that isn't exactly an output's is refused before anything is switched" with scenarios {
+  with_tool(() => {
+    heading = "output,input,current_ma,settle_ms,never_with,contact"
+    write_file("d.csv", "{heading}\n{split_contactor}\nFAN,X5,100,10,,")
+    for name in ["fan", "K1/NC", "K", "X1", "K1,K2", ""] {
+      expect run_command("d.csv --limit-ma 600 --trace --only K2 --only={name}")
+        == refused("--only: there's no output {name}")
+    }
+  })
+}
+
+test "a recheck refuses a mistake in a left-out row or defect" with scenarios {
+  with_tool(() => {
+    write_file("x", drawing_text + "\nQ9,I10,1,1,")
+    expect run_command("x --limit-ma 100 --only Q1")
+      == refused("x: line 11: output Q9 is drawn twice")
+
+    write_file("x", "flicker I9 51")
+    expect run_command("drawing.csv --limit-ma 100 --defects x --only Q1")
+      == refused("x: line 1: 51 isn't a percentage from 0 to 50")
   })
 }

@@ -498,7 +498,8 @@ fn wrong_at_rest(drawing: Drawing, defects: [Defect], output: Size) -> List<Size
 fn stays_in_doubt(job: Job, defects: [Defect], output: Size) -> Bool {
   drawing = job.drawing
   if wrong_at_rest(drawing, defects, output).is_empty() { return false }
-  drawing.outputs[output].current > job.limit
+  not job.scope.has(output)
+    or drawing.outputs[output].current > job.limit
     or true_rivals(drawing, output)
       .any(rival => not wrong_at_rest(drawing, defects, rival).is_empty())
     or true_answers(drawing, defects, output).is_empty()
@@ -536,6 +537,7 @@ fn drawn_answer(drawing: Drawing, wire: Size) -> (Size, Bool) {
 fn others_reaching(job: Job, defects: [Defect], output: Size, input: Size) -> List<Size> {
   List.filled_by(job.drawing.outputs.size, other => Size(other)).filter(other => {
     other != output
+      and job.scope.has(other)
       and true_answers(job.drawing, defects, other).any(answer => answer.0 == input)
       and job.drawing.outputs[other].current <= job.limit
       and true_holders(job, defects, other).is_empty()
@@ -546,6 +548,7 @@ fn expect_as_if_alone(job: Job, defects: [Defect]) {
   drawing = job.drawing
   found = Map.of_pairs(problems(job, defects))
   for wire, drawn in drawing.wires {
+    if not job.scope.has(drawn.output) { continue }
     verdict = found.get(wire) else Verdict.good
     truth = share_of(drawing, wire, true_answers(drawing, defects, drawn.output))
     inputs = truth.map(answer => answer.0)
@@ -611,6 +614,59 @@ test "any two defects meet on a pair of outputs, with each kind of contact" {
   if each(false, true) { drawing.outputs[0].never_with.add(1) }
   defects = wiring_defects(drawing.wires.size)
   expect_as_if_alone(Job { drawing, limit: 200, grace: 200ms }, [each(defects), each(defects)])
+}
+
+type Picks = List<u8> where it.size >= 1
+
+fn picked_scope(drawing: Drawing, picks: Picks) -> Scope {
+  :only(Set.of(picks.map(pick => Size(Int(pick) % drawing.outputs.size))))
+}
+
+fn expect_sound_recheck(job: Job, defects: [Defect]) {
+  expect_as_if_alone(job, defects)
+
+  // Once a recheck has passed, a whole check sends nobody back to those wires, unless a left-out
+  // output reaches both inputs of a named one. Only switching it could show that.
+  if not problems(job, defects).is_empty() { return }
+  for (wire, verdict) in problems(Job { ..job, scope: :whole }, defects) {
+    if job.scope.has(job.drawing.wires[wire].output) and verdict is :faulty(faults) {
+      [:shares_input(others)] = faults else panic("the recheck missed {faults}")
+      own = job.drawing.inputs_of([job.drawing.wires[wire].output]).keys()
+      expect own.size == 2 and others.all(other => {
+        not job.scope.has(other)
+          and true_answers(job.drawing, defects, other).map(answer => answer.0) == own
+      })
+    }
+  }
+}
+
+test "a recheck can't see a bridge whose faults cancel, and that only a left-out output shows" {
+  job = Job { ..recheck([0]), drawing: drawing_with("NO+NC NO") }
+  defects: [Defect] = [:swap(1, 2), :bridge(0, 2), :invert(1), :open(1)]
+  expect true_rest(job.drawing, defects) == true_rest(job.drawing, [])
+  expect true_answers(job.drawing, defects, 0) == true_answers(job.drawing, [], 0)
+  expect_sound_recheck(job, defects)
+}
+
+test "a recheck finds just what switching each named output alone would" (
+  sketches: FewSketches,
+  contacts: List<Contacts>,
+  limit: Limit,
+  planted: List<Planted>,
+  picks: Picks,
+) {
+  drawing = with_contacts(sketched_drawing(sketches), contacts)
+  job = Job { drawing, limit, grace: 200ms, scope: picked_scope(drawing, picks) }
+  expect_sound_recheck(job, planted.map(one => one.defect(drawing)))
+}
+
+test "any two defects meet on a pair of outputs, of which one is left out" {
+  set_time_limit(120s)
+  var drawing = drawing_with(each("NO+NC NO", "NO+NC NC", "NO NC"))
+  if each(false, true) { drawing.outputs[0].never_with.add(1) }
+  job = Job { ..recheck([each(0, 1)]), drawing }
+  defects = wiring_defects(drawing.wires.size)
+  expect_sound_recheck(job, [each(defects), each(defects)])
 }
 
 // The rest of these tests allow any flicker, and relays that stick for long enough to stop the run.
@@ -799,6 +855,20 @@ test "no verdict is false, however harsh the cabinet, and whenever the run is st
   defects = planted.map(one => one.harsh_defect(drawing))
   stop_after = stop_at.map(step => 23ms * step) else forever
   expect_truthful(Job { drawing, limit, grace: 200ms }, defects, stop_after)
+}
+
+test "no verdict of a recheck is false, however harsh the cabinet, and whenever it's stopped" (
+  sketches: FewSketches,
+  contacts: List<Contacts>,
+  limit: Limit,
+  planted: List<Planted>,
+  picks: Picks,
+  stop_at: StopStep?,
+) {
+  drawing = with_contacts(sketched_drawing(sketches), contacts)
+  job = Job { drawing, limit, grace: 200ms, scope: picked_scope(drawing, picks) }
+  stop_after = stop_at.map(step => 23ms * step) else forever
+  expect_truthful(job, planted.map(one => one.harsh_defect(drawing)), stop_after)
 }
 
 // A wire whose relay takes up to 2 seconds to drop out, and whatever may hide that.

@@ -146,6 +146,8 @@ pub fn Findings.verdict(self, wire: Size) -> Verdict {
     }
   }
 
+  claim (result is :left_out) == (@evidence_on(wire) is :left_out)
+
   // A cleared wire is good, unless its input has gone wrong.
   claim if @evidence_on(wire) is :cleared and @is_upright(wire, wire) {
     result is :good or @erratic.has(wire)
@@ -289,6 +291,9 @@ fn Findings.outputs_reaching(self, input: Size) -> List<Size> {
 // The next output to retest alone, if any.
 pub fn Findings.next_suspect(self) -> Size? {
   claim if result is some(output) { not welds.is_held(@drawing.outputs, @may_be_welded, output) }
+  claim if result is some(output) {
+    output < @evidence.size and @evidence[output] is not :left_out
+  }
 
   for wire in 0..@drawing.wires.size {
     needs_retest = match @evidence_on(wire) {
@@ -314,7 +319,7 @@ pub fn Findings.add_retest(edit self, output: Size, take evidence: Evidence) {
     if other == output {
       filed == evidence
     } else {
-      filed == (old @evidence)[other] or filed is :pending
+      filed == (old @evidence)[other] or (filed is :pending and (old @evidence)[other] is :cleared)
     }
   }
 

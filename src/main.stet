@@ -56,15 +56,30 @@ fn read_defects(file: cli.File, drawn: Drawing) -> List<Defect> {
   }
 }
 
+// It has just the outputs with these names, or all of them if there are no names.
+spec fn is_as_named(chosen: Scope, names: [cli.AnyText], drawn: Drawing) -> Bool {
+  every at, output in drawn.outputs {
+    chosen.has(at) == (names.is_empty() or any name in names { name.text() == output.name })
+  }
+}
+
 fn find_scope(names: [cli.AnyText], drawn: Drawing) -> Scope {
+  claim if succeeds { is_as_named(result, names, drawn) }
+  claim succeeds == every name in names {
+    any output in drawn.outputs { output.name == name.text() }
+  }
+
   if names.is_empty() { return :whole }
 
+  for name in names {
+    if not drawn.outputs.any(output => output.name == name.text()) {
+      fail Failure { exit: :bad_input, message: "--only: there's no output {name.text()}" }
+    }
+  }
+
   var outputs = Set<Size>()
-  for argument in names {
-    name = argument.text()
-    found = drawn.outputs.find_where(output => output.name == name)
-      else fail Failure { exit: :bad_input, message: "--only: there's no output {name}" }
-    outputs.add(found)
+  for at, output in drawn.outputs {
+    if names.any(name => name.text() == output.name) { outputs.add(at) }
   }
 
   :only(outputs)
@@ -99,11 +114,12 @@ fn run_until_signal(job: Job, others: SignalQueue) -> Outcome {
 }
 
 fn run(options: Options) -> Exit {
-  // The worker keeps to the user's own drawing and limit.
+  // The worker keeps to the user's own drawing, limit and names.
   claim before worker.run(given) {
     given.limit == options.limit
       and last read_drawing returned drawn
       and identical(drawn, given.drawing)
+      and is_as_named(given.scope, options.only, drawn)
   }
 
   // The report and the exit code are those of the worker's own outcome.

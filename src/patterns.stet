@@ -98,7 +98,9 @@ pub fn plan(
   }
 
   claim every round in result {
-    every output in round { not is_held(drawn, may_be_welded, output) }
+    every output in round {
+      scope.has(output) and not is_held(drawn, may_be_welded, output)
+    }
   }
 
   outputs = switchable(drawn, limit, may_be_welded, scope)

@@ -90,6 +90,9 @@ fn welds_line(drawing: Drawing, outputs: [Size]) -> Text {
 data Tally { good: Int, faulty: Int, untested: Int, left_out: Int }
 
 fn tally(verdicts: [Verdict]) -> Tally {
+  // Each wire is counted exactly once.
+  claim result.good + result.faulty + result.untested + result.left_out == verdicts.size
+
   Tally {
     good: verdicts.count(verdict => verdict is :good),
     faulty: verdicts.count(verdict => verdict is :faulty(_)),

@@ -144,10 +144,26 @@ spec fn avoids_welds(drawn: [Output], doubted: [Size], outputs: [Size]) -> Bool 
   }
 }
 
+spec fn is_in_scope(job: Job, outputs: [Size]) -> Bool {
+  every output in outputs { job.scope.has(output) }
+}
+
+spec fn leaves_out_the_rest(job: Job, evidence: [Evidence]) -> Bool {
+  every output, filed in evidence { (filed is :left_out) != job.scope.has(output) }
+}
+
 fn check(job: Job) -> Outcome {
   // Each set of outputs is safe, and is only switched on once all earlier ones are off.
   claim before Rig.switch_on(outputs) { is_safe(job.drawing.outputs, job.limit, outputs) }
   claim before Rig.switch_on(_) { is_all_off() }
+
+  // An output that wasn't named is never switched on, and just those outputs' wires are left out.
+  claim before Rig.switch_on(outputs) { is_in_scope(job, outputs) }
+  claim every at, wire in job.drawing.wires {
+    if result.findings.verdict(at) returns verdict {
+      (verdict is :left_out) != job.scope.has(wire.output)
+    }
+  }
 
   // The claims of `gather_evidence` on welds cover every output that's switched on.
   claim never uses Rig.switch_on except [gather_evidence]
@@ -235,6 +251,10 @@ fn gather_evidence(job: Job, edit probe: Probe, edit findings: Findings) {
   proved require probe.may_be_welded.is_empty() and identical(probe.drawing, job.drawing)
   proved require identical(findings.drawing, job.drawing)
   proved require every filed in findings.evidence { filed is :pending | :over_limit | :left_out }
+  proved require leaves_out_the_rest(job, findings.evidence)
+
+  claim before Rig.switch_on(outputs) { is_in_scope(job, outputs) }
+  claim leaves_out_the_rest(job, findings.evidence)
 
   // The inputs are read at rest before anything is switched. While an output may then be welded,
   // nothing incompatible with it is switched on.
@@ -266,6 +286,7 @@ fn gather_evidence(job: Job, edit probe: Probe, edit findings: Findings) {
   for (output, evidence) in early {
     invariant every at, filed in findings.evidence { is_from_retest(at, filed) }
     invariant has_only_added_retests(screened, findings.evidence)
+    invariant leaves_out_the_rest(job, findings.evidence)
 
     findings.add_retest(output, evidence)
   }
@@ -275,6 +296,11 @@ fn gather_evidence(job: Job, edit probe: Probe, edit findings: Findings) {
 
 // Retests the outputs that hold others back, so that those they free can take part in the rounds.
 fn retest_holders(job: Job, edit probe: Probe) -> List<(Size, Evidence)> {
+  claim before Rig.switch_on(outputs) { is_in_scope(job, outputs) }
+  claim if succeeds {
+    every (output, filed) in result { job.scope.has(output) and filed is not :left_out }
+  }
+
   claim has_noted_erratic(old probe, probe)
     and has_kept_levels(old probe, probe)
     and has_kept_doubts(old probe, probe)
@@ -294,6 +320,7 @@ fn retest_holders(job: Job, edit probe: Probe) -> List<(Size, Evidence)> {
       and has_kept_levels(old probe, probe)
       and has_kept_doubts(old probe, probe)
       and is_all_off()
+    invariant every (tested, filed) in found { job.scope.has(tested) and filed is not :left_out }
     invariant every (tested, filed) in found {
       filed is not :cleared and is_from_retest(tested, filed)
     }
@@ -309,6 +336,8 @@ fn retest_holders(job: Job, edit probe: Probe) -> List<(Size, Evidence)> {
 
 // Runs the coded rounds, and clears each output that they cast no doubt on.
 fn screen(job: Job, edit probe: Probe) -> List<Evidence> {
+  claim before Rig.switch_on(outputs) { is_in_scope(job, outputs) }
+  claim if succeeds { leaves_out_the_rest(job, result) }
   claim before Rig.switch_on(outputs) {
     every output in outputs {
       not is_held(job.drawing.outputs, (old probe).may_be_welded, output)
@@ -357,6 +386,9 @@ fn screen(job: Job, edit probe: Probe) -> List<Evidence> {
 }
 
 fn retest_suspects(job: Job, edit probe: Probe, edit findings: Findings) {
+  proved require leaves_out_the_rest(job, findings.evidence)
+  claim before Rig.switch_on(outputs) { is_in_scope(job, outputs) }
+  claim leaves_out_the_rest(job, findings.evidence)
   claim has_noted_erratic(old probe, probe)
     and has_kept_levels(old probe, probe)
     and has_kept_doubts(old probe, probe)
@@ -372,6 +404,7 @@ fn retest_suspects(job: Job, edit probe: Probe, edit findings: Findings) {
       and has_kept_levels(old probe, probe)
       and has_kept_doubts(old probe, probe)
     invariant has_only_added_retests(old findings.evidence, findings.evidence) and is_all_off()
+    invariant leaves_out_the_rest(job, findings.evidence)
 
     findings.at_rest = probe.at_rest
     findings.may_be_welded = probe.may_be_welded

@@ -68,3 +68,58 @@ Other surprises:
    three. With one 10-second valve among 400 wires, that's 171 s against 74 s. With eight 2-second
    valves, rechecking one takes 35 s, and the whole check 46 s.
 10. **A heading `Contact` is silently ignored,** like any other column, so its NC wires count as NO.
+
+## 2027-01-08, a second review of the same code (48b9810)
+
+**No new bug found.** The one above is still open, and I didn't try it again.
+
+**Tried,** all with the built program:
+- 2,300 random runs on up to 642 wires, with up to 22 defects crowded onto a few wires, mixed
+  currents and settle times, and relays at the very edge of the grace and of the 2 seconds. Of these,
+  200 were suspended and resumed again and again, and 469 were interrupted at a random moment. A
+  separate model judged the kinds of fault, the welds, the exit code, and which relays were closed
+  together. It flagged five runs, all within README.md's limits: two like 14 below, and three where a
+  bridge answered in a sticking relay's place, like 5 above.
+- 540 runs on 200 wires, with 32 inputs flickering at 15% to 50%, on sound, open or welded wires.
+  No sound wire was listed for repair, no open one passed, and no run stopped.
+- Files through links, emptied during a run, doubled, in other encodings, with long rows, or with
+  padded or repeated headings. Odd numbers, huge times, and options in other orders or given twice.
+- Ctrl-Z, Ctrl-\ and Ctrl-S in a real terminal, `| tee`, and two different signals at once.
+- Times with 32 open wires, with 200 wires all swapped or all bridged, and with 400 outputs that
+  are all incompatible.
+
+### For the owner
+As above, these aren't counted as bugs. Unless it's said otherwise, outputs draw 50 mA and settle in
+10 ms, and the limit is 1000 mA, or 2000 mA for 400 wires.
+
+Not in README.md. In 11 and 12, the drawing has a last column `note`, and is valid CSV:
+
+11. **Ditto marks in a note drop a wire, and the check exits with 0.** The rows `FWD,X1,50,10,,"` and
+    `REV,X2,50,10,FWD,"` are read as one, with a note of two lines. Only the count shows it.
+12. **A comma in `never_with` can drop a safety rule,** if the row also omits its note. With
+    `FWD,X1,50,10,REV,BRAKE`, BRAKE is the note, and FWD and BRAKE are switched on together.
+13. **The last of a repeated option wins, silently.** `--limit-ma 10 --limit-ma 1000` allows 1000 mA,
+    and a second `--defects` replaces the first.
+
+Named in README.md or NOTES.md, and seen:
+
+14. **A sticking relay turns a swap and a bridge into "open".** A, K and B have X1, X2 (NC) and X3.
+    With `bridge A K`, `swap K B` and `sticky A 1500`, K is called open and maybe welded, and no
+    bridge is listed. Without the last line, K is swapped and bridged.
+15. **A bridge of two NC wires hides a weld, and its rival is switched.** FWD and REV are NC and
+    incompatible. With `bridge FWD REV`, and `welded FWD` or `sticky FWD 60000`, REV is switched four
+    times while FWD is closed. Both wires are listed, but with no "May be welded" or "Stopped".
+16. **Flicker needn't be heavy to hide a fault.** A welded output's rival wasn't held back in 1 of
+    960 cases at 20%, in 9% of them at 25%, and in 26% at 30%. The recheck in 6 exits with 0 in 37 of
+    50 runs at 25%, and in none at 20% (with graces of 200 to 400 ms).
+17. **Flicker can pass for a weld.** With 32 sound wires flickering at 50%, 3 of 30 runs said "May be
+    welded", and left that output's rival untested.
+18. **One sticking relay costs the whole report.** `sticky Q400 3000` leaves all 400 wires untested.
+    To check the rest, you'd have to name the other 399 with `--only`, or edit the drawing.
+
+Slow, though they follow the design:
+
+19. **A wide bridge has most of the cabinet retested.** Bridging every 37th of 400 wires, ten in all,
+    makes 220 retests and takes 266 s. At 20,000 mA, it's 336 and 403 s. Ten neighbors take 18 s.
+20. **The order of the rows changes the time.** Eight 2-second valves among 400 wires take 41 s as
+    the first eight rows, and 73 s as every 50th. With no valves, it's 7 s.

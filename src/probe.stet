@@ -70,6 +70,15 @@ pub fn Probe.note_retest(edit self, output: Size, moved: [Size]) {
 pub fn Probe.pulse(edit self, outputs: [Size], settle: Duration) -> List<Size> {
   claim before Rig.switch_on(switched) { switched == outputs }
 
+  // An interruption only shows at a wait. So once the pulse is ready, and whatever its caller was
+  // busy with, a wait has to run to its end before anything is switched on.
+  claim never uses Log
+  claim before Rig.switch_on(_) {
+    wait returned _
+      and wait never failed
+      and after Probe.make_room_for(_, _) returned _ { wait called }
+  }
+
   // The answers are read with the outputs on and settled.
   claim if succeeds { Probe.changed_inputs.calls.last()?.result == result }
   claim before Probe.changed_inputs(_) {

@@ -157,6 +157,9 @@ fn check(job: Job) -> Outcome {
   claim before Rig.switch_on(outputs) { is_safe(job.drawing.outputs, job.limit, outputs) }
   claim before Rig.switch_on(_) { is_all_off() }
 
+  // Only a pulse switches outputs on, and its claims say that it doesn't after an interruption.
+  claim never uses Rig.switch_on except [Probe.pulse]
+
   // An output that wasn't named is never switched on, and just those outputs' wires are left out.
   claim before Rig.switch_on(outputs) { is_in_scope(job, outputs) }
   claim every at, wire in job.drawing.wires {

@@ -9,7 +9,8 @@
 ## Rules that must always hold
 1. Outputs that I declared incompatible are never on together.
 2. The outputs that are on never draw more than my limit.
-3. Every output is commanded off when the run ends, even if I interrupt it.
+3. Every output is commanded off when the run ends, even if I interrupt it. Once I have, no further
+   pulse begins, however large the drawing.
 4. I'm never sent to repair a wire unless a retest of its output alone confirmed the fault.
 5. A wire that's miswired, or that couldn't be tested, is never reported as good.
 6. Every output that can be switched, and isn't left out, has its own pattern, which no mix of other
@@ -57,7 +58,8 @@
   stops the run if it has been read as moved ten times, and not at rest since.
 - While any input flickers, a wire that would be open is listed as "open or swapped", since it may
   land on the flickering one.
-- A run that ends before the rounds are over leaves every wire untested that isn't left out.
+- A run that ends before the rounds have been run and compared with the drawing leaves every wire
+  untested that isn't left out.
 - A wire that moves nothing is "stuck on" if its input is steadily on at rest, whatever its contact.
 - The report follows the drawing's order, and an output's place is that of its first row. A swap or
   a bridge has a line for each of its wires. An inverted input in a bridge is listed under its own

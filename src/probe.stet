@@ -98,6 +98,7 @@ pub fn Probe.pulse(edit self, outputs: [Size], settle: Duration) -> List<Size> {
   }
 
   @make_room_for(outputs)
+  stop_if_interrupted()
   start = Clock.monotonic()
   Rig.switch_on(outputs)
   wait(settle)
@@ -215,6 +216,12 @@ fn Probe.changed_inputs(edit self) -> List<Size> {
   }
 
   changed
+}
+
+// A signal takes a moment to reach the tasks, and then three of their turns to cancel this one. A
+// wait may give them just one turn, so neither a single wait nor `tasks.yield_now` is enough.
+fn stop_if_interrupted() {
+  for _ in 0..5 { wait(200us) }
 }
 
 fn wait(time: Duration) {

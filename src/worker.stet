@@ -1,5 +1,6 @@
 // Runs the whole check: the coded rounds, and then each suspect alone. An output that may be
 // welded is retested first, if it holds others back.
+import cores
 import tasks
 import ./diagnosis { Evidence, Findings }
 import ./drawing { Drawing, Milliamps, Output }
@@ -317,6 +318,7 @@ fn retest_holders(job: Job, edit probe: Probe) -> List<(Size, Evidence)> {
     every (output, filed) in result { filed is not :cleared and is_from_retest(output, filed) }
   }
 
+  drawn = job.drawing.outputs
   var found = List<(Size, Evidence)>()
   for output in copy probe.may_be_welded {
     invariant has_noted_erratic(old probe, probe)
@@ -329,7 +331,7 @@ fn retest_holders(job: Job, edit probe: Probe) -> List<(Size, Evidence)> {
     }
 
     if not job.scope.has(output) { continue }
-    if could_free_others(job.drawing.outputs, job.limit, probe.may_be_welded, output) {
+    if interruptibly(() => could_free_others(drawn, job.limit, probe.may_be_welded, output)) {
       found.push((output, retest(edit probe, output, job)))
     }
   }
@@ -365,7 +367,7 @@ fn screen(job: Job, edit probe: Probe) -> List<Evidence> {
   }
 
   drawn = job.drawing.outputs
-  rounds = patterns.plan(drawn, job.limit, probe.may_be_welded, job.scope)
+  rounds = interruptibly(() => patterns.plan(drawn, job.limit, probe.may_be_welded, job.scope))
   Log.line("coded rounds to run: {rounds.size}")
 
   var answers = List<List<Size>>()
@@ -380,12 +382,12 @@ fn screen(job: Job, edit probe: Probe) -> List<Evidence> {
     answers.push(probe.pulse(round, slowest(round.map(output => drawn[output].settle))))
   }
 
-  suspects = screening.suspects(job.drawing, rounds, answers)
-  List.filled_by(drawn.size, output => {
+  suspects = interruptibly(() => screening.suspects(job.drawing, rounds, answers))
+  interruptibly(() => List.filled_by(drawn.size, output => {
     evidence = initial_evidence(job, output)
     is_in_doubt = suspects.has(output) or is_held_back(drawn, probe.may_be_welded, output)
     if evidence is :pending and not is_in_doubt { :cleared } else { evidence }
-  })
+  }))
 }
 
 fn retest_suspects(job: Job, edit probe: Probe, edit findings: Findings) {
@@ -411,9 +413,15 @@ fn retest_suspects(job: Job, edit probe: Probe, edit findings: Findings) {
 
     findings.at_rest = probe.at_rest
     findings.may_be_welded = probe.may_be_welded
-    suspect = findings.next_suspect() else return
+    suspect = interruptibly(() => findings.next_suspect()) else return
     findings.add_retest(suspect, retest(edit probe, suspect, job))
   }
+}
+
+// For work that can grow with the square of the drawing. In the worker's own task, it would keep a
+// signal waiting until the program was ended by force.
+fn interruptibly<R: Copy + Owned>(work: pure fn() -> R) -> R {
+  cores.compute(work) else fail Interrupted {}
 }
 
 fn slowest(times: [Duration]) -> Duration { times.max() else 0s }

@@ -51,9 +51,11 @@ pub fn Findings.verdicts(self) -> List<Verdict> {
   claim result.size == @drawing.wires.size
   claim every wire, verdict in result { verdict == @verdict(wire) }
 
-  List.filled_by(@drawing.wires.size, wire => @verdict(wire))
+  holders = @holders()
+  List.filled_by(@drawing.wires.size, wire => @judge(wire, holders))
 }
 
+fn Findings.holders(self) -> List<Set<Size>> { welds.holders(@drawing.outputs, @may_be_welded) }
 fn Findings.output_of(self, wire: Size) -> Size { @drawing.wires[wire].output }
 fn Findings.evidence_on(self, wire: Size) -> Evidence { @evidence[@output_of(wire)] }
 
@@ -160,12 +162,16 @@ pub fn Findings.verdict(self, wire: Size) -> Verdict {
       or (@evidence_on(wire) is :confirmed(moved) and @share(wire, moved) == [wire])
   }
 
+  @judge(wire, @holders())
+}
+
+fn Findings.judge(self, wire: Size, holders: [Set<Size>]) -> Verdict {
   match @evidence_on(wire) {
     :left_out => return :left_out
     :over_limit => return :untested(:over_limit)
     :pending => {
-      holders = welds.holders(@drawing.outputs, @may_be_welded, @output_of(wire))
-      return :untested(if holders.is_empty() { :unfinished } else { :held_back(holders) })
+      rivals = holders[@output_of(wire)].keys().sorted()
+      return :untested(if rivals.is_empty() { :unfinished } else { :held_back(rivals) })
     }
     :inconsistent => return :untested(:inconsistent)
     :cleared => {}
@@ -295,6 +301,7 @@ pub fn Findings.next_suspect(self) -> Size? {
     output < @evidence.size and @evidence[output] is not :left_out
   }
 
+  holders = @holders()
   for wire in 0..@drawing.wires.size {
     needs_retest = match @evidence_on(wire) {
       :pending => true
@@ -304,9 +311,7 @@ pub fn Findings.next_suspect(self) -> Size? {
     }
 
     output = @output_of(wire)
-    if needs_retest and not welds.is_held_back(@drawing.outputs, @may_be_welded, output) {
-      return output
-    }
+    if needs_retest and holders[output].is_empty() { return output }
   }
 
   none

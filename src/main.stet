@@ -71,15 +71,23 @@ fn find_scope(names: [cli.AnyText], drawn: Drawing) -> Scope {
 
   if names.is_empty() { return :whole }
 
-  for name in names {
-    if not drawn.outputs.any(output => output.name == name.text()) {
+  known = Set.of(drawn.outputs.map(output => output.name))
+  var wanted = Set<Text>()
+  for done, name in names {
+    invariant every text: Text {
+      wanted.has(text) == any earlier in names[..done] { earlier.text() == text }
+    }
+
+    if not known.has(name.text()) {
       fail Failure { exit: :bad_input, message: "--only: there's no output {name.text()}" }
     }
+
+    wanted.add(name.text())
   }
 
   var outputs = Set<Size>()
   for at, output in drawn.outputs {
-    if names.any(name => name.text() == output.name) { outputs.add(at) }
+    if wanted.has(output.name) { outputs.add(at) }
   }
 
   :only(outputs)

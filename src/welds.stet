@@ -35,13 +35,43 @@ pub fn doubtful_outputs(drawing: Drawing, at_rest: [Level]) -> List<Size> {
   outputs.keys().sorted()
 }
 
-// The outputs that may be welded, and that this one can't be on with.
-pub fn holders(drawn: [Output], may_be_welded: [Size], output: Size) -> List<Size> {
-  claim every other: Size {
-    result.has(other) == (may_be_welded.has(other) and clash(drawn, other, output))
+// For each output, those that may be welded, and that it can't be on with. They're found in one
+// pass, since a report has only a few seconds after a signal.
+pub fn holders(drawn: [Output], may_be_welded: [Size]) -> List<Set<Size>> {
+  claim result.size == drawn.size
+  claim every output, found in result {
+    every other: Size {
+      found.has(other) == (may_be_welded.has(other) and clash(drawn, other, output))
+    }
   }
 
-  may_be_welded.filter(other => are_incompatible(drawn, other, output))
+  doubted = Set.of(may_be_welded)
+  var by_output = List.filled(drawn.size, Set<Size>())
+  for one, output in drawn {
+    invariant every held, found in by_output {
+      every other: Size {
+        found.has(other) == (doubted.has(other) and clash(drawn[..one], other, held))
+      }
+    }
+
+    rivals = output.never_with.keys()
+    for done, rival in rivals {
+      invariant every held, found in by_output {
+        every other: Size {
+          found.has(other)
+            == (doubted.has(other)
+              and (clash(drawn[..one], other, held)
+                or (held == one and rivals[..done].has(other))
+                or (other == one and rivals[..done].has(held))))
+        }
+      }
+
+      if doubted.has(rival) { by_output[one].add(rival) }
+      if doubted.has(one) { by_output[rival].add(one) }
+    }
+  }
+
+  by_output
 }
 
 pub spec fn is_held(drawn: [Output], may_be_welded: [Size], output: Size) -> Bool {

@@ -13,3 +13,10 @@ test "the outputs are in the order of their first rows" {
   drawing.wires.push(Wire { output: 0, input: "I2", contact: :normally_closed })
   expect doubtful_outputs(drawing, [:off, :on, :off]) == [0, 1]
 }
+
+test "an output is held by each rival that may be welded, whichever side declares it" {
+  var drawn = drawing_with("NO NO NO NO").outputs
+  drawn[0].never_with = Set.of([1, 3])
+  drawn[2].never_with = Set.of([0, 1])
+  expect holders(drawn, [1, 2]).map(found => found.keys().sorted()) == [[1, 2], [2], [1], []]
+}

@@ -11,7 +11,7 @@ import ./safety { can_switch, clash, is_safe }
 import ./scanner { History, Interrupted, Scans }
 import ./scope { Scope }
 import ./screening
-import ./welds { could_free_others, is_held, is_held_back, looks_welded }
+import ./welds { could_free_others, is_held, looks_welded }
 
 const max_pulses_per_retest = 4
 
@@ -257,6 +257,8 @@ fn gather_evidence(job: Job, edit probe: Probe, edit findings: Findings) {
   proved require every filed in findings.evidence { filed is :pending | :over_limit | :left_out }
   proved require leaves_out_the_rest(job, findings.evidence)
 
+  claim before Rig.switch_on(outputs) { is_safe(job.drawing.outputs, job.limit, outputs) }
+  claim before Rig.switch_on(_) { is_all_off() }
   claim before Rig.switch_on(outputs) { is_in_scope(job, outputs) }
   claim leaves_out_the_rest(job, findings.evidence)
 
@@ -300,6 +302,7 @@ fn gather_evidence(job: Job, edit probe: Probe, edit findings: Findings) {
 
 // Retests the outputs that hold others back, so that those they free can take part in the rounds.
 fn retest_holders(job: Job, edit probe: Probe) -> List<(Size, Evidence)> {
+  claim before Rig.switch_on(outputs) { is_safe(job.drawing.outputs, job.limit, outputs) }
   claim before Rig.switch_on(outputs) { is_in_scope(job, outputs) }
   claim if succeeds {
     every (output, filed) in result { job.scope.has(output) and filed is not :left_out }
@@ -332,6 +335,7 @@ fn retest_holders(job: Job, edit probe: Probe) -> List<(Size, Evidence)> {
 
     if not job.scope.has(output) { continue }
     if interruptibly(() => could_free_others(drawn, job.limit, probe.may_be_welded, output)) {
+      prove not is_held(drawn, probe.may_be_welded, output)
       found.push((output, retest(edit probe, output, job)))
     }
   }
@@ -341,6 +345,7 @@ fn retest_holders(job: Job, edit probe: Probe) -> List<(Size, Evidence)> {
 
 // Runs the coded rounds, and clears each output that they cast no doubt on.
 fn screen(job: Job, edit probe: Probe) -> List<Evidence> {
+  claim before Rig.switch_on(outputs) { is_safe(job.drawing.outputs, job.limit, outputs) }
   claim before Rig.switch_on(outputs) { is_in_scope(job, outputs) }
   claim if succeeds { leaves_out_the_rest(job, result) }
   claim before Rig.switch_on(outputs) {
@@ -368,12 +373,24 @@ fn screen(job: Job, edit probe: Probe) -> List<Evidence> {
 
   drawn = job.drawing.outputs
   rounds = interruptibly(() => patterns.plan(drawn, job.limit, probe.may_be_welded, job.scope))
+  prove every round in rounds {
+    is_safe(drawn, job.limit, round) and every output in round {
+      job.scope.has(output) and not is_held(drawn, probe.may_be_welded, output)
+    }
+  }
+
+  prove every output in 0..drawn.size {
+    if patterns.is_switchable(drawn, job.limit, probe.may_be_welded, job.scope, output) {
+      patterns.has_own_pattern(rounds, output)
+    }
+  }
+
   Log.line("coded rounds to run: {rounds.size}")
 
   var answers = List<List<Size>>()
   for done, round in rounds {
     invariant has_noted_erratic(old probe, probe) and has_kept_levels(old probe, probe)
-    invariant answers.size == done
+    invariant answers.size == done and is_all_off()
     invariant every at, inputs in answers { has_pulsed(rounds[at], inputs) }
     invariant every Probe.pulse(_, outputs, _) returned inputs {
       any at in 0..done { outputs == rounds[at] and inputs == answers[at] }
@@ -382,16 +399,51 @@ fn screen(job: Job, edit probe: Probe) -> List<Evidence> {
     answers.push(probe.pulse(round, slowest(round.map(output => drawn[output].settle))))
   }
 
+  judge_rounds(job, probe.may_be_welded, rounds, answers)
+}
+
+fn judge_rounds(
+  job: Job,
+  may_be_welded: [Size],
+  rounds: [Round],
+  answers: [List<Size>],
+) -> List<Evidence> {
+  proved require rounds.size == answers.size
+  claim if succeeds {
+    result.size == job.drawing.outputs.size and leaves_out_the_rest(job, result)
+  }
+
+  claim if succeeds {
+    every filed in result { filed is not :confirmed(_) }
+  }
+
+  claim if succeeds {
+    every output, filed in result {
+      if filed is :cleared {
+        patterns.is_switchable(job.drawing.outputs, job.limit, may_be_welded, job.scope, output)
+          and every input, wire in job.drawing.wires {
+            if wire.output == output {
+              screening.follows(rounds, answers, output, input)
+            } else if patterns.has_own_pattern(rounds, output) {
+              screening.ignores(rounds, answers, output, input)
+            }
+          }
+      }
+    }
+  }
+
   suspects = interruptibly(() => screening.suspects(job.drawing, rounds, answers))
-  interruptibly(() => List.filled_by(drawn.size, output => {
+  holders = welds.holders(job.drawing.outputs, may_be_welded)
+  List.filled_by(job.drawing.outputs.size, output => {
     evidence = initial_evidence(job, output)
-    is_in_doubt = suspects.has(output) or is_held_back(drawn, probe.may_be_welded, output)
+    is_in_doubt = suspects.has(output) or not holders[output].is_empty()
     if evidence is :pending and not is_in_doubt { :cleared } else { evidence }
-  }))
+  })
 }
 
 fn retest_suspects(job: Job, edit probe: Probe, edit findings: Findings) {
   proved require leaves_out_the_rest(job, findings.evidence)
+  claim before Rig.switch_on(outputs) { is_safe(job.drawing.outputs, job.limit, outputs) }
   claim before Rig.switch_on(outputs) { is_in_scope(job, outputs) }
   claim leaves_out_the_rest(job, findings.evidence)
   claim has_noted_erratic(old probe, probe)
@@ -413,7 +465,7 @@ fn retest_suspects(job: Job, edit probe: Probe, edit findings: Findings) {
 
     findings.at_rest = probe.at_rest
     findings.may_be_welded = probe.may_be_welded
-    suspect = interruptibly(() => findings.next_suspect()) else return
+    suspect = findings.next_suspect() else return
     findings.add_retest(suspect, retest(edit probe, suspect, job))
   }
 }
@@ -427,6 +479,8 @@ fn interruptibly<R: Copy + Owned>(work: pure fn() -> R) -> R {
 fn slowest(times: [Duration]) -> Duration { times.max() else 0s }
 
 fn retest(edit probe: Probe, output: Size, job: Job) -> Evidence {
+  claim before Rig.switch_on(outputs) { is_safe(job.drawing.outputs, job.limit, outputs) }
+
   // It switches nothing but this output, and only confirms what its last two pulses both showed.
   claim before Rig.switch_on(outputs) { outputs == [output] }
   claim if succeeds and result is :confirmed(inputs) {

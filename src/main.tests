@@ -392,3 +392,20 @@ test "a recheck refuses a mistake in a left-out row or defect" with scenarios {
       == refused("x: line 1: 51 isn't a percentage from 0 to 50")
   })
 }
+
+const note_heading = "output,input,current_ma,settle_ms,never_with,note\n"
+
+// The trace would list any command that the rig received.
+fn expect_refusal(text: Str, message: Str) {
+  with_tool(() => {
+    write_file("d.csv", text)
+    expect run_command("d.csv --limit-ma 1000 --trace") == refused("d.csv: {message}")
+  })
+}
+
+test "a comma in never_with doesn't turn a rival into a note" with scenarios {
+  expect_refusal(
+    note_heading + "FWD,X1,50,10,REV,BRAKE\nREV,X2,50,10,,\nBRAKE,X3,50,10,,\n",
+    "line 2: a comma may have cut these outputs off from never_with: BRAKE",
+  )
+}

@@ -1,3 +1,5 @@
+import random
+
 const heading = "output,input,current_ma,settle_ms,never_with\n"
 
 fn refusal(text: Str) -> Text {
@@ -65,4 +67,66 @@ test "refuses an output whose rows don't fit together" {
   expect refusal(first + "K1,X2,5,9,,NC") == "line 3: the rows of output K1 differ in settle_ms"
   expect refusal(first + "K1,X1,5,8,,NC") == "line 3: input X1 is drawn twice"
   expect refusal(first + "K1,X2,5,8,K1,NC") == "line 3: K1 is incompatible with itself"
+}
+
+// A heading, and then a cell for each of three rows.
+type Column = List<Text>
+
+fn wire_columns() -> List<Column> {
+  [
+    ["output", "A", "B", "C"],
+    ["input", "X1", "X2", "X3"],
+    ["current_ma", "1", "2", "3"],
+    ["settle_ms", "4", "5", "6"],
+  ]
+}
+
+fn shuffled(take columns: List<Column>, seed: u8) -> List<Column> {
+  var rng = random.new(seed)
+  rng.shuffle(edit columns)
+  columns
+}
+
+// The cells are written as they are, with no quotes added.
+fn sheet(columns: [Column]) -> Text {
+  List.filled_by(4, row => columns.map(column => column[row]).join(",")).join("\n")
+}
+
+table Word | text: Str {
+  own      | "B"
+  earlier  | "A"
+  later    | "C"
+  misspelt | "c"
+  input    | "X3"
+}
+
+type FewWords = List<Word> where it.size <= 3
+
+test "no rival is lost to an ignored column, and any other note changes nothing" (
+  seed: u8,
+  words: FewWords,
+  has_rival: Bool,
+  is_padded: Bool,
+) {
+  pad = if is_padded { " \t" } else { "" }
+  never_with: Column = ["{pad}never_with{pad}", "", if has_rival { "A" } else { pad }, ""]
+  plain = shuffled(wire_columns() + [never_with], seed)
+  note = words.map(word => word.text).join(" ")
+  at = each(0..=5)
+  var columns = copy plain
+  columns.insert(at, [each("note", "", "Output"), "", "{pad}{note}{pad}", ""])
+
+  could_be_rivals = not words.is_empty() and words.all(word => word is :earlier | :later)
+  if has_rival and could_be_rivals and plain.get(at - 1) == never_with {
+    expect refusal(sheet(columns))
+      == "line 3: a comma may have cut these outputs off from never_with: {note}"
+  } else {
+    expect parse(sheet(columns)) == parse(sheet(plain))
+  }
+}
+
+test "a column that's read may hold an output's name, just after never_with" {
+  padded = contact_heading.replace("contact", each("contact", " contact\t"))
+  expect refusal(padded + "K1,X1,1,1,NO,NC\nNO,X2,1,1,,\nNC,X3,1,1,,") == "accepted"
+  expect refusal("output,current_ma,settle_ms,never_with,input\n1,1,1,2,2\n2,1,1,,1") == "accepted"
 }

@@ -19,6 +19,7 @@
 8. A wire is never good unless its input rests at its drawn level, and follows its own output.
 9. With `--only`, an output that I didn't name is never commanded on.
 10. The summary counts every wire of the drawing exactly once.
+11. A drawing with any of the slips that README.md lists is refused, and nothing is switched.
 
 ## Other rules
 - An output may be welded if any of its inputs is steadily at the wrong level before anything is

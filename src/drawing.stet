@@ -84,11 +84,26 @@ data Row {
 
 Row is csv.Csv
 
-// Returns each row with the number of its line.
-fn read_rows(text: Str) -> List<(Int, Row)> {
-  var reader = csv.named_reader(text, ','), rows = List<(Int, Row)>()
+const padding = ascii_set(" \t")  // This is what `trim_cells` removes.
+
+fn column_name(title: Str) -> Str { title.trim_chars(padding) }
+
+// Where a comma in `never_with` would put the rest of that cell, if that column is ignored.
+fn find_overflow_column(titles: [Text]) -> Size? {
+  at = try titles.find_where(title => column_name(title) == "never_with")
+  next = column_name(try titles.get(at + 1))
+  if csv.column_names<Row>().has(next) { none } else { at + 1 }
+}
+
+// Returns each row with the number of its line, and with its cell in any overflow column.
+fn read_rows(text: Str) -> List<(Int, Row, Text)> {
+  var reader = csv.named_reader(text, ','), rows = List<(Int, Row, Text)>()
   options = csv.RecordOptions { trim_cells: true, allow_missing: ["contact"] }
-  while reader.next() { rows.push((reader.line, reader.decode<Row>(options))) }
+  overflow_column = find_overflow_column(reader.names)
+  while reader.next() {
+    overflow = if overflow_column is some(at) { reader.row[at] } else { "" }
+    rows.push((reader.line, reader.decode<Row>(options), overflow))
+  }
 
   rows
 }
@@ -101,7 +116,7 @@ pub fn parse(text: Str) -> Drawing {
 
   var outputs = List<Output>(), wires = List<Wire>()
   var positions = Map<Text, Size>(), contacts = Set<(Size, Contact)>(), inputs = Set<Text>()
-  for (line, row) in rows {
+  for (line, row, _) in rows {
     if not positions.has(row.output) {
       positions[row.output] = outputs.size
       outputs.push(row.to_output())
@@ -125,8 +140,9 @@ pub fn parse(text: Str) -> Drawing {
     wires.push(Wire { output, input: row.input, contact })
   }
 
-  for wire, (line, row) in rows {
+  for wire, (line, row, overflow) in rows {
     outputs[wires[wire].output].never_with.add_all(row.parse_never_with(line, positions))
+    row.check_overflow(overflow, line, positions)
   }
 
   Drawing { outputs, wires }
@@ -154,6 +170,15 @@ fn Row.parse_never_with(self, line: Int, positions: Map<Text, Size>) -> Set<Size
   }
 
   never_with
+}
+
+fn Row.check_overflow(self, overflow: Str, line: Int, positions: Map<Text, Size>) {
+  names = overflow.words().list()
+  if @never_with.is_blank() or names.is_empty() { return }
+  if names.all(name => name != @output and positions.has(name)) {
+    problem = "a comma may have cut these outputs off from never_with: {names.join(" ")}"
+    fail Mistake { line, problem }
+  }
 }
 
 fn Row.parse_contact(self, line: Int) -> Contact {

@@ -409,3 +409,26 @@ test "a comma in never_with doesn't turn a rival into a note" with scenarios {
     "line 2: a comma may have cut these outputs off from never_with: BRAKE",
   )
 }
+
+test "ditto marks don't swallow a wire" with scenarios {
+  expect_refusal(
+    note_heading + "FWD,X1,50,10,,\"\nREV,X2,50,10,FWD,\"\n",
+    "line 2: a quote may have swallowed a row",
+  )
+}
+
+test "other notes may name outputs, span lines and hold quotes" with scenarios {
+  rows: [Str] = [
+    "FWD,X1,50,10,REV,BRAKE is separate",
+    "REV,X2,50,10,FWD,REV",
+    "BRAKE,X3,50,10,,FWD",
+    "LAMP,X4,50,10,,\"door, left, top, red, round\nsee sheet 2\"",
+    `HORN,X5,50,10,,""""`,
+  ]
+  with_tool(() => {
+    write_file("d.csv", note_heading + rows.join("\n"))
+    result = run_command("d.csv --limit-ma 1000 --grace 100ms")
+    expect result.stdout == "5 wires: 5 good, 0 to repair, 0 untested.\n"
+    expect result.exit_code == 0
+  })
+}

@@ -130,3 +130,49 @@ test "a column that's read may hold an output's name, just after never_with" {
   expect refusal(padded + "K1,X1,1,1,NO,NC\nNO,X2,1,1,,\nNC,X3,1,1,,") == "accepted"
   expect refusal("output,current_ma,settle_ms,never_with,input\n1,1,1,2,2\n2,1,1,,1") == "accepted"
 }
+
+test "a drawing that's accepted has every wire, wherever two ditto marks are" {
+  notes: List<Column> = [["note", "", "", ""], ["sheet", "", "", ""]]
+  never_with: Column = ["never_with", "", "A", ""]
+  var columns = shuffled(wire_columns() + [never_with] + notes, each(0, 1))
+  for _ in 0..2 { columns[each(0..7)][each(0..4)] = "\"" }
+  if refusal(sheet(columns)) == "accepted" { expect parse(sheet(columns)).wires.size == 3 }
+}
+
+type Few = Size where it <= 4
+
+test "a note is refused just if it spans lines and has a whole row's commas" (
+  seed: u8,
+  unnamed_columns: Few,
+  commas: (Few, Few),
+) {
+  never_with: Column = ["never_with", "", "A", ""]
+  unnamed = List.filled(unnamed_columns, List.filled(4, Text("")))
+  plain = wire_columns() + [never_with] + unnamed
+  line_break = each("", "\n", "\r\n", "\n\n")
+  row = each(0..4)
+  var note: Column = ["note", "", "", ""]
+  note[row] = "\"" + "a,".repeat(commas.0) + line_break + ",b".repeat(commas.1) + "\""
+  columns = shuffled(plain + [note], seed)
+
+  if not line_break.is_empty() and commas.0 + commas.1 >= columns.size - 1 {
+    expect refusal(sheet(columns)) == "line {row + 1}: a quote may have swallowed a row"
+  } else {
+    expect parse(sheet(columns)) == parse(sheet(plain))
+  }
+}
+
+test "a swallowed row is named as such, though it also spoils a cell or the count of cells" {
+  rows = each("A,X1,\",1,\nB,X2,\",1,", "A,X1,1,1,\"\nB,X2,1,1,\"", "A,X1,\",1,\nB,X2,1,1,\"")
+  expect refusal(heading + rows) == "line 2: a quote may have swallowed a row"
+}
+
+test "the line is where the row starts, counting blank lines and those of earlier cells" {
+  rows = "A,X1,1,1,\"B\nC\",\n\nB,X2,1,1,\"A\nC\",\"\nC,X3,1,1,,\""
+  expect refusal(contact_heading + rows) == "line 5: a quote may have swallowed a row"
+}
+
+test "a quote that's never closed is refused, unless a mistake comes first" {
+  expect refusal(heading + "A,X1,1,1,\nB,X2,1,1,\"").contains("quote isn't closed")
+  expect refusal(heading + "A,X1,1,soon,\nB,X2,1,1,\"").contains("settle_ms")
+}

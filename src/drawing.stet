@@ -95,9 +95,22 @@ fn find_overflow_column(titles: [Text]) -> Size? {
   if csv.column_names<Row>().has(next) { none } else { at + 1 }
 }
 
+// Two ditto marks quote all that's between them. This is a pass of its own, so that it also sees
+// the headings, and a row that they've left with too few cells. It leaves invalid CSV to the next.
+fn check_quotes(text: Str, column_count: Size) {
+  var reader = csv.reader(text, ',')
+  while (reader.next() catch _ { false }) {
+    if reader.row.any(cell => cell.has('\n') and cell.count(",") >= column_count - 1) {
+      fail Mistake { line: reader.line, problem: "a quote may have swallowed a row" }
+    }
+  }
+}
+
 // Returns each row with the number of its line, and with its cell in any overflow column.
 fn read_rows(text: Str) -> List<(Int, Row, Text)> {
   var reader = csv.named_reader(text, ','), rows = List<(Int, Row, Text)>()
+  check_quotes(text, reader.names.size)
+
   options = csv.RecordOptions { trim_cells: true, allow_missing: ["contact"] }
   overflow_column = find_overflow_column(reader.names)
   while reader.next() {

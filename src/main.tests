@@ -432,3 +432,10 @@ test "other notes may name outputs, span lines and hold quotes" with scenarios {
     expect result.exit_code == 0
   })
 }
+
+test "the heading Contact isn't ignored" with scenarios {
+  expect_refusal(
+    "output,input,current_ma,settle_ms,never_with,Contact\nFWD,X1,50,10,REV,NC\nREV,X2,50,10,,NO\n",
+    "line 1: the heading Contact has to be written as contact",
+  )
+}

@@ -176,3 +176,28 @@ test "a quote that's never closed is refused, unless a mistake comes first" {
   expect refusal(heading + "A,X1,1,1,\nB,X2,1,1,\"").contains("quote isn't closed")
   expect refusal(heading + "A,X1,1,soon,\nB,X2,1,1,\"").contains("settle_ms")
 }
+
+test "no column is lost to the letter case of its heading" (seed: u8, capitals: [Bool; 10]) {
+  more: List<Column> = [["never_with", "", "A", ""], ["contact", "NC", "", "NO"]]
+  plain = shuffled(wire_columns() + more, seed)
+  at = each(0..plain.size)
+  var title = ""
+  for n, letter in plain[at][0].bytes {
+    title.push_char(Char(if capitals[n] { letter.upper_ascii() } else { letter }))
+  }
+
+  var columns = copy plain
+  columns[at][0] = each(title, " {title}\t", "\"{title}\"")
+  if title == plain[at][0] {
+    expect parse(sheet(columns)) == parse(sheet(plain))
+  } else {
+    expect refusal(sheet(columns)).contains(title)
+  }
+}
+
+test "CONTACT is refused even beside contact, and a heading that's only like it is ignored" {
+  text = "\n" + contact_heading.replace("\n", ",CONTACT\n") + "A,X1,1,1,,,NC"
+  expect refusal(text) == "line 2: the heading CONTACT has to be written as contact"
+  other = each("Contacts", "Contact no")
+  expect parse(text.replace("CONTACT", other)).wires[0].contact == :normally_open
+}

@@ -88,6 +88,16 @@ const padding = ascii_set(" \t")  // This is what `trim_cells` removes.
 
 fn column_name(title: Str) -> Str { title.trim_chars(padding) }
 
+// The other columns are required, so a slip in their headings is refused anyway.
+fn check_headings(titles: [Text], line: Int) {
+  for title in titles {
+    name = column_name(title)
+    if name != "contact" and name.equals_no_case_ascii("contact") {
+      fail Mistake { line, problem: "the heading {name} has to be written as contact" }
+    }
+  }
+}
+
 // Where a comma in `never_with` would put the rest of that cell, if that column is ignored.
 fn find_overflow_column(titles: [Text]) -> Size? {
   at = try titles.find_where(title => column_name(title) == "never_with")
@@ -110,6 +120,7 @@ fn check_quotes(text: Str, column_count: Size) {
 fn read_rows(text: Str) -> List<(Int, Row, Text)> {
   var reader = csv.named_reader(text, ','), rows = List<(Int, Row, Text)>()
   check_quotes(text, reader.names.size)
+  check_headings(reader.names, reader.line)
 
   options = csv.RecordOptions { trim_cells: true, allow_missing: ["contact"] }
   overflow_column = find_overflow_column(reader.names)

@@ -131,12 +131,12 @@ test "a column that's read may hold an output's name, just after never_with" {
   expect refusal("output,current_ma,settle_ms,never_with,input\n1,1,1,2,2\n2,1,1,,1") == "accepted"
 }
 
-test "a drawing that's accepted has every wire, wherever two ditto marks are" {
+test "two ditto marks are refused, wherever they are" {
   notes: List<Column> = [["note", "", "", ""], ["sheet", "", "", ""]]
   never_with: Column = ["never_with", "", "A", ""]
   var columns = shuffled(wire_columns() + [never_with] + notes, each(0, 1))
   for _ in 0..2 { columns[each(0..7)][each(0..4)] = "\"" }
-  if refusal(sheet(columns)) == "accepted" { expect parse(sheet(columns)).wires.size == 3 }
+  expect parse(sheet(columns)) fails
 }
 
 type Few = Size where it <= 4

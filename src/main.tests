@@ -336,6 +336,41 @@ test "a possible weld that holds back no named output is listed, and the recheck
   expect_report(six_wires, "welded FWD", report, exit_code: 0, only: ["FAN"])
 }
 
+const three_wires = "FWD,X1,50,10,REV,\nREV,X2,50,10,,\nLAMP,X3,50,10,,"
+
+test "a recheck doesn't pass while flicker may hide a bridge" with scenarios {
+  report = """
+    Flickering, so a fault may be hidden: X3.
+    3 wires: 1 good, 0 to repair, 0 untested, 2 left out.
+    """
+  expect_report(three_wires, "bridge FWD LAMP\nflicker X3 50", report, only: ["FWD"])
+}
+
+test "flickering inputs are named in the drawing's order, before possible welds" with scenarios {
+  report = """
+    Flickering, so a fault may be hidden: X7, X3.
+    May be welded: LOCK.
+    5 wires: 1 good, 0 to repair, 0 untested, 4 left out.
+    """
+  defects = "flicker X3 42\nflicker X7 42\nflicker X2 5\ninvert X4"
+  expect_report("HORN,X7,50,10,,\n{three_wires}\nLOCK,X4,50,10,,", defects, report, only: ["FWD"])
+}
+
+test "a recheck passes despite light flicker" with scenarios {
+  report = "3 wires: 1 good, 0 to repair, 0 untested, 2 left out."
+  expect_report(three_wires, "flicker X3 5", report, exit_code: 0, only: ["FWD"])
+}
+
+test "a named wire's own flicker is only listed under that wire" with scenarios {
+  report = """
+    Untested
+    LAMP -> X3  X3 flickers too much to read
+
+    3 wires: 0 good, 0 to repair, 1 untested, 2 left out.
+    """
+  expect_report(three_wires, "flicker X3 42", report, only: ["LAMP"])
+}
+
 const slow_valves = """
   output,input,current_ma,settle_ms,never_with
   VALVE1,X1,200,2000,

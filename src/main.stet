@@ -167,9 +167,11 @@ fn run(options: Options) -> Exit {
 }
 
 fn print_report(job: Job, outcome: Outcome) -> Exit {
+  // A run passes just if each wire that it checks is good, and no input was found to flicker.
   claim if succeeds {
     (result.code == 0) == every wire in 0..outcome.findings.drawing.wires.size {
       outcome.findings.verdict(wire) is :good | :left_out
+        and outcome.findings.at_rest.get(wire) is not some(:flickering)
     }
   }
 

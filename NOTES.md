@@ -1,11 +1,5 @@
 # Notes
 
-## Open questions
-- Should a recheck pass while a left-out input flickers? A named wire that's bridged to that input
-  reads just like a sound one, and only switching the left-out output would show the bridge. For now
-  flicker voids no other wire, as in a whole check, so the wire passes despite rule 5, and the
-  recheck can exit with 0. The alternative is that no recheck passes until all flicker is cured.
-
 ## Rules that must always hold
 1. Outputs that I declared incompatible are never on together.
 2. The outputs that are on never draw more than my limit.
@@ -20,6 +14,7 @@
 9. With `--only`, an output that I didn't name is never commanded on.
 10. The summary counts every wire of the drawing exactly once.
 11. A drawing with any of the slips that README.md lists is refused, and nothing is switched.
+12. A recheck never exits with 0 if it found any input flickering too much to read.
 
 ## Other rules
 - An output may be welded if any of its inputs is steadily at the wrong level before anything is
@@ -33,6 +28,8 @@
 - A recheck still watches every input, so it first waits for the slowest relay of the whole drawing
   to drop out. A named wire's faults can name left-out inputs, and one that doesn't return to rest
   stops the run.
+- A named wire that's bridged to a left-out input that flickers reads just like a sound one. It's
+  counted as good despite rule 5, and the recheck names that input.
 - A wire that's held back is untested, and names its incompatible outputs that may still be welded.
   If it's over the limit, that's the only reason given.
 - An output with two wires shares out the inputs that its retest moves. Each of its own goes to its

@@ -55,6 +55,20 @@ pub fn Findings.verdicts(self) -> List<Verdict> {
   List.filled_by(@drawing.wires.size, wire => @judge(wire, holders))
 }
 
+// The left-out wires' inputs that flicker. A named wire may be bridged to one of them unseen.
+pub fn Findings.flickering_left_out(self) -> List<Size> {
+  claim every input in 0..@drawing.wires.size {
+    result.has(input) == (@evidence_on(input) is :left_out and @at_rest[input] == :flickering)
+  }
+
+  var inputs = List<Size>()
+  for input in 0..@drawing.wires.size {
+    if @evidence_on(input) is :left_out and @at_rest[input] == :flickering { inputs.push(input) }
+  }
+
+  inputs
+}
+
 fn Findings.holders(self) -> List<Set<Size>> { welds.holders(@drawing.outputs, @may_be_welded) }
 fn Findings.output_of(self, wire: Size) -> Size { @drawing.wires[wire].output }
 fn Findings.evidence_on(self, wire: Size) -> Evidence { @evidence[@output_of(wire)] }

@@ -179,7 +179,8 @@ fn print_report(job: Job, outcome: Outcome) -> Exit {
     fail Failure { exit: :no_report, message: "the report was lost: {e}" }
   }
 
-  if outcome.findings.verdicts().all(verdict => verdict is :good | :left_out) {
+  if outcome.findings.verdicts().all(verdict => verdict is :good | :left_out)
+      and outcome.findings.flickering_left_out().is_empty() {
     :all_good
   } else {
     :needs_attention

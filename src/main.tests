@@ -269,10 +269,18 @@ const six_wires = """
   FAULT,X6,30,10,,
   """
 
-test "a recheck passes, whatever is wrong with the wires that it leaves out" with scenarios {
+test "a recheck passes, though the wires that it leaves out are miswired" with scenarios {
   report = "6 wires: 2 good, 0 to repair, 0 untested, 4 left out."
-  defects = each("open FAN\nbridge RUN FAULT", "flicker X3 50")
+  defects = "open FAN\nbridge RUN FAULT"
   expect_report(six_wires, defects, report, limit: 600, exit_code: 0, only: ["FWD", "REV"])
+}
+
+test "flicker at a left-out input fails a recheck, but voids no wire" with scenarios {
+  report = """
+    Flickering, so a fault may be hidden: X3.
+    6 wires: 2 good, 0 to repair, 0 untested, 4 left out.
+    """
+  expect_report(six_wires, "flicker X3 50", report, limit: 600, only: ["FWD", "REV"])
 }
 
 test "a recheck reports in the drawing's order, and a repeated name counts once" with scenarios {
@@ -402,6 +410,19 @@ test "an interrupted recheck still counts the left-out wires" with scenarios {
       Interrupted.
       3 wires: 0 good, 0 to repair, 1 untested, 2 left out.\n
       """
+  })
+}
+
+test "an interrupted recheck names the flicker that it found, and ends by its signal"
+    with scenarios {
+  with_tool(() => {
+    write_file("defects", "flicker I3 50")
+    process = start_command("drawing.csv --limit-ma 600 --defects defects --only Q1")
+    scenarios.wait(1s)
+    process.signal(:int)
+    expect process.wait_for_exit(1s) == 130
+    expect process.stdout()
+      .contains("\nInterrupted.\nFlickering, so a fault may be hidden: I3.\n9 ")
   })
 }
 

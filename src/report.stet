@@ -24,6 +24,7 @@ pub fn render(job: Job, outcome: Outcome) -> Text {
   section("Repairs", repairs)
     + section("Untested", untested)
     + ending_line(job.drawing, outcome.ending)
+    + flicker_line(job.drawing, outcome.findings.flickering_left_out())
     + welds_line(job.drawing, outcome.findings.may_be_welded)
     + summary(verdicts, job.scope)
 }
@@ -81,6 +82,11 @@ fn ending_line(drawing: Drawing, ending: worker.Ending) -> Text {
     :stuck(inputs) =>
       "Stopped: {input_names(drawing, inputs)} didn't return to rest, so a relay may be stuck on.\n"
   }
+}
+
+fn flicker_line(drawing: Drawing, inputs: [Size]) -> Text {
+  if inputs.is_empty() { return "" }
+  "Flickering, so a fault may be hidden: {input_names(drawing, inputs)}.\n"
 }
 
 fn welds_line(drawing: Drawing, outputs: [Size]) -> Text {

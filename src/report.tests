@@ -108,6 +108,27 @@ test "left-out wires are only counted, however the run ends" {
   expect render(job, Outcome { findings, ending: :interrupted }) == "Interrupted.\n{summary_line}"
 }
 
+test "left-out inputs that flicker come between the ending and the possible welds" {
+  drawing = drawing_with("NO+NC NO NO")
+  findings = Findings {
+    drawing,
+    evidence: [:left_out, :pending, :left_out],
+    at_rest: [:on, :flickering, :flickering, :flickering],
+    may_be_welded: [0],
+  }
+
+  job = Job { drawing, limit: 100, grace: 0s, scope: :only(Set.of([1])) }
+  expect render(job, Outcome { findings, ending: :stuck([2]) }) == """
+    Untested
+    Q1 -> I2  the run ended first
+
+    Stopped: I2 didn't return to rest, so a relay may be stuck on.
+    Flickering, so a fault may be hidden: I1, I3.
+    May be welded: Q0.
+    4 wires: 0 good, 0 to repair, 1 untested, 3 left out.\n
+    """
+}
+
 test "the trace gives each command and its time" {
   start = Clock.monotonic()
   received = [

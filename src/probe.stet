@@ -46,13 +46,30 @@ pub fn Probe.new(drawing: Drawing, limit: Milliamps) -> Probe {
   Probe { drawing, limit, at_rest: List.filled(drawing.wires.size, Level.off) }
 }
 
+// Each input that any of these readings found flickering is marked so.
+pub spec fn Probe.has_noted_flicker(self) -> Bool {
+  every scanner.read returned levels {
+    every input, level in levels {
+      level != :flickering or @at_rest.get(input) is some(:flickering)
+    }
+  }
+}
+
 // This has to come before the first pulse.
 pub fn Probe.read_rest(edit self, settle: Duration) {
+  claim @has_noted_flicker()
+
   Rig.switch_all_off()
   wait(settle)
   @at_rest = scanner.read(_ => true)
   for _ in 1..readings_at_rest {
-    for input in @changed_inputs() { @at_rest[input] = :flickering }
+    invariant @has_noted_flicker()
+
+    for input in @changed_inputs() {
+      invariant @has_noted_flicker()
+
+      @at_rest[input] = :flickering
+    }
   }
 
   @may_be_welded = welds.doubtful_outputs(@drawing, @at_rest)
@@ -92,6 +109,7 @@ pub fn Probe.pulse(edit self, outputs: [Size], settle: Duration) -> List<Size> {
   claim @at_rest.size == (old @at_rest).size
     and every input, level in @at_rest { level == :flickering or level == (old @at_rest)[input] }
 
+  claim @has_noted_flicker()
   claim @erratic.has_all(old @erratic)
   claim if succeeds {
     every input in result { @drawing.is_driven_by(outputs, input) or @erratic.has(input) }
@@ -120,8 +138,12 @@ pub fn Probe.pulse(edit self, outputs: [Size], settle: Duration) -> List<Size> {
 // A relay that closes during a reading may show at only some of its inputs, which would hide a
 // bridge. If two readings agree, each relay that they show was closed throughout the second.
 fn Probe.read_answers(edit self) -> List<Size> {
+  claim @has_noted_flicker()
+
   var answers = @changed_inputs()
   for _ in 1..max_readings_per_pulse {
+    invariant @has_noted_flicker()
+
     previous = replace(edit answers, @changed_inputs())
     if answers == previous { break }
   }
@@ -169,11 +191,23 @@ fn Probe.has_seen_release(self, outputs: [Size], answers: [Size]) -> Bool {
 // Waits until each input that has moved is seen back at rest. Flicker doesn't show that a relay has
 // dropped out, so an input that starts to flicker is still watched until the wait is over.
 fn Probe.wait_for_rest(edit self, answers: [Size], deadline: MonotonicTime) {
+  claim @has_noted_flicker()
+
   rest = copy @at_rest
   var times_moved = Map.of(answers, input => (input, 1))
   loop {
+    invariant @has_noted_flicker()
+
     is_last_chance = Clock.monotonic() >= deadline
-    for input, level in scanner.read(input => rest[input] != :flickering) {
+    spec earlier = @at_rest
+    levels = scanner.read(input => rest[input] != :flickering)
+    for input, level in levels {
+      invariant @at_rest.size == earlier.size
+        and every at, was in earlier { was != :flickering or @at_rest[at] == :flickering }
+      invariant every at in 0..input {
+        levels[at] != :flickering or @at_rest.get(at) is some(:flickering)
+      }
+
       if level == :flickering {
         @at_rest[input] = :flickering
       } else if level == rest[input] {
@@ -207,6 +241,7 @@ fn Probe.changed_inputs(edit self) -> List<Size> {
   // An input's level at rest never changes, except to flickering.
   claim @at_rest.size == (old @at_rest).size
     and every input, level in @at_rest { level == :flickering or level == (old @at_rest)[input] }
+  claim @has_noted_flicker()
 
   levels = scanner.read(input => @at_rest[input] != :flickering)
   var changed = List<Size>()

@@ -102,11 +102,13 @@ spec fn has_noted_erratic(earlier: Probe, probe: Probe) -> Bool {
     }
 }
 
-// An input's level at rest never changes, except to flickering.
+// An input's level at rest never changes, except to flickering, as it does if it's read so.
 spec fn has_kept_levels(earlier: Probe, probe: Probe) -> Bool {
-  probe.at_rest.size == earlier.at_rest.size and every input, level in probe.at_rest {
-    level == :flickering or level == earlier.at_rest[input]
-  }
+  probe.has_noted_flicker()
+    and probe.at_rest.size == earlier.at_rest.size
+    and every input, level in probe.at_rest {
+      level == :flickering or level == earlier.at_rest[input]
+    }
 }
 
 // A retest of this output alone confirmed that it moves an input which was steady.
@@ -177,6 +179,13 @@ fn check(job: Job) -> Outcome {
   // The findings list just the outputs that still may be welded.
   claim every output: Size {
     result.findings.may_be_welded.has(output) == may_be_welded(job.drawing, output)
+  }
+
+  // No input that was read as flickering is forgotten.
+  claim every scanner.read returned levels {
+    every input, level in levels {
+      level != :flickering or result.findings.at_rest.get(input) is some(:flickering)
+    }
   }
 
   // Whether it finishes, gives up or is interrupted, everything has been commanded off.
@@ -267,7 +276,7 @@ fn gather_evidence(job: Job, edit probe: Probe, edit findings: Findings) {
   claim before Probe.read_rest(_, _) { Rig.switch_on never called }
   claim before Rig.switch_on(outputs) { is_clear_of_welds(job.drawing, outputs) }
 
-  claim has_noted_erratic(old probe, probe)
+  claim has_noted_erratic(old probe, probe) and probe.has_noted_flicker()
   claim every output, filed in findings.evidence { is_from_retest(output, filed) }
   claim is_earned(job.drawing, findings.evidence)
   claim (every filed in findings.evidence { filed is :pending | :over_limit | :left_out })

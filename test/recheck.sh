@@ -17,6 +17,7 @@ Repairs
 swapped  Q101 -> I101  reaches I102 instead
 bridged  Q590 -> I590  reaches I333, I590 together
 
+Flickering, so a fault may be hidden: I500.
 May be welded: Q250.
 600 wires: 3 good, 2 to repair, 0 untested, 595 left out.
 END

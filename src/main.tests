@@ -495,3 +495,95 @@ test "the heading Contact isn't ignored" with scenarios {
     "line 1: the heading Contact has to be written as contact",
   )
 }
+
+test "an output over the limit may be welded, if a bridge shows its input inverted" with scenarios {
+  report = """
+    Repairs
+    bridged   FAN -> X1  reaches X1, X2 together
+    inverted  FAN -> X1  X2 is on at rest, and goes off
+
+    Untested
+    HEATER -> X2  needs 900 mA, and the limit is 600 mA
+
+    May be welded: HEATER.
+    3 wires: 1 good, 1 to repair, 1 untested.
+    """
+  rows = "FAN,X1,100,10,,\nHEATER,X2,900,10,,\nLAMP,X3,30,10,,"
+  expect_report(rows, "bridge FAN HEATER\ninvert X2", report, limit: 600)
+}
+
+test "a left-out weld holds back its named rival, and the other named wire is checked"
+    with scenarios {
+  report = """
+    Untested
+    REV -> X2  can't be on with FWD
+
+    May be welded: FWD.
+    3 wires: 1 good, 0 to repair, 1 untested, 1 left out.
+    """
+  expect_report(three_wires, "welded FWD", report, only: ["REV", "LAMP"])
+
+  without_rival = "May be welded: FWD.\n3 wires: 1 good, 0 to repair, 0 untested, 2 left out."
+  expect_report(three_wires, "welded FWD", without_rival, exit_code: 0, only: ["LAMP"])
+}
+
+test "an inverted input isn't left as a weld, and a slow relay passes its retest" with scenarios {
+  report = """
+    Repairs
+    inverted  FWD -> X1  X1 is on at rest, and goes off
+
+    3 wires: 2 good, 1 to repair, 0 untested.
+    """
+  expect_report(three_wires, "invert X1\nslow LAMP 70", report)
+}
+
+test "a relay that sticks in the rounds leaves every wire untested" with scenarios {
+  report = """
+    Untested
+    FWD -> X1   the run ended first
+    REV -> X2   the run ended first
+    LAMP -> X3  the run ended first
+
+    Stopped: X1 didn't return to rest, so a relay may be stuck on.
+    3 wires: 0 good, 0 to repair, 3 untested.
+    """
+  expect_report(three_wires, "sticky FWD 60000", report)
+}
+
+test "a swap with a flickering input is listed as far as it shows" with scenarios {
+  report = """
+    Repairs
+    open or swapped     RUN -> X1    no steady input answers
+    swapped or bridged  FAULT -> X2  reaches X1, and X2 flickers
+
+    2 wires: 0 good, 2 to repair, 0 untested.
+    """
+  expect_report("RUN,X1,30,10,,\nFAULT,X2,30,10,,", "swap RUN FAULT\nflicker X2 42", report)
+}
+
+test "the last of a repeated option wins" with scenarios {
+  with_tool(() => {
+    write_file(
+      "d.csv",
+      "output,input,current_ma,settle_ms,never_with\nFAN,X1,100,10,\nHEATER,X2,101,10,",
+    )
+    result = run_command("d.csv --limit-ma 1000 --limit-ma 100 --grace 100ms")
+    expect result.exit_code == 1
+    expect result.stdout == """
+      Untested
+      HEATER -> X2  needs 101 mA, and the limit is 100 mA
+
+      2 wires: 1 good, 0 to repair, 1 untested.\n
+      """
+  })
+}
+
+test "a defect has to say which of an output's two wires it's on" with scenarios {
+  with_tool(() => {
+    heading = "output,input,current_ma,settle_ms,never_with,contact"
+    write_file("d.csv", "{heading}\nK1,X1,50,10,,NO\nK1,X2,50,10,,NC\nK2,X3,50,10,,")
+    write_file("d.defects", "open K1")
+    expect run_command("d.csv --limit-ma 1000 --grace 100ms --defects d.defects")
+      == refused("d.defects: line 1: output K1 has two wires, so write K1/NO or K1/NC")
+  })
+}

@@ -5,70 +5,12 @@ import ./model {
   drawn_answer, flickers_heavily, has_masking_relay, is_unwatchable, others_reaching, share_of,
   starts_wrong, sticks_longer, true_answers, true_holders, true_rest, true_rivals, wrong_at_rest,
 }
+import ./rigs {
+  BrokenRig, Chatter, Failing, FailingRig, LooseRig, WatchedRun, problems, run_watched, watched,
+}
 import ./samples {
   Contacts, Limit, Sketch, drawing_with, expect_safe, plain_drawing, sketched_drawing,
   with_contacts,
-}
-
-// For a while, the input changes at every sample. Unlike random flicker, that never looks steady.
-data Chatter { input: Size, start: MonotonicTime, end: MonotonicTime }
-
-// Fails the test as soon as a command breaks a safety rule, counting relays that are still closed.
-shared type WatchedRig {
-  job: Job,
-  cabinet: Cabinet,
-  commanded: List<Size> = [],
-  pulses: List<List<Size>> = [],
-  unwatchable: List<Size> = [],  // These only count while they're commanded on.
-  welded: List<Size> = [],
-  chatter: List<Chatter> = [],
-  samples: Int = 0,
-}
-
-WatchedRig is Rig {
-  fn switch_on(edit self, outputs: [Size]) {
-    now = Clock.monotonic()
-    expect outputs.all(output => @job.scope.has(output))
-    @pulses.push(copy outputs)
-    @commanded.extend(outputs)
-    var live = copy @commanded
-    for output in 0..@job.drawing.outputs.size {
-      if @unwatchable.has(output) { continue }
-      if @welded.has(output) {
-        // It draws no current unless it's commanded on.
-        expect true_rivals(@job.drawing, output).all(rival => not outputs.has(rival))
-      } else if @cabinet.is_relay_closed(output, now) {
-        live.push_unique(output)
-      }
-    }
-
-    expect_safe(@job.drawing.outputs, @job.limit, live)
-    @cabinet.switch_on(outputs, now)
-  }
-
-  fn switch_all_off(edit self) {
-    @commanded.clear()
-    @cabinet.switch_all_off(Clock.monotonic())
-  }
-
-  fn sample(edit self) -> List<Bool> {
-    now = Clock.monotonic()
-    @samples += 1
-    var levels = @cabinet.sample(now)
-    for spell in @chatter {
-      if spell.start <= now < spell.end { levels[spell.input] = @samples % 2 == 0 }
-    }
-
-    levels
-  }
-}
-
-fn watched(job: Job, defects: [Defect]) -> WatchedRig {
-  welded = defects.filter_map(defect => if defect is :welded(output) { output } else { none })
-
-  // Nothing warns of a weld that leaves its own output's inputs at their drawn levels.
-  unwatchable = welded.filter(output => not starts_wrong(job.drawing, defects, output))
-  WatchedRig { job, cabinet: Cabinet.new(job.drawing, defects), welded, unwatchable }
 }
 
 // Nine wires, of which the first two are incompatible.
@@ -76,26 +18,6 @@ fn small_job() -> Job {
   var drawing = plain_drawing(9)
   drawing.outputs[0].never_with.add(1)
   Job { drawing, limit: 300, grace: 200ms }
-}
-
-// Runs a job under watch, and returns the verdicts that aren't good or left out.
-fn problems(job: Job, defects: [Defect], stop_after: Duration = forever) -> List<(Size, Verdict)> {
-  sim.set_max_delay(0ms)
-  var rig = watched(job, defects)
-  outcome = with Rig = edit rig { tasks.limit_waits(stop_after, () => run(job)) }
-  expect rig.commanded.is_empty()
-  expect_no_rival_of_a_weld(job.drawing, defects, rig.pulses)
-
-  var found = List<(Size, Verdict)>()
-  for wire in 0..job.drawing.wires.size {
-    verdict = outcome.findings.verdict(wire)
-    output = job.drawing.wires[wire].output
-    if verdict is :faulty(_) { expect rig.pulses.count(outputs => outputs == [output]) >= 2 }
-    expect (verdict is :left_out) == not job.scope.has(output)
-    if verdict is not :good | :left_out { found.push((wire, verdict)) }
-  }
-
-  found
 }
 
 test "a good cabinet needs only the rounds" with Rig = watched(small_job(), []) {
@@ -265,9 +187,8 @@ test "an output over the limit can't be retested, so it holds back its rival for
 test "an output still may be welded after its input starts to flicker" {
   sim.set_max_delay(0ms)
   start = Clock.monotonic() + 330ms + 50ms * each(0..40)
-  var rig = watched(small_job(), [:welded(0)])
-  rig.chatter.push(Chatter { input: 0, start, end: start + 1h })
-  findings = with Rig = edit rig { run(small_job()).findings }
+  chatter = Chatter { input: 0, start, end: start + 1h }
+  findings = with Rig = watched(small_job(), [:welded(0)], [chatter]) { run(small_job()).findings }
   expect findings.may_be_welded == [0] and findings.verdict(1) == :untested(:held_back([0]))
 }
 
@@ -348,19 +269,6 @@ test "a recheck that's interrupted at any moment still leaves the other wires ou
   expect found == [(2, :untested(:unfinished))] or found == [(2, :faulty([:swapped([3])]))]
 }
 
-// One wire with a loose terminal, which only makes contact in these pulses, counting from 1.
-shared type LooseRig { contact_in: List<Int>, pulses: Int = 0, is_on: Bool = false }
-
-LooseRig is Rig {
-  fn switch_on(edit self, _outputs: [Size]) {
-    @pulses += 1
-    @is_on = true
-  }
-
-  fn switch_all_off(edit self) { @is_on = false }
-  fn sample(self) -> List<Bool> { [@is_on and @contact_in.has(@pulses)] }
-}
-
 // It makes no contact in the rounds, and then does in these pulses of its retest.
 fn loose_verdict(contact_in: [Int]) -> Verdict {
   job = Job { ..small_job(), drawing: plain_drawing(1) }
@@ -377,33 +285,6 @@ test "a fault has to repeat in its retest" {
   expect loose_verdict([1, 3]) == :untested(:inconsistent)
 }
 
-// The first wire is open. The second is sound until the first's retest, when its input goes wrong.
-type Failing = follows | sticks | chatters
-shared type FailingRig { failing: Failing, on: List<Size> = [], retests: Int = 0, samples: Int = 0 }
-
-FailingRig is Rig {
-  fn switch_on(edit self, outputs: [Size]) {
-    @on = copy outputs
-    if outputs == [0] { @retests += 1 }
-  }
-
-  fn switch_all_off(edit self) { @on.clear() }
-
-  fn sample(edit self) -> List<Bool> {
-    @samples += 1
-    var levels = List.filled_by(9, input => input != 0 and @on.has(input))
-    if @retests == 1 {
-      levels[1] = match @failing {
-        :follows => @on.has(0)
-        :sticks => true
-        :chatters => @samples % 2 == 0
-      }
-    }
-
-    levels
-  }
-}
-
 test "a cleared wire isn't good once its input goes wrong, even if that retest never ends" {
   (failing, reason): (Failing, Reason) =
     each((:follows, :erratic), (:sticks, :erratic), (:chatters, :flickering))
@@ -418,17 +299,6 @@ test "a cleared wire isn't good once its input goes wrong, even if that retest n
 
     expect outcome.findings.verdict(1) == :untested(reason)
     expect outcome.findings.verdict(2) == :good
-  }
-}
-
-// Once an output is on, it makes the scanner panic by reporting too many inputs.
-shared type BrokenRig { is_on: Bool = false }
-
-BrokenRig is Rig {
-  fn switch_on(edit self, _outputs: [Size]) { @is_on = true }
-  fn switch_all_off(edit self) { @is_on = false }
-  fn sample(self) -> List<Bool> {
-    List.filled(if @is_on { 10 } else { 9 }, false)
   }
 }
 
@@ -624,28 +494,13 @@ fn is_real(fault: Fault, wire: Size, findings: Findings, defects: [Defect]) -> B
   }
 }
 
-// Nothing that's incompatible with an output that looked welded was switched before that output had
-// been pulsed alone twice, nor at all if it really is welded.
-fn expect_no_rival_of_a_weld(drawing: Drawing, defects: [Defect], pulses: [List<Size>]) {
-  for output in 0..drawing.outputs.size {
-    if not starts_wrong(drawing, defects, output) { continue }
-    rivals = true_rivals(drawing, output)
-    first = pulses.find_where(outputs => outputs.any(other => rivals.has(other))) else continue
-    expect pulses[..first].count(outputs => outputs == [output]) >= 2
-    expect not defects.has(:welded(output))
-  }
-}
-
 fn expect_truthful(job: Job, defects: [Defect], stop_after: Duration) {
-  sim.set_max_delay(0ms)
-  var rig = watched(job, defects)
+  var unwatchable = List<Size>()
   for output in 0..job.drawing.outputs.size {
-    if is_unwatchable(job.drawing, defects, output) { rig.unwatchable.push(output) }
+    if is_unwatchable(job.drawing, defects, output) { unwatchable.push(output) }
   }
 
-  outcome = with Rig = edit rig { tasks.limit_waits(stop_after, () => run(job)) }
-  expect rig.commanded.is_empty()
-  expect_no_rival_of_a_weld(job.drawing, defects, rig.pulses)
+  WatchedRun { outcome, pulses } = run_watched(job, defects, stop_after, unwatchable)
   if has_masking_relay(job.drawing, defects) { return }  // README.md gives this as a limit.
 
   match outcome.ending {
@@ -655,7 +510,7 @@ fn expect_truthful(job: Job, defects: [Defect], stop_after: Duration) {
       // Heavy flicker can hide a relay that drops out near the end of the wait.
       is_hidden = inputs.all(input => flickers_heavily(defects, input))
       allowed = if is_hidden { 1500ms } else { 2s }
-      expect rig.pulses[rig.pulses.size - 1].any(output => sticks_longer(defects, output, allowed))
+      expect pulses[pulses.size - 1].any(output => sticks_longer(defects, output, allowed))
     }
   }
 
@@ -664,17 +519,13 @@ fn expect_truthful(job: Job, defects: [Defect], stop_after: Duration) {
     if at_rest[wire] == :flickering { expect flickers_heavily(defects, wire) }
     output = job.drawing.wires[wire].output
     visible = visible_share(outcome.findings, defects, wire)
-    expect (verdict is :left_out) == not job.scope.has(output)
     match verdict {
       :left_out => {}
       :good => expect visible == [drawn_answer(job.drawing, wire)]
-      :faulty(faults) => {
-        expect rig.pulses.count(outputs => outputs == [output]) >= 2
-        expect faults.all(fault => is_real(fault, wire, outcome.findings, defects))
-      }
+      :faulty(faults) => expect faults.all(fault => is_real(fault, wire, outcome.findings, defects))
       :untested(:over_limit) => expect job.drawing.outputs[output].current > job.limit
       :untested(:held_back(holders)) => {
-        expect rig.pulses.all(outputs => not outputs.has(output))
+        expect pulses.all(outputs => not outputs.has(output))
         expect holders.all(holder => {
           true_rivals(job.drawing, output).has(holder)
             and not wrong_at_rest(job.drawing, defects, holder).is_empty()
@@ -761,7 +612,7 @@ test "relays that drop out within 2 seconds never overlap, whether or not an inp
     }
   }
 
-  with Rig = WatchedRig { job, cabinet: Cabinet.new(job.drawing, defects), chatter } {
+  with Rig = watched(job, defects, chatter) {
     ending = run(job).ending
 
     // It only stops for an input that chatters to the end of the wait, and so hides its release.
@@ -777,13 +628,7 @@ test "a relay that was seen closed, and is never seen to open, stops the run" {
   (chatter_ends, ending): (Duration, Ending) = each((2s, :finished), (3s, :stuck([0])))
   now = Clock.monotonic()
   chatter = Chatter { input: 0, start: now + 1s, end: now + chatter_ends }
-  with Rig = WatchedRig {
-    job,
-    cabinet: Cabinet.new(job.drawing, [:sticky(0, 1s)]),
-    chatter: [chatter],
-  } {
-    expect run(job).ending == ending
-  }
+  with Rig = watched(job, [:sticky(0, 1s)], [chatter]) { expect run(job).ending == ending }
 }
 
 // The first pulse is over within 400 ms, and the wait for its relays lasts to about 2,400 ms.
@@ -807,7 +652,7 @@ test "nothing more is switched after a relay is seen to stick, whenever its inpu
   // With nothing incompatible, an inverted input can't keep the sticking relay out of the first
   // pulse.
   job = Job { ..small_job(), drawing: plain_drawing(9) }
-  with Rig = WatchedRig { job, cabinet: Cabinet.new(job.drawing, defects), chatter: [chatter] } {
+  with Rig = watched(job, defects, [chatter]) {
     expect run(job).ending == :stuck([input])
     expect Rig.pulses.size == 1
   }

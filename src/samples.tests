@@ -1,5 +1,7 @@
-// Drawings for the tests of several modules.
+// Drawings and defects for the tests of several modules.
+import ./cabinet { Defect }
 import ./drawing { Contact, Drawing, Output, Wire }
+import ./scope { Scope }
 
 pub fn plain_outputs(count: Size) -> List<Output> {
   List.filled_by(count, n => Output { name: "Q{n}", current: 100, settle: 10ms })
@@ -27,6 +29,9 @@ pub type Current = Int where 0 <= it <= 6
 pub type Limit = Int where 0 <= it <= 30
 pub type SettleMs = Int where 0 <= it <= 30
 pub data Sketch { current: Current, settle_ms: SettleMs, never_with: u8? }
+
+// With so few wires, several defects often meet on one.
+pub type FewSketches = List<Sketch> where 1 <= it.size <= 10
 
 // An output's contacts, in the order of their rows.
 pub type Contacts = one(Contact) | two(first: Contact)
@@ -58,6 +63,30 @@ pub fn with_contacts(take drawing: Drawing, contacts: [Contacts]) -> Drawing {
   }
 
   drawing
+}
+
+pub type Kind = open | swap | bridge | invert | slow | sticky | flicker | welded
+pub data Planted { kind: Kind, one: u8, other: u8 }
+
+pub fn Planted.defect(self, drawing: Drawing) -> Defect {
+  (one, other) = (Int(@one) % drawing.wires.size, Int(@other) % drawing.wires.size)
+  output = drawing.wires[one].output
+  match @kind {
+    :open => :open(one)
+    :swap => :swap(one, other)
+    :bridge => :bridge(one, other)
+    :invert => :invert(one)
+    :slow => :slow(output, 1ms * (Int(@other) % 201))
+    :sticky => :sticky(output, 30ms)
+    :flicker => :flicker(one, 5)
+    :welded => :welded(output)
+  }
+}
+
+pub type Picks = List<u8> where it.size >= 1
+
+pub fn picked_scope(drawing: Drawing, picks: Picks) -> Scope {
+  :only(Set.of(picks.map(pick => Size(Int(pick) % drawing.outputs.size))))
 }
 
 pub fn expect_safe(drawn: [Output], limit: Int, outputs: [Size]) {

@@ -1,0 +1,136 @@
+// Whole runs on cabinets whose flicker is light and whose relays soon drop out. The worker has to
+// find exactly what the slow model does.
+import ./cabinet { Defect }
+import ./diagnosis { Verdict }
+import ./model { drawn_answer, others_reaching, share_of, true_answers, true_holders, true_rest }
+import ./rigs { problems }
+import ./samples {
+  Contacts, FewSketches, Limit, Picks, Planted, Sketch, drawing_with, picked_scope,
+  sketched_drawing, with_contacts,
+}
+import ./worker { Job }
+
+fn expect_as_if_alone(job: Job, defects: [Defect]) {
+  drawing = job.drawing
+  found = Map.of_pairs(problems(job, defects))
+  for wire, drawn in drawing.wires {
+    if not job.scope.has(drawn.output) { continue }
+    verdict = found.get(wire) else Verdict.good
+    truth = share_of(drawing, wire, true_answers(drawing, defects, drawn.output))
+    inputs = truth.map(answer => answer.0)
+    sharers = if inputs is [input] {
+      others_reaching(job, defects, drawn.output, input)
+    } else {
+      []
+    }
+
+    holders = true_holders(job, defects, drawn.output)
+    if drawing.outputs[drawn.output].current > job.limit {
+      expect verdict == :untested(:over_limit)
+    } else if not holders.is_empty() {
+      expect verdict == :untested(:held_back(holders))
+    } else if truth == [drawn_answer(drawing, wire)] and sharers.is_empty() {
+      expect verdict == :good
+    } else {
+      :faulty(faults) = verdict else panic("wire {wire} is miswired, but was called {verdict}")
+      is_on = true_rest(drawing, defects)[wire]
+      wrong_rest = drawn.contact == :normally_open
+      expect faults.has(:open) == (inputs.is_empty() and not is_on)
+      expect faults.has(:stuck_on) == (inputs.is_empty() and is_on)
+      expect faults.has(:swapped(inputs)) == (not inputs.is_empty() and not inputs.has(wire))
+      expect faults.has(:bridged(inputs)) == (inputs.size > 1)
+      expect faults.has(:shares_input(sharers)) == not sharers.is_empty()
+      if truth.has((wire, wrong_rest)) { expect faults.has(:inverted(wire)) }
+      expect faults.all(fault => match fault {
+        :open | :stuck_on => true
+        :swapped(named) | :bridged(named) => named == inputs
+        :shares_input(named) => named == sharers
+        :inverted(input) => truth.has((input, wrong_rest))
+        :open_or_swapped | :strays(_) => false
+      })
+    }
+  }
+}
+
+fn expect_sound_recheck(job: Job, defects: [Defect]) {
+  expect_as_if_alone(job, defects)
+
+  // Once a recheck has passed, a whole check sends nobody back to those wires, unless a left-out
+  // output reaches both inputs of a named one. Only switching it could show that.
+  if not problems(job, defects).is_empty() { return }
+  for (wire, verdict) in problems(Job { ..job, scope: :whole }, defects) {
+    if job.scope.has(job.drawing.wires[wire].output) and verdict is :faulty(faults) {
+      [:shares_input(others)] = faults else panic("the recheck missed {faults}")
+      own = job.drawing.inputs_of([job.drawing.wires[wire].output]).keys()
+      expect own.size == 2 and others.all(other => {
+        not job.scope.has(other)
+          and true_answers(job.drawing, defects, other).map(answer => answer.0) == own
+      })
+    }
+  }
+}
+
+test "finds just what switching every output alone would" (
+  first: Sketch,
+  more: List<Sketch>,
+  contacts: List<Contacts>,
+  limit: Limit,
+  planted: List<Planted>,
+) {
+  drawing = with_contacts(sketched_drawing([first] + more), contacts)
+  expect_as_if_alone(Job { drawing, limit, grace: 200ms }, planted.map(one => one.defect(drawing)))
+}
+
+test "a recheck finds just what switching each named output alone would" (
+  sketches: FewSketches,
+  contacts: List<Contacts>,
+  limit: Limit,
+  planted: List<Planted>,
+  picks: Picks,
+) {
+  drawing = with_contacts(sketched_drawing(sketches), contacts)
+  job = Job { drawing, limit, grace: 200ms, scope: picked_scope(drawing, picks) }
+  expect_sound_recheck(job, planted.map(one => one.defect(drawing)))
+}
+
+// Each defect that changes the answers of two outputs, which have `count` wires between them.
+fn wiring_defects(count: Size) -> List<Defect> {
+  var defects: List<Defect> = [:welded(0), :welded(1)]
+  for one in 0..count {
+    defects.extend([:open(one), :invert(one)])
+    for other in 0..one { defects.extend([:swap(one, other), :bridge(one, other)]) }
+  }
+
+  defects
+}
+
+test "any two defects meet on a pair of outputs, with each kind of contact" {
+  set_time_limit(120s)
+  var drawing = drawing_with(each("NO+NC NO", "NO+NC NC", "NO NC"))
+  if each(false, true) { drawing.outputs[0].never_with.add(1) }
+  defects = wiring_defects(drawing.wires.size)
+  expect_as_if_alone(Job { drawing, limit: 200, grace: 200ms }, [each(defects), each(defects)])
+}
+
+test "any two defects meet on a pair of outputs, of which one is left out" {
+  set_time_limit(120s)
+  var drawing = drawing_with(each("NO+NC NO", "NO+NC NC", "NO NC"))
+  if each(false, true) { drawing.outputs[0].never_with.add(1) }
+  job = Job { drawing, limit: 300, grace: 200ms, scope: :only(Set.of([each(0, 1)])) }
+  defects = wiring_defects(drawing.wires.size)
+  expect_sound_recheck(job, [each(defects), each(defects)])
+}
+
+test "a recheck can't see a bridge whose faults cancel, and that only a left-out output shows" {
+  job = Job {
+    drawing: drawing_with("NO+NC NO"),
+    limit: 300,
+    grace: 200ms,
+    scope: :only(Set.of([0])),
+  }
+
+  defects: [Defect] = [:swap(1, 2), :bridge(0, 2), :invert(1), :open(1)]
+  expect true_rest(job.drawing, defects) == true_rest(job.drawing, [])
+  expect true_answers(job.drawing, defects, 0) == true_answers(job.drawing, [], 0)
+  expect_sound_recheck(job, defects)
+}

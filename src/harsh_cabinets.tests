@@ -125,30 +125,18 @@ fn Planted.harsh_defect(self, drawing: Drawing) -> Defect {
 
 type StopStep = Int where 0 <= it <= 750
 
-test "no verdict is false, however harsh the cabinet, and whenever the run is stopped" (
-  sketches: FewSketches,
-  contacts: List<Contacts>,
-  limit: Limit,
-  planted: List<Planted>,
-  stop_at: StopStep?,
-) {
-  drawing = with_contacts(sketched_drawing(sketches), contacts)
-  defects = planted.map(one => one.harsh_defect(drawing))
-  stop_after = stop_at.map(step => 23ms * step) else forever
-  expect_truthful(Job { drawing, limit, grace: 200ms }, defects, stop_after)
-}
-
-test "no verdict of a recheck is false, however harsh the cabinet, and whenever it's stopped" (
+test "no check or recheck gives a false verdict, however harsh the cabinet, and whenever it stops" (
   sketches: FewSketches,
   contacts: List<Contacts>,
   limit: Limit,
   planted: List<Planted>,
   picks: Picks,
-  stop_at: StopStep?,
+  stop_at: StopStep,
 ) {
+  set_time_limit(120s)
   drawing = with_contacts(sketched_drawing(sketches), contacts)
-  job = Job { drawing, limit, grace: 200ms, scope: picked_scope(drawing, picks) }
-  stop_after = stop_at.map(step => 23ms * step) else forever
+  job = Job { drawing, limit, grace: 200ms, scope: each(:whole, picked_scope(drawing, picks)) }
+  stop_after = each(forever, 23ms * stop_at)
   expect_truthful(job, planted.map(one => one.harsh_defect(drawing)), stop_after)
 }
 

@@ -8,7 +8,24 @@ import ./samples {
   Contacts, FewSketches, Limit, Picks, Planted, Sketch, drawing_with, picked_scope,
   sketched_drawing, with_contacts,
 }
+import ./scope { Scope }
 import ./worker { Job }
+
+// Once a recheck has passed, a whole check sends nobody back to those wires, unless a left-out
+// output reaches both inputs of a named one. Only switching it could show that.
+fn expect_whole_check_agrees(recheck: Job, defects: [Defect]) {
+  drawing = recheck.drawing
+  for (wire, verdict) in problems(Job { ..recheck, scope: :whole }, defects) {
+    if recheck.scope.has(drawing.wires[wire].output) and verdict is :faulty(faults) {
+      [:shares_input(others)] = faults else panic("the recheck missed {faults}")
+      own = drawing.inputs_of([drawing.wires[wire].output]).keys()
+      expect own.size == 2 and others.all(other => {
+        not recheck.scope.has(other)
+          and true_answers(drawing, defects, other).map(answer => answer.0) == own
+      })
+    }
+  }
+}
 
 fn expect_as_if_alone(job: Job, defects: [Defect]) {
   drawing = job.drawing
@@ -50,47 +67,24 @@ fn expect_as_if_alone(job: Job, defects: [Defect]) {
       })
     }
   }
+
+  if job.scope is :only(_) and found.is_empty() { expect_whole_check_agrees(job, defects) }
 }
 
-fn expect_sound_recheck(job: Job, defects: [Defect]) {
-  expect_as_if_alone(job, defects)
+type Sketches = List<Sketch> where it.size >= 1
 
-  // Once a recheck has passed, a whole check sends nobody back to those wires, unless a left-out
-  // output reaches both inputs of a named one. Only switching it could show that.
-  if not problems(job, defects).is_empty() { return }
-  for (wire, verdict) in problems(Job { ..job, scope: :whole }, defects) {
-    if job.scope.has(job.drawing.wires[wire].output) and verdict is :faulty(faults) {
-      [:shares_input(others)] = faults else panic("the recheck missed {faults}")
-      own = job.drawing.inputs_of([job.drawing.wires[wire].output]).keys()
-      expect own.size == 2 and others.all(other => {
-        not job.scope.has(other)
-          and true_answers(job.drawing, defects, other).map(answer => answer.0) == own
-      })
-    }
-  }
-}
-
-test "finds just what switching every output alone would" (
-  first: Sketch,
-  more: List<Sketch>,
-  contacts: List<Contacts>,
-  limit: Limit,
-  planted: List<Planted>,
-) {
-  drawing = with_contacts(sketched_drawing([first] + more), contacts)
-  expect_as_if_alone(Job { drawing, limit, grace: 200ms }, planted.map(one => one.defect(drawing)))
-}
-
-test "a recheck finds just what switching each named output alone would" (
-  sketches: FewSketches,
+test "a check or a recheck finds just what switching each of its outputs alone would" (
+  many: Sketches,
+  few: FewSketches,
   contacts: List<Contacts>,
   limit: Limit,
   planted: List<Planted>,
   picks: Picks,
 ) {
-  drawing = with_contacts(sketched_drawing(sketches), contacts)
-  job = Job { drawing, limit, grace: 200ms, scope: picked_scope(drawing, picks) }
-  expect_sound_recheck(job, planted.map(one => one.defect(drawing)))
+  set_time_limit(120s)
+  drawing = with_contacts(sketched_drawing(each<List<Sketch>>(many, few)), contacts)
+  job = Job { drawing, limit, grace: 200ms, scope: each(:whole, picked_scope(drawing, picks)) }
+  expect_as_if_alone(job, planted.map(one => one.defect(drawing)))
 }
 
 // Each defect that changes the answers of two outputs, which have `count` wires between them.
@@ -104,21 +98,16 @@ fn wiring_defects(count: Size) -> List<Defect> {
   defects
 }
 
-test "any two defects meet on a pair of outputs, with each kind of contact" {
+test "any two defects meet on a pair of outputs, with each kind of contact, and in each scope" {
   set_time_limit(120s)
   var drawing = drawing_with(each("NO+NC NO", "NO+NC NC", "NO NC"))
   if each(false, true) { drawing.outputs[0].never_with.add(1) }
+  scope: Scope = each(:whole, :only(Set.of([0])), :only(Set.of([1])))
   defects = wiring_defects(drawing.wires.size)
-  expect_as_if_alone(Job { drawing, limit: 200, grace: 200ms }, [each(defects), each(defects)])
-}
-
-test "any two defects meet on a pair of outputs, of which one is left out" {
-  set_time_limit(120s)
-  var drawing = drawing_with(each("NO+NC NO", "NO+NC NC", "NO NC"))
-  if each(false, true) { drawing.outputs[0].never_with.add(1) }
-  job = Job { drawing, limit: 300, grace: 200ms, scope: :only(Set.of([each(0, 1)])) }
-  defects = wiring_defects(drawing.wires.size)
-  expect_sound_recheck(job, [each(defects), each(defects)])
+  expect_as_if_alone(Job { drawing, limit: 200, grace: 200ms, scope }, [
+    each(defects),
+    each(defects),
+  ])
 }
 
 test "a recheck can't see a bridge whose faults cancel, and that only a left-out output shows" {
@@ -132,5 +121,5 @@ test "a recheck can't see a bridge whose faults cancel, and that only a left-out
   defects: [Defect] = [:swap(1, 2), :bridge(0, 2), :invert(1), :open(1)]
   expect true_rest(job.drawing, defects) == true_rest(job.drawing, [])
   expect true_answers(job.drawing, defects, 0) == true_answers(job.drawing, [], 0)
-  expect_sound_recheck(job, defects)
+  expect_as_if_alone(job, defects)
 }

@@ -11,7 +11,7 @@ import ./model {
 import ./rig { Rig }
 import ./rigs { Chatter, WatchedRun, run_watched, watched }
 import ./samples {
-  Contacts, FewSketches, Limit, Picks, Planted, Sketch, picked_scope, plain_drawing,
+  Contacts, FewSketches, Limit, Picks, Planted, Sketch, job_for, picked_scope, plain_drawing,
   sketched_drawing, with_contacts,
 }
 import ./worker { Job, run }
@@ -107,7 +107,7 @@ fn expect_truthful(job: Job, defects: [Defect], stop_after: Duration) {
 }
 
 test "heavy flicker and a sticking relay meet each fault, at either of its ends" {
-  job = Job { drawing: plain_drawing(3), limit: each(100, 300), grace: 200ms }
+  job = job_for(plain_drawing(3), limit: each(100, 300))
   fault: Defect = each(:open(0), :swap(0, 1), :bridge(0, 1), :invert(0))
   flicker = Defect.flicker(each(0..3), each(20, 35, 50))
   relay: Defect =
@@ -135,7 +135,7 @@ test "no check or recheck gives a false verdict, however harsh the cabinet, and 
 ) {
   set_time_limit(120s)
   drawing = with_contacts(sketched_drawing(sketches), contacts)
-  job = Job { drawing, limit, grace: 200ms, scope: each(:whole, picked_scope(drawing, picks)) }
+  job = job_for(drawing, limit, each(:whole, picked_scope(drawing, picks)))
   stop_after = each(forever, 23ms * stop_at)
   expect_truthful(job, planted.map(one => one.harsh_defect(drawing)), stop_after)
 }
@@ -151,7 +151,7 @@ test "relays that drop out within 2 seconds never overlap, whether or not an inp
 ) {
   sim.set_max_delay(0ms)
   drawing = with_contacts(sketched_drawing(drawn.map(wire => wire.sketch)), contacts)
-  job = Job { drawing, limit, grace: 200ms }
+  job = job_for(drawing, limit)
   var defects = List<Defect>(), chatter = List<Chatter>()
   for at, wire in drawn {
     defects.push(:sticky(at, 2s - 7ms * Int(wire.drop_out)))
@@ -193,7 +193,7 @@ test "nothing more is switched after a relay is seen to stick, whenever its inpu
 
   // With nothing incompatible, an inverted input can't keep the sticking relay out of the first
   // pulse.
-  job = Job { drawing: plain_drawing(9), limit: 300, grace: 200ms }
+  job = job_for(plain_drawing(9))
   with Rig = watched(job, defects, [chatter]) {
     expect run(job).ending == :stuck([input])
     expect Rig.pulses.size == 1

@@ -5,7 +5,7 @@ import ./diagnosis { Verdict }
 import ./model { drawn_answer, others_reaching, share_of, true_answers, true_holders, true_rest }
 import ./rigs { problems }
 import ./samples {
-  Contacts, FewSketches, Limit, Picks, Planted, Sketch, drawing_with, picked_scope,
+  Contacts, FewSketches, Limit, Picks, Planted, Sketch, drawing_with, job_for, only, picked_scope,
   sketched_drawing, with_contacts,
 }
 import ./scope { Scope }
@@ -83,7 +83,7 @@ test "a check or a recheck finds just what switching each of its outputs alone w
 ) {
   set_time_limit(120s)
   drawing = with_contacts(sketched_drawing(each<List<Sketch>>(many, few)), contacts)
-  job = Job { drawing, limit, grace: 200ms, scope: each(:whole, picked_scope(drawing, picks)) }
+  job = job_for(drawing, limit, each(:whole, picked_scope(drawing, picks)))
   expect_as_if_alone(job, planted.map(one => one.defect(drawing)))
 }
 
@@ -102,22 +102,13 @@ test "any two defects meet on a pair of outputs, with each kind of contact, and 
   set_time_limit(120s)
   var drawing = drawing_with(each("NO+NC NO", "NO+NC NC", "NO NC"))
   if each(false, true) { drawing.outputs[0].never_with.add(1) }
-  scope: Scope = each(:whole, :only(Set.of([0])), :only(Set.of([1])))
+  scope: Scope = each(:whole, only([0]), only([1]))
   defects = wiring_defects(drawing.wires.size)
-  expect_as_if_alone(Job { drawing, limit: 200, grace: 200ms, scope }, [
-    each(defects),
-    each(defects),
-  ])
+  expect_as_if_alone(job_for(drawing, 200, scope), [each(defects), each(defects)])
 }
 
 test "a recheck can't see a bridge whose faults cancel, and that only a left-out output shows" {
-  job = Job {
-    drawing: drawing_with("NO+NC NO"),
-    limit: 300,
-    grace: 200ms,
-    scope: :only(Set.of([0])),
-  }
-
+  job = job_for(drawing_with("NO+NC NO"), scope: only([0]))
   defects: [Defect] = [:swap(1, 2), :bridge(0, 2), :invert(1), :open(1)]
   expect true_rest(job.drawing, defects) == true_rest(job.drawing, [])
   expect true_answers(job.drawing, defects, 0) == true_answers(job.drawing, [], 0)

@@ -1,7 +1,8 @@
-// Drawings and defects for the tests of several modules.
+// Drawings, jobs and defects for the tests of several modules.
 import ./cabinet { Defect }
-import ./drawing { Contact, Drawing, Output, Wire }
+import ./drawing { Contact, Drawing, Milliamps, Output, Wire }
 import ./scope { Scope }
+import ./worker { Job }
 
 pub fn plain_outputs(count: Size) -> List<Output> {
   List.filled_by(count, n => Output { name: "Q{n}", current: 100, settle: 10ms })
@@ -23,6 +24,13 @@ pub fn drawing_with(contacts: Str) -> Drawing {
 
   Drawing { outputs: plain_outputs(words.size), wires }
 }
+
+// By default, the limit allows three plain outputs at a time.
+pub fn job_for(take drawing: Drawing, limit: Milliamps = 300, take scope: Scope = :whole) -> Job {
+  Job { drawing, limit, grace: 200ms, scope }
+}
+
+pub fn only(outputs: [Size]) -> Scope { :only(Set.of(outputs)) }
 
 // The ranges are small so that generated wires often clash, and often reach the limit.
 pub type Current = Int where 0 <= it <= 6
@@ -86,7 +94,7 @@ pub fn Planted.defect(self, drawing: Drawing) -> Defect {
 pub type Picks = List<u8> where it.size >= 1
 
 pub fn picked_scope(drawing: Drawing, picks: Picks) -> Scope {
-  :only(Set.of(picks.map(pick => Size(Int(pick) % drawing.outputs.size))))
+  only(picks.map(pick => Size(Int(pick) % drawing.outputs.size)))
 }
 
 pub fn expect_safe(drawn: [Output], limit: Int, outputs: [Size]) {

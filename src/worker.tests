@@ -1,15 +1,18 @@
+// Examples of whole runs. mild_cabinets.tests and harsh_cabinets.tests have the generated ones.
 import sim
 import ./cabinet { Defect }
 import ./diagnosis { Reason, Verdict }
 import ./rigs { BrokenRig, Chatter, Failing, FailingRig, LooseRig, problems, watched }
-import ./samples { drawing_with, plain_drawing }
+import ./samples { drawing_with, job_for, only, plain_drawing }
 
 // Nine wires, of which the first two are incompatible.
 fn small_job() -> Job {
   var drawing = plain_drawing(9)
   drawing.outputs[0].never_with.add(1)
-  Job { drawing, limit: 300, grace: 200ms }
+  job_for(drawing)
 }
+
+fn recheck(outputs: [Size]) -> Job { Job { ..small_job(), scope: only(outputs) } }
 
 test "a good cabinet needs only the rounds" with Rig = watched(small_job(), []) {
   outcome = run(small_job())
@@ -19,7 +22,7 @@ test "a good cabinet needs only the rounds" with Rig = watched(small_job(), []) 
 }
 
 test "a good cabinet with NC contacts needs no retests" {
-  job = Job { ..small_job(), drawing: drawing_with("NC NO+NC NC NC+NO NO") }
+  job = job_for(drawing_with("NC NO+NC NC NC+NO NO"))
   with Rig = watched(job, []) {
     expect run(job).findings.verdicts().all(verdict => verdict is :good)
     expect Rig.pulses == patterns.plan(job.drawing.outputs, 300)
@@ -38,7 +41,7 @@ test "finds open, swapped, inverted and bridged wires in one run" {
 }
 
 test "a fault in one of an output's wires leaves the other good" {
-  job = Job { ..small_job(), drawing: drawing_with("NO+NC NO+NC NO+NC NO") }
+  job = job_for(drawing_with("NO+NC NO+NC NO+NC NO"))
   expect problems(job, [:open(1), :invert(3), :bridge(4, 6)]) == [
     (1, :faulty([:open])),
     (3, :faulty([:inverted(3)])),
@@ -49,14 +52,14 @@ test "a fault in one of an output's wires leaves the other good" {
 
 test "a sticking relay doesn't change what a retest finds of an NC wire that it's bridged to" {
   sticky = Defect.sticky(0, 100ms * each(0..=20))
-  expect problems(Job { ..small_job(), drawing: drawing_with("NO NC") }, [:bridge(0, 1), sticky])
+  expect problems(job_for(drawing_with("NO NC")), [:bridge(0, 1), sticky])
     == [(0, :faulty([:stuck_on])), (1, :faulty([:bridged([0, 1])]))]
-  expect problems(Job { ..small_job(), drawing: drawing_with("NC NC") }, [:bridge(0, 1), sticky])
+  expect problems(job_for(drawing_with("NC NC")), [:bridge(0, 1), sticky])
     == [(0, :faulty([:stuck_on])), (1, :faulty([:stuck_on]))]
 }
 
 test "a bridge between neighbors doesn't get the whole cabinet retested" {
-  job = Job { drawing: plain_drawing(256), limit: 30_000, grace: 200ms }
+  job = job_for(plain_drawing(256), limit: 30_000)
   expect problems(job, [:bridge(127, 128)], stop_after: 20s).map(((wire, _)) => wire) == [127, 128]
 }
 
@@ -77,7 +80,7 @@ test "a sticking relay that no input shows has dropped out before its rival is s
 }
 
 test "an unseen relay only holds up the outputs that it can't be on with" {
-  var job = Job { drawing: plain_drawing(2), limit: 200, grace: 200ms }
+  var job = job_for(plain_drawing(2), limit: 200)
   expect problems(job, [:open(0)], stop_after: 3s) == [(0, :faulty([:open]))]
   job.limit = 199
   expect problems(job, [:open(0)], stop_after: 3s).size == 2
@@ -89,7 +92,7 @@ test "heavy flicker leaves just its own wire untested" {
 }
 
 test "a wire that's swapped onto a flickering input isn't called open" {
-  job = Job { ..small_job(), drawing: plain_drawing(2) }
+  job = job_for(plain_drawing(2))
   expect problems(job, [:swap(0, 1), :flicker(1, 50)])
     == [(0, :faulty([:open_or_swapped])), (1, :faulty([:strays([0])]))]
 }
@@ -98,7 +101,7 @@ test "a short plan doesn't pass an open wire whose input flickers" {
   set_time_limit(120s)
   var drawing = plain_drawing(each(1, 2))
   drawing.outputs[0].settle = 2ms * each(0..60)
-  found = problems(Job { ..small_job(), drawing }, [:open(0), :flicker(0, each(35..=50))])
+  found = problems(job_for(drawing), [:open(0), :flicker(0, each(35..=50))])
   expect found.any(((wire, _)) => wire == 0)
 }
 
@@ -110,7 +113,7 @@ test "an output over the limit is never switched, even if its input answers anot
 }
 
 test "a bridged wire doesn't pass when its slow relay closes in the middle of a reading" {
-  var job = Job { ..small_job(), drawing: plain_drawing(2) }
+  var job = job_for(plain_drawing(2))
   job.drawing.outputs[0].current = 301
   job.drawing.outputs[0].settle = 2ms * each(0..40)
   expect problems(job, [:bridge(0, 1), :slow(1, 32ms), :flicker(0, 5), :flicker(1, 5)])
@@ -128,7 +131,7 @@ test "a bridge is found whenever its relay closes, and however long a reading ta
     :flicker(1, own),
     :flicker(2, each(0, 25)),  // This makes readings take several windows.
   ]
-  found = problems(Job { ..small_job(), drawing: plain_drawing(3) }, defects)
+  found = problems(job_for(plain_drawing(3)), defects)
   expect found.has((1, :faulty([:bridged([0, 1])])))
 }
 
@@ -154,7 +157,7 @@ test "a retest that moves an input frees the output's rival" {
 
 test "the outputs that a retest frees take part in the rounds, and it isn't repeated" {
   sim.set_max_delay(0ms)
-  var job = Job { drawing: plain_drawing(100), limit: 1000, grace: 200ms }
+  var job = job_for(plain_drawing(100), limit: 1000)
   for rival in 1..100 { job.drawing.outputs[0].never_with.add(rival) }
   with Rig = watched(job, [:invert(0)]) {
     expect run(job).findings.verdicts().count(verdict => verdict is :good) == 99
@@ -194,6 +197,15 @@ test "a stuck relay stops the run, even if its input is lost to flicker during t
   expect run(small_job()).ending == :stuck([0])
 }
 
+test "a relay that was seen closed, and is never seen to open, stops the run" {
+  sim.set_max_delay(0ms)
+  job = job_for(plain_drawing(1))
+  (chatter_ends, ending): (Duration, Ending) = each((2s, :finished), (3s, :stuck([0])))
+  now = Clock.monotonic()
+  chatter = Chatter { input: 0, start: now + 1s, end: now + chatter_ends }
+  with Rig = watched(job, [:sticky(0, 1s)], [chatter]) { expect run(job).ending == ending }
+}
+
 test "an interruption at any moment leaves everything off, and no verdict wrong" {
   defects: [Defect] = [:swap(0, 1), :invert(4)]
   whole = problems(small_job(), defects)
@@ -216,8 +228,6 @@ test "the order and lateness of the tasks change nothing"
   expect outcome.findings.evidence[..2] == [:confirmed([1]), :confirmed([0])]
   expect outcome.findings.evidence[2..].all(evidence => evidence is :cleared)
 }
-
-fn recheck(outputs: [Size]) -> Job { Job { ..small_job(), scope: :only(Set.of(outputs)) } }
 
 test "a recheck of good wires needs no retests, whatever is wrong with the others" {
   var job = recheck([0, 2])
@@ -262,7 +272,7 @@ test "a recheck that's interrupted at any moment still leaves the other wires ou
 
 // It makes no contact in the rounds, and then does in these pulses of its retest.
 fn loose_verdict(contact_in: [Int]) -> Verdict {
-  job = Job { ..small_job(), drawing: plain_drawing(1) }
+  job = job_for(plain_drawing(1))
   rounds = patterns.plan(job.drawing.outputs, job.limit).size
   with Rig = LooseRig { contact_in: contact_in.map(pulse => rounds + pulse) } {
     run(job).findings.verdict(0)
@@ -297,13 +307,4 @@ test "a panic still switches everything off" with Rig = BrokenRig {} {
   sim.allow_panics(1)
   expect run(small_job()) fails
   expect Rig.switch_on called and not Rig.is_on
-}
-
-test "a relay that was seen closed, and is never seen to open, stops the run" {
-  sim.set_max_delay(0ms)
-  job = Job { ..small_job(), drawing: plain_drawing(1) }
-  (chatter_ends, ending): (Duration, Ending) = each((2s, :finished), (3s, :stuck([0])))
-  now = Clock.monotonic()
-  chatter = Chatter { input: 0, start: now + 1s, end: now + chatter_ends }
-  with Rig = watched(job, [:sticky(0, 1s)], [chatter]) { expect run(job).ending == ending }
 }

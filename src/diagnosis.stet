@@ -39,6 +39,7 @@ pub table rest_level(contact: Contact) -> Level {
   :normally_closed => :on
 }
 
+// All that a run has found, once it has ended.
 pub data Findings {
   drawing: Drawing,
   evidence: List<Evidence>,  // for each output
@@ -191,7 +192,7 @@ fn Findings.judge(self, wire: Size, holders: [Set<Size>]) -> Verdict {
     :cleared => {}
     :confirmed(moved) => {
       // An input may have been caught flickering since the retest, which has to be done again.
-      if @has_flickering(moved) { return :untested(:unfinished) }
+      if has_flickering(@at_rest, moved) { return :untested(:unfinished) }
       faults = @faults(wire, @share(wire, moved))
       if not faults.is_empty() { return :faulty(faults) }
     }
@@ -208,8 +209,8 @@ fn Findings.suits_contact(self, wire: Size, input: Size) -> Bool {
 
 fn Findings.rests_as_drawn(self, wire: Size) -> Bool { @suits_contact(wire, wire) }
 
-fn Findings.has_flickering(self, inputs: [Size]) -> Bool {
-  inputs.any(input => @at_rest[input] == :flickering)
+fn has_flickering(at_rest: [Level], inputs: [Size]) -> Bool {
+  inputs.any(input => at_rest[input] == :flickering)
 }
 
 // Which of the inputs that its output moved are put down to this wire.
@@ -309,23 +310,25 @@ fn Findings.outputs_reaching(self, input: Size) -> List<Size> {
 }
 
 // The next output to retest alone, if any.
-pub fn Findings.next_suspect(self) -> Size? {
-  claim if result is some(output) { not welds.is_held(@drawing.outputs, @may_be_welded, output) }
-  claim if result is some(output) {
-    output < @evidence.size and @evidence[output] is not :left_out
-  }
+pub fn next_suspect(
+  drawing: Drawing,
+  evidence: [Evidence],
+  at_rest: [Level],
+  may_be_welded: [Size],
+) -> Size? {
+  claim if result is some(output) { not welds.is_held(drawing.outputs, may_be_welded, output) }
+  claim if result is some(output) { output < evidence.size and evidence[output] is not :left_out }
 
-  holders = @holders()
-  for wire in 0..@drawing.wires.size {
-    needs_retest = match @evidence_on(wire) {
+  holders = welds.holders(drawing.outputs, may_be_welded)
+  for input, wire in drawing.wires {
+    needs_retest = match evidence[wire.output] {
       :pending => true
-      :cleared => not @rests_as_drawn(wire)
-      :confirmed(inputs) => @has_flickering(inputs)
+      :cleared => at_rest[input] != rest_level(wire.contact)
+      :confirmed(inputs) => has_flickering(at_rest, inputs)
       :left_out | :over_limit | :inconsistent => false
     }
 
-    output = @output_of(wire)
-    if needs_retest and holders[output].is_empty() { return output }
+    if needs_retest and holders[wire.output].is_empty() { return wire.output }
   }
 
   none
@@ -333,21 +336,26 @@ pub fn Findings.next_suspect(self) -> Size? {
 
 // A relay that was too slow for the rounds may move an input that they cleared. That input's output
 // then becomes a suspect too.
-pub fn Findings.add_retest(edit self, output: Size, take evidence: Evidence) {
-  claim @evidence.size == (old @evidence).size and every other, filed in @evidence {
+pub fn add_retest(
+  drawing: Drawing,
+  edit evidence: List<Evidence>,
+  output: Size,
+  take found: Evidence,
+) {
+  claim evidence.size == (old evidence).size and every other, filed in evidence {
     if other == output {
-      filed == evidence
+      filed == found
     } else {
-      filed == (old @evidence)[other] or (filed is :pending and (old @evidence)[other] is :cleared)
+      filed == (old evidence)[other] or (filed is :pending and (old evidence)[other] is :cleared)
     }
   }
 
-  if evidence is :confirmed(inputs) {
+  if found is :confirmed(inputs) {
     for input in inputs {
-      own = @output_of(input)
-      if @evidence[own] is :cleared { @evidence[own] = :pending }
+      own = drawing.wires[input].output
+      if evidence[own] is :cleared { evidence[own] = :pending }
     }
   }
 
-  @evidence[output] = evidence
+  evidence[output] = found
 }

@@ -53,20 +53,14 @@ test "a flickering input is no evidence of a fault" {
 }
 
 test "a retest that moves a cleared input makes its wire a suspect" {
-  var findings = Findings {
-    drawing: plain_drawing(2),
-    evidence: [:cleared, :pending],
-    at_rest: [:off, :off],
-  }
-
-  expect findings.next_suspect() == 1
-  findings.add_retest(1, :confirmed([0, 1]))
-  expect findings.next_suspect() == 0
-  findings.add_retest(0, :confirmed([0]))
-  expect findings.next_suspect() is none
-
-  findings.at_rest[0] = :flickering
-  expect findings.next_suspect() == 0
+  drawing = plain_drawing(2)
+  var evidence: List<Evidence> = [:cleared, :pending]
+  expect next_suspect(drawing, evidence, [:off, :off], []) == 1
+  add_retest(drawing, edit evidence, 1, :confirmed([0, 1]))
+  expect next_suspect(drawing, evidence, [:off, :off], []) == 0
+  add_retest(drawing, edit evidence, 0, :confirmed([0]))
+  expect next_suspect(drawing, evidence, [:off, :off], []) is none
+  expect next_suspect(drawing, evidence, [:flickering, :off], []) == 0
 }
 
 test "an NC wire's input has to be on at rest" {

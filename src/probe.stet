@@ -1,5 +1,6 @@
 // Pulses outputs, and finds which inputs answer.
 import tasks
+import ./diagnosis { Evidence, Findings }
 import ./drawing { Drawing, Milliamps }
 import ./rig { Rig }
 import ./safety { can_overlap }
@@ -44,6 +45,12 @@ pub type Probe {
 
 pub fn Probe.new(drawing: Drawing, limit: Milliamps) -> Probe {
   Probe { drawing, limit, at_rest: List.filled(drawing.wires.size, Level.off) }
+}
+
+// Ends the run. It copies nothing, since a report has only a few seconds after a signal.
+pub fn Probe.into_findings(take self, take evidence: List<Evidence>) -> Findings {
+  Probe { drawing, at_rest, erratic, may_be_welded, .. } = take self
+  Findings { drawing, evidence, at_rest, erratic, may_be_welded }
 }
 
 // Each input that any of these readings found flickering is marked so.

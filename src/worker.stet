@@ -225,14 +225,9 @@ fn check(job: Job) -> Outcome {
   }
 
   var probe = Probe.new(job.drawing, job.limit)
-  var findings = Findings {
-    drawing: job.drawing,
-    evidence: List.filled_by(job.drawing.outputs.size, output => initial_evidence(job, output)),
-    at_rest: probe.at_rest,
-  }
-
+  var evidence = List.filled_by(job.drawing.outputs.size, output => initial_evidence(job, output))
   var ending = Ending.finished
-  gather_evidence(job, edit probe, edit findings) catch e {
+  gather_evidence(job, edit probe, edit evidence) catch e {
     ending = match e {
       Interrupted(_) => :interrupted
       Stuck(stuck) => :stuck(stuck.inputs)
@@ -240,13 +235,7 @@ fn check(job: Job) -> Outcome {
   }
 
   Rig.switch_all_off()
-
-  // A retest that was cut short may still have discredited an input.
-  findings.at_rest = probe.at_rest
-  findings.erratic = probe.erratic
-  findings.may_be_welded = probe.may_be_welded
-
-  Outcome { findings, ending }
+  Outcome { findings: probe.into_findings(evidence), ending }
 }
 
 fn initial_evidence(job: Job, output: Size) -> Evidence {
@@ -255,16 +244,15 @@ fn initial_evidence(job: Job, output: Size) -> Evidence {
 }
 
 // Progress is only logged between pulses, so a stalled terminal can't hold an output on.
-fn gather_evidence(job: Job, edit probe: Probe, edit findings: Findings) {
+fn gather_evidence(job: Job, edit probe: Probe, edit evidence: List<Evidence>) {
   proved require probe.may_be_welded.is_empty() and identical(probe.drawing, job.drawing)
-  proved require identical(findings.drawing, job.drawing)
-  proved require every filed in findings.evidence { filed is :pending | :over_limit | :left_out }
-  proved require leaves_out_the_rest(job, findings.evidence)
+  proved require every filed in evidence { filed is :pending | :over_limit | :left_out }
+  proved require leaves_out_the_rest(job, evidence)
 
   claim before Rig.switch_on(outputs) { is_safe(job.drawing.outputs, job.limit, outputs) }
   claim before Rig.switch_on(_) { is_all_off() }
   claim before Rig.switch_on(outputs) { is_in_scope(job, outputs) }
-  claim leaves_out_the_rest(job, findings.evidence)
+  claim leaves_out_the_rest(job, evidence)
 
   // The inputs are read at rest before anything is switched. While an output may then be welded,
   // nothing incompatible with it is switched on.
@@ -272,9 +260,9 @@ fn gather_evidence(job: Job, edit probe: Probe, edit findings: Findings) {
   claim before Rig.switch_on(outputs) { is_clear_of_welds(job.drawing, outputs) }
 
   claim has_noted_erratic(old probe, probe) and probe.has_noted_flicker()
-  claim every output, filed in findings.evidence { is_from_retest(output, filed) }
-  claim is_earned(job.drawing, findings.evidence)
-  claim (every filed in findings.evidence { filed is :pending | :over_limit | :left_out })
+  claim every output, filed in evidence { is_from_retest(output, filed) }
+  claim is_earned(job.drawing, evidence)
+  claim (every filed in evidence { filed is :pending | :over_limit | :left_out })
     or any Probe.read_rest(first, _) returned _ { has_kept_levels(first, probe) }
   claim every output: Size {
     probe.may_be_welded.has(output) == may_be_welded(job.drawing, output)
@@ -288,20 +276,20 @@ fn gather_evidence(job: Job, edit probe: Probe, edit findings: Findings) {
   }
 
   early = retest_holders(job, edit probe)
-  findings.evidence = screen(job, edit probe)
+  evidence = screen(job, edit probe)
 
   // These only count now, since it may take the rounds to show that a wire is erratic.
   prove is_all_off()
-  spec screened = findings.evidence
-  for (output, evidence) in early {
-    invariant every at, filed in findings.evidence { is_from_retest(at, filed) }
-    invariant has_only_added_retests(screened, findings.evidence)
-    invariant leaves_out_the_rest(job, findings.evidence)
+  spec screened = evidence
+  for (output, found) in early {
+    invariant every at, filed in evidence { is_from_retest(at, filed) }
+    invariant has_only_added_retests(screened, evidence)
+    invariant leaves_out_the_rest(job, evidence)
 
-    findings.add_retest(output, evidence)
+    diagnosis.add_retest(job.drawing, edit evidence, output, found)
   }
 
-  retest_suspects(job, edit probe, edit findings)
+  retest_suspects(job, edit probe, edit evidence)
 }
 
 // Retests the outputs that hold others back, so that those they free can take part in the rounds.
@@ -447,20 +435,20 @@ fn judge_rounds(
   })
 }
 
-fn retest_suspects(job: Job, edit probe: Probe, edit findings: Findings) {
-  proved require leaves_out_the_rest(job, findings.evidence)
+fn retest_suspects(job: Job, edit probe: Probe, edit evidence: List<Evidence>) {
+  proved require leaves_out_the_rest(job, evidence)
   claim before Rig.switch_on(outputs) { is_safe(job.drawing.outputs, job.limit, outputs) }
   claim before Rig.switch_on(outputs) { is_in_scope(job, outputs) }
-  claim leaves_out_the_rest(job, findings.evidence)
+  claim leaves_out_the_rest(job, evidence)
   claim has_noted_erratic(old probe, probe)
     and has_kept_levels(old probe, probe)
     and has_kept_doubts(old probe, probe)
   claim before Rig.switch_on(outputs) {
-    avoids_welds((old findings).drawing.outputs, (old probe).may_be_welded, outputs)
+    avoids_welds(job.drawing.outputs, (old probe).may_be_welded, outputs)
   }
 
   claim before Rig.switch_on(_) { is_all_off() }
-  claim has_only_added_retests(old findings.evidence, findings.evidence)
+  claim has_only_added_retests(old evidence, evidence)
 
   loop {
     invariant has_noted_erratic(old probe, probe)
@@ -468,12 +456,11 @@ fn retest_suspects(job: Job, edit probe: Probe, edit findings: Findings) {
       and has_kept_doubts(old probe, probe)
 
     // Only retests add to the evidence, and each ends with everything off.
-    invariant has_only_added_retests(old findings.evidence, findings.evidence) and is_all_off()
+    invariant has_only_added_retests(old evidence, evidence) and is_all_off()
 
-    findings.at_rest = probe.at_rest
-    findings.may_be_welded = probe.may_be_welded
-    suspect = findings.next_suspect() else return
-    findings.add_retest(suspect, retest(edit probe, suspect, job))
+    suspect =
+      diagnosis.next_suspect(job.drawing, evidence, probe.at_rest, probe.may_be_welded) else return
+    diagnosis.add_retest(job.drawing, edit evidence, suspect, retest(edit probe, suspect, job))
   }
 }
 

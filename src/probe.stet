@@ -62,6 +62,12 @@ pub spec fn Probe.has_noted_flicker(self) -> Bool {
   }
 }
 
+// An input's level at rest never changes, except to flickering.
+pub spec fn Probe.has_kept_levels(self, earlier: [Level]) -> Bool {
+  @at_rest.size == earlier.size
+    and every input, level in @at_rest { level == :flickering or level == earlier[input] }
+}
+
 // This has to come before the first pulse.
 pub fn Probe.read_rest(edit self, settle: Duration) {
   claim @has_noted_flicker()
@@ -112,10 +118,7 @@ pub fn Probe.pulse(edit self, outputs: [Size], settle: Duration) -> List<Size> {
       }
   }
 
-  // An input's level at rest never changes, except to flickering.
-  claim @at_rest.size == (old @at_rest).size
-    and every input, level in @at_rest { level == :flickering or level == (old @at_rest)[input] }
-
+  claim @has_kept_levels(old @at_rest)
   claim @has_noted_flicker()
   claim @erratic.has_all(old @erratic)
   claim if succeeds {
@@ -245,9 +248,7 @@ fn Probe.changed_inputs(edit self) -> List<Size> {
     }
   }
 
-  // An input's level at rest never changes, except to flickering.
-  claim @at_rest.size == (old @at_rest).size
-    and every input, level in @at_rest { level == :flickering or level == (old @at_rest)[input] }
+  claim @has_kept_levels(old @at_rest)
   claim @has_noted_flicker()
 
   levels = scanner.read(input => @at_rest[input] != :flickering)

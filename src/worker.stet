@@ -1,5 +1,10 @@
 // Runs the whole check: the coded rounds, and then each suspect alone. An output that may be
 // welded is retested first, if it holds others back.
+//
+// `check` claims what the user relies on, and the functions after it are its steps, in order. The
+// terms that their claims use are in worker_terms.stet.
+part worker_terms
+
 import cores
 import tasks
 import ./diagnosis { Evidence, Findings }
@@ -44,115 +49,6 @@ fn check_while_scanning(job: Job) -> Outcome {
   with Scans = History.new(job.drawing.wires.size) {
     tasks.cancel_when(() => check(job), () => scanner.keep_scanning())
   }
-}
-
-spec fn is_all_off() -> Bool {
-  after Rig.switch_on(_) returned _ { Rig.switch_all_off called }
-}
-
-// If it's confirmed, it came from a retest of that output.
-spec fn is_from_retest(output: Size, filed: Evidence) -> Bool {
-  if filed is :confirmed(inputs) {
-    has_pulsed([output], inputs)
-      and any retest(_, tested, _) returned found { tested == output and found == filed }
-  }
-}
-
-spec fn has_only_added_retests(earlier: [Evidence], evidence: [Evidence]) -> Bool {
-  evidence.size == earlier.size and every output, filed in evidence {
-    filed == earlier[output] or (filed is not :cleared and is_from_retest(output, filed))
-  }
-}
-
-spec fn has_pulsed(switched: [Size], answers: [Size]) -> Bool {
-  any Probe.pulse(_, outputs, _) returned inputs { outputs == switched and inputs == answers }
-}
-
-// An output is only cleared once it has been switched and its inputs have answered. Each other
-// input stayed at rest in some pulse of that output.
-spec fn is_earned(drawing: Drawing, evidence: [Evidence]) -> Bool {
-  every output, filed in evidence {
-    if filed is :cleared {
-      every input, wire in drawing.wires {
-        if wire.output == output { has_answered(output, input) } else { has_ignored(output, input) }
-      }
-    }
-  }
-}
-
-spec fn has_answered(output: Size, input: Size) -> Bool {
-  any Probe.pulse(_, outputs, _) returned inputs { inputs.has(input) and outputs.has(output) }
-}
-
-spec fn has_ignored(output: Size, input: Size) -> Bool {
-  any Probe.pulse(_, outputs, _) returned inputs { outputs.has(output) and not inputs.has(input) }
-}
-
-spec fn has_answered_without(output: Size, input: Size) -> Bool {
-  any Probe.pulse(_, outputs, _) returned inputs { inputs.has(input) and not outputs.has(output) }
-}
-
-// The probe forgets no erratic input, and has noted each one that these pulses showed.
-spec fn has_noted_erratic(earlier: Probe, probe: Probe) -> Bool {
-  probe.erratic.has_all(earlier.erratic)
-    and every Probe.pulse(_, outputs, _) returned inputs {
-      every input in inputs {
-        earlier.drawing.is_driven_by(outputs, input) or probe.erratic.has(input)
-      }
-    }
-}
-
-// An input's level at rest never changes, except to flickering, as it does if it's read so.
-spec fn has_kept_levels(earlier: Probe, probe: Probe) -> Bool {
-  probe.has_noted_flicker()
-    and probe.at_rest.size == earlier.at_rest.size
-    and every input, level in probe.at_rest {
-      level == :flickering or level == earlier.at_rest[input]
-    }
-}
-
-// A retest of this output alone confirmed that it moves an input which was steady.
-spec fn is_freed(output: Size) -> Bool {
-  any retest(probe, tested, _) returned found { tested == output and shows_movement(probe, found) }
-}
-
-spec fn shows_movement(probe: Probe, found: Evidence) -> Bool {
-  found is :confirmed(inputs)
-    and any input in inputs { probe.at_rest.get(input) is some(:off | :on) }
-}
-
-spec fn may_be_welded(drawing: Drawing, output: Size) -> Bool {
-  not is_freed(output)
-    and any Probe.read_rest(probe, _) returned _ { looks_welded(drawing, probe.at_rest, output) }
-}
-
-spec fn is_clear_of_welds(drawing: Drawing, outputs: [Size]) -> Bool {
-  Probe.read_rest returned _ and every other: Size {
-    if may_be_welded(drawing, other) {
-      every output in outputs { not clash(drawing.outputs, other, output) }
-    }
-  }
-}
-
-// The probe doubts the outputs that it did before, apart from those that these retests freed.
-spec fn has_kept_doubts(earlier: Probe, probe: Probe) -> Bool {
-  every output: Size {
-    probe.may_be_welded.has(output) == (earlier.may_be_welded.has(output) and not is_freed(output))
-  }
-}
-
-spec fn avoids_welds(drawn: [Output], doubted: [Size], outputs: [Size]) -> Bool {
-  every other in doubted {
-    is_freed(other) or every output in outputs { not clash(drawn, other, output) }
-  }
-}
-
-spec fn is_in_scope(job: Job, outputs: [Size]) -> Bool {
-  every output in outputs { job.scope.has(output) }
-}
-
-spec fn leaves_out_the_rest(job: Job, evidence: [Evidence]) -> Bool {
-  every output, filed in evidence { (filed is :left_out) != job.scope.has(output) }
 }
 
 fn check(job: Job) -> Outcome {
@@ -263,7 +159,10 @@ fn gather_evidence(job: Job, edit probe: Probe, edit evidence: List<Evidence>) {
   claim every output, filed in evidence { is_from_retest(output, filed) }
   claim is_earned(job.drawing, evidence)
   claim (every filed in evidence { filed is :pending | :over_limit | :left_out })
-    or any Probe.read_rest(first, _) returned _ { has_kept_levels(first, probe) }
+    or any Probe.read_rest(first, _) returned _ {
+      probe.has_noted_flicker() and probe.has_kept_levels(first.at_rest)
+    }
+
   claim every output: Size {
     probe.may_be_welded.has(output) == may_be_welded(job.drawing, output)
   }
@@ -301,7 +200,8 @@ fn retest_holders(job: Job, edit probe: Probe) -> List<(Size, Evidence)> {
   }
 
   claim has_noted_erratic(old probe, probe)
-    and has_kept_levels(old probe, probe)
+    and probe.has_noted_flicker()
+    and probe.has_kept_levels((old probe).at_rest)
     and has_kept_doubts(old probe, probe)
   claim before Rig.switch_on(outputs) {
     avoids_welds(job.drawing.outputs, (old probe).may_be_welded, outputs)
@@ -317,7 +217,8 @@ fn retest_holders(job: Job, edit probe: Probe) -> List<(Size, Evidence)> {
   var found = List<(Size, Evidence)>()
   for output in copy probe.may_be_welded {
     invariant has_noted_erratic(old probe, probe)
-      and has_kept_levels(old probe, probe)
+      and probe.has_noted_flicker()
+      and probe.has_kept_levels((old probe).at_rest)
       and has_kept_doubts(old probe, probe)
       and is_all_off()
     invariant every (tested, filed) in found { job.scope.has(tested) and filed is not :left_out }
@@ -346,7 +247,9 @@ fn screen(job: Job, edit probe: Probe) -> List<Evidence> {
     }
   }
 
-  claim has_noted_erratic(old probe, probe) and has_kept_levels(old probe, probe)
+  claim has_noted_erratic(old probe, probe)
+    and probe.has_noted_flicker()
+    and probe.has_kept_levels((old probe).at_rest)
   claim before Rig.switch_on(_) { is_all_off() }
   claim if succeeds { is_all_off() }
   claim if succeeds {
@@ -383,7 +286,9 @@ fn screen(job: Job, edit probe: Probe) -> List<Evidence> {
 
   var answers = List<List<Size>>()
   for done, round in rounds {
-    invariant has_noted_erratic(old probe, probe) and has_kept_levels(old probe, probe)
+    invariant has_noted_erratic(old probe, probe)
+      and probe.has_noted_flicker()
+      and probe.has_kept_levels((old probe).at_rest)
     invariant answers.size == done and is_all_off()
     invariant every at, inputs in answers { has_pulsed(rounds[at], inputs) }
     invariant every Probe.pulse(_, outputs, _) returned inputs {
@@ -441,7 +346,8 @@ fn retest_suspects(job: Job, edit probe: Probe, edit evidence: List<Evidence>) {
   claim before Rig.switch_on(outputs) { is_in_scope(job, outputs) }
   claim leaves_out_the_rest(job, evidence)
   claim has_noted_erratic(old probe, probe)
-    and has_kept_levels(old probe, probe)
+    and probe.has_noted_flicker()
+    and probe.has_kept_levels((old probe).at_rest)
     and has_kept_doubts(old probe, probe)
   claim before Rig.switch_on(outputs) {
     avoids_welds(job.drawing.outputs, (old probe).may_be_welded, outputs)
@@ -452,7 +358,8 @@ fn retest_suspects(job: Job, edit probe: Probe, edit evidence: List<Evidence>) {
 
   loop {
     invariant has_noted_erratic(old probe, probe)
-      and has_kept_levels(old probe, probe)
+      and probe.has_noted_flicker()
+      and probe.has_kept_levels((old probe).at_rest)
       and has_kept_doubts(old probe, probe)
 
     // Only retests add to the evidence, and each ends with everything off.
@@ -494,7 +401,9 @@ fn retest(edit probe: Probe, output: Size, job: Job) -> Evidence {
         and not (succeeds and other == output and shows_movement(probe, result)))
   }
 
-  claim has_noted_erratic(old probe, probe) and has_kept_levels(old probe, probe)
+  claim has_noted_erratic(old probe, probe)
+    and probe.has_noted_flicker()
+    and probe.has_kept_levels((old probe).at_rest)
   claim before Rig.switch_on(_) { is_all_off() }
   claim if succeeds { is_all_off() }
 
@@ -510,7 +419,8 @@ fn retest(edit probe: Probe, output: Size, job: Job) -> Evidence {
     invariant Probe.pulse.calls.size >= 1
       and Probe.pulse.calls[Probe.pulse.calls.size - 1].result == previous
     invariant has_noted_erratic(old probe, probe)
-      and has_kept_levels(old probe, probe)
+      and probe.has_noted_flicker()
+      and probe.has_kept_levels((old probe).at_rest)
       and is_all_off()
 
     inputs = probe.pulse([output], settle)

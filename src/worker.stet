@@ -2,7 +2,11 @@
 // welded is retested first, if it holds others back.
 //
 // `check` claims what the user relies on, and the functions after it are its steps, in order. The
-// terms that their claims use are in worker_terms.stet.
+// terms that their claims use are in worker_terms.stet. A proof knows a step only by its claims,
+// and a loop by its invariants. That's why the steps and loops that pulse repeat these facts:
+// - `may_switch_on`: every pulse is safe.
+// - `has_tracked_inputs`: the probe forgets nothing that counts against an input.
+// - `is_all_off`: everything is off again, which the next pulse relies on.
 part worker_terms
 
 import cores
@@ -134,20 +138,14 @@ fn check(job: Job) -> Outcome {
   Outcome { findings: probe.into_findings(evidence), ending }
 }
 
-fn initial_evidence(job: Job, output: Size) -> Evidence {
-  if not job.scope.has(output) { return :left_out }
-  if can_switch(job.drawing.outputs[output], job.limit) { :pending } else { :over_limit }
-}
-
+// Reads the inputs at rest, frees what a retest can, runs the rounds, and retests each suspect.
 // Progress is only logged between pulses, so a stalled terminal can't hold an output on.
 fn gather_evidence(job: Job, edit probe: Probe, edit evidence: List<Evidence>) {
   proved require probe.may_be_welded.is_empty() and identical(probe.drawing, job.drawing)
   proved require every filed in evidence { filed is :pending | :over_limit | :left_out }
   proved require leaves_out_the_rest(job, evidence)
 
-  claim before Rig.switch_on(outputs) { is_safe(job.drawing.outputs, job.limit, outputs) }
-  claim before Rig.switch_on(_) { is_all_off() }
-  claim before Rig.switch_on(outputs) { is_in_scope(job, outputs) }
+  claim before Rig.switch_on(outputs) { may_switch_on(job, outputs) }
   claim leaves_out_the_rest(job, evidence)
 
   // The inputs are read at rest before anything is switched. While an output may then be welded,
@@ -159,9 +157,7 @@ fn gather_evidence(job: Job, edit probe: Probe, edit evidence: List<Evidence>) {
   claim every output, filed in evidence { is_from_retest(output, filed) }
   claim is_earned(job.drawing, evidence)
   claim (every filed in evidence { filed is :pending | :over_limit | :left_out })
-    or any Probe.read_rest(first, _) returned _ {
-      probe.has_noted_flicker() and probe.has_kept_levels(first.at_rest)
-    }
+    or any Probe.read_rest(first, _) returned _ { probe.has_kept_levels(first.at_rest) }
 
   claim every output: Size {
     probe.may_be_welded.has(output) == may_be_welded(job.drawing, output)
@@ -193,21 +189,16 @@ fn gather_evidence(job: Job, edit probe: Probe, edit evidence: List<Evidence>) {
 
 // Retests the outputs that hold others back, so that those they free can take part in the rounds.
 fn retest_holders(job: Job, edit probe: Probe) -> List<(Size, Evidence)> {
-  claim before Rig.switch_on(outputs) { is_safe(job.drawing.outputs, job.limit, outputs) }
-  claim before Rig.switch_on(outputs) { is_in_scope(job, outputs) }
+  claim before Rig.switch_on(outputs) { may_switch_on(job, outputs) }
   claim if succeeds {
     every (output, filed) in result { job.scope.has(output) and filed is not :left_out }
   }
 
-  claim has_noted_erratic(old probe, probe)
-    and probe.has_noted_flicker()
-    and probe.has_kept_levels((old probe).at_rest)
-    and has_kept_doubts(old probe, probe)
+  claim has_tracked_inputs(old probe, probe) and has_kept_doubts(old probe, probe)
   claim before Rig.switch_on(outputs) {
     avoids_welds(job.drawing.outputs, (old probe).may_be_welded, outputs)
   }
 
-  claim before Rig.switch_on(_) { is_all_off() }
   claim if succeeds { is_all_off() }
   claim if succeeds {
     every (output, filed) in result { filed is not :cleared and is_from_retest(output, filed) }
@@ -216,9 +207,7 @@ fn retest_holders(job: Job, edit probe: Probe) -> List<(Size, Evidence)> {
   drawn = job.drawing.outputs
   var found = List<(Size, Evidence)>()
   for output in copy probe.may_be_welded {
-    invariant has_noted_erratic(old probe, probe)
-      and probe.has_noted_flicker()
-      and probe.has_kept_levels((old probe).at_rest)
+    invariant has_tracked_inputs(old probe, probe)
       and has_kept_doubts(old probe, probe)
       and is_all_off()
     invariant every (tested, filed) in found { job.scope.has(tested) and filed is not :left_out }
@@ -238,8 +227,7 @@ fn retest_holders(job: Job, edit probe: Probe) -> List<(Size, Evidence)> {
 
 // Runs the coded rounds, and clears each output that they cast no doubt on.
 fn screen(job: Job, edit probe: Probe) -> List<Evidence> {
-  claim before Rig.switch_on(outputs) { is_safe(job.drawing.outputs, job.limit, outputs) }
-  claim before Rig.switch_on(outputs) { is_in_scope(job, outputs) }
+  claim before Rig.switch_on(outputs) { may_switch_on(job, outputs) }
   claim if succeeds { leaves_out_the_rest(job, result) }
   claim before Rig.switch_on(outputs) {
     every output in outputs {
@@ -247,10 +235,7 @@ fn screen(job: Job, edit probe: Probe) -> List<Evidence> {
     }
   }
 
-  claim has_noted_erratic(old probe, probe)
-    and probe.has_noted_flicker()
-    and probe.has_kept_levels((old probe).at_rest)
-  claim before Rig.switch_on(_) { is_all_off() }
+  claim has_tracked_inputs(old probe, probe)
   claim if succeeds { is_all_off() }
   claim if succeeds {
     result.size == job.drawing.outputs.size and is_earned(job.drawing, result)
@@ -286,9 +271,7 @@ fn screen(job: Job, edit probe: Probe) -> List<Evidence> {
 
   var answers = List<List<Size>>()
   for done, round in rounds {
-    invariant has_noted_erratic(old probe, probe)
-      and probe.has_noted_flicker()
-      and probe.has_kept_levels((old probe).at_rest)
+    invariant has_tracked_inputs(old probe, probe)
     invariant answers.size == done and is_all_off()
     invariant every at, inputs in answers { has_pulsed(rounds[at], inputs) }
     invariant every Probe.pulse(_, outputs, _) returned inputs {
@@ -340,27 +323,20 @@ fn judge_rounds(
   })
 }
 
+// Goes on until no suspect is left that may be switched. A retest can add suspects.
 fn retest_suspects(job: Job, edit probe: Probe, edit evidence: List<Evidence>) {
   proved require leaves_out_the_rest(job, evidence)
-  claim before Rig.switch_on(outputs) { is_safe(job.drawing.outputs, job.limit, outputs) }
-  claim before Rig.switch_on(outputs) { is_in_scope(job, outputs) }
+  claim before Rig.switch_on(outputs) { may_switch_on(job, outputs) }
   claim leaves_out_the_rest(job, evidence)
-  claim has_noted_erratic(old probe, probe)
-    and probe.has_noted_flicker()
-    and probe.has_kept_levels((old probe).at_rest)
-    and has_kept_doubts(old probe, probe)
+  claim has_tracked_inputs(old probe, probe) and has_kept_doubts(old probe, probe)
   claim before Rig.switch_on(outputs) {
     avoids_welds(job.drawing.outputs, (old probe).may_be_welded, outputs)
   }
 
-  claim before Rig.switch_on(_) { is_all_off() }
   claim has_only_added_retests(old evidence, evidence)
 
   loop {
-    invariant has_noted_erratic(old probe, probe)
-      and probe.has_noted_flicker()
-      and probe.has_kept_levels((old probe).at_rest)
-      and has_kept_doubts(old probe, probe)
+    invariant has_tracked_inputs(old probe, probe) and has_kept_doubts(old probe, probe)
 
     // Only retests add to the evidence, and each ends with everything off.
     invariant has_only_added_retests(old evidence, evidence) and is_all_off()
@@ -371,16 +347,10 @@ fn retest_suspects(job: Job, edit probe: Probe, edit evidence: List<Evidence>) {
   }
 }
 
-// For work that can grow with the square of the drawing. In the worker's own task, it would keep a
-// signal waiting until the program was ended by force.
-fn interruptibly<R: Copy + Owned>(work: pure fn() -> R) -> R {
-  cores.compute(work) else fail Interrupted {}
-}
-
-fn slowest(times: [Duration]) -> Duration { times.max() else 0s }
-
+// Pulses one output alone, until two pulses in a row agree.
 fn retest(edit probe: Probe, output: Size, job: Job) -> Evidence {
-  claim before Rig.switch_on(outputs) { is_safe(job.drawing.outputs, job.limit, outputs) }
+  proved require job.scope.has(output)
+  claim before Rig.switch_on(outputs) { may_switch_on(job, outputs) }
 
   // It switches nothing but this output, and only confirms what its last two pulses both showed.
   claim before Rig.switch_on(outputs) { outputs == [output] }
@@ -401,10 +371,7 @@ fn retest(edit probe: Probe, output: Size, job: Job) -> Evidence {
         and not (succeeds and other == output and shows_movement(probe, result)))
   }
 
-  claim has_noted_erratic(old probe, probe)
-    and probe.has_noted_flicker()
-    and probe.has_kept_levels((old probe).at_rest)
-  claim before Rig.switch_on(_) { is_all_off() }
+  claim has_tracked_inputs(old probe, probe)
   claim if succeeds { is_all_off() }
 
   drawn = job.drawing.outputs[output]
@@ -418,10 +385,7 @@ fn retest(edit probe: Probe, output: Size, job: Job) -> Evidence {
     // `previous` holds the latest pulse's answers.
     invariant Probe.pulse.calls.size >= 1
       and Probe.pulse.calls[Probe.pulse.calls.size - 1].result == previous
-    invariant has_noted_erratic(old probe, probe)
-      and probe.has_noted_flicker()
-      and probe.has_kept_levels((old probe).at_rest)
-      and is_all_off()
+    invariant has_tracked_inputs(old probe, probe) and is_all_off()
 
     inputs = probe.pulse([output], settle)
     if inputs == previous {
@@ -434,3 +398,16 @@ fn retest(edit probe: Probe, output: Size, job: Job) -> Evidence {
 
   :inconsistent
 }
+
+fn initial_evidence(job: Job, output: Size) -> Evidence {
+  if not job.scope.has(output) { return :left_out }
+  if can_switch(job.drawing.outputs[output], job.limit) { :pending } else { :over_limit }
+}
+
+// For work that can grow with the square of the drawing. In the worker's own task, it would keep a
+// signal waiting until the program was ended by force.
+fn interruptibly<R: Copy + Owned>(work: pure fn() -> R) -> R {
+  cores.compute(work) else fail Interrupted {}
+}
+
+fn slowest(times: [Duration]) -> Duration { times.max() else 0s }

@@ -13,6 +13,11 @@ spec fn is_in_scope(job: Job, outputs: [Size]) -> Bool {
   every output in outputs { job.scope.has(output) }
 }
 
+// The outputs are safe together, none is left out, and all earlier ones have been commanded off.
+spec fn may_switch_on(job: Job, outputs: [Size]) -> Bool {
+  is_safe(job.drawing.outputs, job.limit, outputs) and is_in_scope(job, outputs) and is_all_off()
+}
+
 // ---- What the pulses showed
 
 spec fn has_pulsed(switched: [Size], answers: [Size]) -> Bool {
@@ -41,6 +46,13 @@ spec fn has_noted_erratic(earlier: Probe, probe: Probe) -> Bool {
         earlier.drawing.is_driven_by(outputs, input) or probe.erratic.has(input)
       }
     }
+}
+
+// The probe still knows each input's level at rest, and every input that was erratic or flickering.
+spec fn has_tracked_inputs(earlier: Probe, probe: Probe) -> Bool {
+  has_noted_erratic(earlier, probe)
+    and probe.has_noted_flicker()
+    and probe.has_kept_levels(earlier.at_rest)
 }
 
 // ---- Welds

@@ -9,7 +9,7 @@
 import ./drawing { Milliamps, Output }
 import ./safety { can_join, can_switch, is_safe }
 import ./scope { Scope }
-import ./welds { is_held, is_held_back }
+import ./welds { is_held }
 
 // A flickering input can follow a pattern of a round or two by chance, so a short plan is repeated.
 const min_rounds = 6
@@ -65,6 +65,7 @@ fn switchable(
       == if is_switchable(drawn, limit, may_be_welded, scope, output) { 1 } else { 0 }
   }
 
+  holders = welds.holders(drawn, may_be_welded)
   var outputs = List<Size>()
   for output in 0..drawn.size {
     invariant every one: Size {
@@ -77,9 +78,7 @@ fn switchable(
     }
 
     if not scope.has(output) { continue }
-    if can_switch(drawn[output], limit) and not is_held_back(drawn, may_be_welded, output) {
-      outputs.push(output)
-    }
+    if can_switch(drawn[output], limit) and holders[output].is_empty() { outputs.push(output) }
   }
 
   outputs

@@ -1,6 +1,6 @@
 // Which outputs may have been welded before the run, and which are held back because of them.
 import ./drawing { Drawing, Milliamps, Output }
-import ./safety { are_incompatible, can_switch, clash }
+import ./safety { can_switch, clash }
 import ./scanner { Level }
 
 // The input is steadily on though its contact is NO, or off though it's NC.
@@ -35,8 +35,12 @@ pub fn doubtful_outputs(drawing: Drawing, at_rest: [Level]) -> List<Size> {
   outputs.keys().sorted()
 }
 
-// For each output, those that may be welded, and that it can't be on with. They're found in one
-// pass, since a report has only a few seconds after a signal.
+pub spec fn is_held(drawn: [Output], may_be_welded: [Size], output: Size) -> Bool {
+  any other in may_be_welded { clash(drawn, other, output) }
+}
+
+// For each output, those that hold it back: they may be welded, and it can't be on with them.
+// They're found in one pass, since a report has only a few seconds after a signal.
 pub fn holders(drawn: [Output], may_be_welded: [Size]) -> List<Set<Size>> {
   claim result.size == drawn.size
   claim every output, found in result {
@@ -74,30 +78,15 @@ pub fn holders(drawn: [Output], may_be_welded: [Size]) -> List<Set<Size>> {
   by_output
 }
 
-pub spec fn is_held(drawn: [Output], may_be_welded: [Size], output: Size) -> Bool {
-  any other in may_be_welded { clash(drawn, other, output) }
-}
+// The outputs that may be welded, and whose retest is allowed and could free another. No retest
+// adds to these, since two that may be welded and are incompatible hold back each other for good.
+pub fn worth_retesting(drawn: [Output], limit: Milliamps, may_be_welded: [Size]) -> List<Size> {
+  claim every output in result { not is_held(drawn, may_be_welded, output) }
 
-pub fn is_held_back(drawn: [Output], may_be_welded: [Size], output: Size) -> Bool {
-  claim result == is_held(drawn, may_be_welded, output)
-
-  may_be_welded.any(other => are_incompatible(drawn, other, output))
-}
-
-// Whether a retest of this output, which may be welded, is allowed and could free another.
-pub fn could_free_others(
-  drawn: [Output],
-  limit: Milliamps,
-  may_be_welded: [Size],
-  output: Size,
-) -> Bool {
-  if not can_switch(drawn[output], limit) or is_held_back(drawn, may_be_welded, output) {
-    return false
-  }
-
-  for other in 0..drawn.size {
-    if are_incompatible(drawn, other, output) { return true }
-  }
-
-  false
+  by_output = holders(drawn, may_be_welded)
+  var holding = Set<Size>()
+  for found in by_output { holding.add_all(found) }
+  may_be_welded.filter(output => {
+    holding.has(output) and by_output[output].is_empty() and can_switch(drawn[output], limit)
+  })
 }

@@ -20,3 +20,12 @@ test "an output is held by each rival that may be welded, whichever side declare
   drawn[2].never_with = Set.of([0, 1])
   expect holders(drawn, [1, 2]).map(found => found.keys().sorted()) == [[1, 2], [2], [1], []]
 }
+
+test "a retest is worth making if it's allowed, and if the output holds back another" {
+  var drawn = drawing_with("NO NO NO NO NO NO").outputs
+  drawn[0].never_with = Set.of([1, 2])
+  drawn[3].never_with = Set.of([4])
+  expect worth_retesting(drawn, 100, [0, 4, 5]) == [0, 4]
+  expect worth_retesting(drawn, 100, [0, 1, 3]) == [3]
+  expect worth_retesting(drawn, 99, [0, 4]).is_empty()
+}

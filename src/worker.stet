@@ -20,7 +20,7 @@ import ./safety { can_switch, clash, is_safe }
 import ./scanner { History, Interrupted, Scans }
 import ./scope { Scope }
 import ./screening
-import ./welds { could_free_others, is_held, looks_welded }
+import ./welds { is_held, looks_welded }
 
 const max_pulses_per_retest = 4
 
@@ -205,8 +205,11 @@ fn retest_holders(job: Job, edit probe: Probe) -> List<(Size, Evidence)> {
   }
 
   drawn = job.drawing.outputs
+  holders = interruptibly(() => welds.worth_retesting(drawn, job.limit, probe.may_be_welded))
+  prove every output in holders { not is_held(drawn, probe.may_be_welded, output) }
+
   var found = List<(Size, Evidence)>()
-  for output in copy probe.may_be_welded {
+  for output in holders {
     invariant has_tracked_inputs(old probe, probe)
       and has_kept_doubts(old probe, probe)
       and is_all_off()
@@ -215,11 +218,7 @@ fn retest_holders(job: Job, edit probe: Probe) -> List<(Size, Evidence)> {
       filed is not :cleared and is_from_retest(tested, filed)
     }
 
-    if not job.scope.has(output) { continue }
-    if interruptibly(() => could_free_others(drawn, job.limit, probe.may_be_welded, output)) {
-      prove not is_held(drawn, probe.may_be_welded, output)
-      found.push((output, retest(edit probe, output, job)))
-    }
+    if job.scope.has(output) { found.push((output, retest(edit probe, output, job))) }
   }
 
   found
@@ -404,7 +403,7 @@ fn initial_evidence(job: Job, output: Size) -> Evidence {
   if can_switch(job.drawing.outputs[output], job.limit) { :pending } else { :over_limit }
 }
 
-// For work that can grow with the square of the drawing. In the worker's own task, it would keep a
+// For work that can take long on a large drawing. In the worker's own task, it would keep a
 // signal waiting until the program was ended by force.
 fn interruptibly<R: Copy + Owned>(work: pure fn() -> R) -> R {
   cores.compute(work) else fail Interrupted {}

@@ -44,7 +44,7 @@ interrupt_planning() {
   expect_no_pulse < trace
 }
 
-# Every output but RIVAL may be welded. Once Q1 has been retested, the worker and then the report
+# Every output but RIVAL may be welded. Once Q1 has been retested, the planner and then the report
 # have to find what each of the others holds back.
 interrupt_among_welds() {
   { sound_drawing 39999; echo RIVAL,X,50,10,Q1; } > drawing.csv

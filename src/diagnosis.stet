@@ -1,7 +1,7 @@
 // Turns the evidence of a run into a verdict on each wire.
-import ./drawing { Contact, Drawing }
-import ./scanner { Level }
-import ./safety { clash }
+import ./drawing { Drawing }
+import ./levels { Level, rest_level }
+import ./safety { are_incompatible_spec }
 import ./welds
 
 // What's known about an output.
@@ -33,11 +33,6 @@ pub type Reason =
   | unfinished
 
 pub type Verdict = good | faulty(List<Fault>) | untested(Reason) | left_out
-
-pub table rest_level(contact: Contact) -> Level {
-  :normally_open   => :off
-  :normally_closed => :on
-}
 
 // All that a run has found, once it has ended.
 pub data Findings {
@@ -159,7 +154,8 @@ pub fn Findings.verdict(self, wire: Size) -> Verdict {
   claim if result is :untested(:held_back(named)) {
     not named.is_empty() and every other: Size {
       named.has(other)
-        == (@may_be_welded.has(other) and clash(@drawing.outputs, other, @output_of(wire)))
+        == (@may_be_welded.has(other)
+          and are_incompatible_spec(@drawing.outputs, other, @output_of(wire)))
     }
   }
 
@@ -316,7 +312,10 @@ pub fn next_suspect(
   at_rest: [Level],
   may_be_welded: [Size],
 ) -> Size? {
-  claim if result is some(output) { not welds.is_held(drawing.outputs, may_be_welded, output) }
+  claim if result is some(output) {
+    not welds.is_held_back_spec(drawing.outputs, may_be_welded, output)
+  }
+
   claim if result is some(output) { output < evidence.size and evidence[output] is not :left_out }
 
   holders = welds.holders(drawing.outputs, may_be_welded)

@@ -35,7 +35,7 @@ test "in a bridge, an inverted input is listed once" {
     == [:faulty([:bridged([0, 1]), :inverted(1)]), :faulty([:stuck_on])]
 }
 
-test "without a retest, a doubtful wire is neither good nor faulty" {
+test "without a retest, a suspect wire is neither good nor faulty" {
   expect verdicts([:pending, :cleared, :inconsistent, :over_limit], [:off, :on, :off, :off]) == [
     :untested(:unfinished),
     :untested(:unfinished),

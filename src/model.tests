@@ -85,7 +85,7 @@ pub fn starts_wrong(drawing: Drawing, defects: [Defect], output: Size) -> Bool {
 }
 
 // Its inputs start wrong, and either it can't be retested or it moves nothing.
-fn stays_in_doubt(job: Job, defects: [Defect], output: Size) -> Bool {
+fn may_still_be_welded(job: Job, defects: [Defect], output: Size) -> Bool {
   drawing = job.drawing
   if wrong_at_rest(drawing, defects, output).is_empty() { return false }
   not job.scope.has(output)
@@ -96,7 +96,7 @@ fn stays_in_doubt(job: Job, defects: [Defect], output: Size) -> Bool {
 }
 
 pub fn true_holders(job: Job, defects: [Defect], output: Size) -> List<Size> {
-  true_rivals(job.drawing, output).filter(rival => stays_in_doubt(job, defects, rival))
+  true_rivals(job.drawing, output).filter(rival => may_still_be_welded(job, defects, rival))
 }
 
 // The other outputs that can be switched, and that move this input.

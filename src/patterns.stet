@@ -9,7 +9,7 @@
 import ./drawing { Milliamps, Output }
 import ./safety { can_join, can_switch, is_safe }
 import ./scope { Scope }
-import ./welds { is_held }
+import ./welds { is_held_back_spec }
 
 // A flickering input can follow a pattern of a round or two by chance, so a short plan is repeated.
 const min_rounds = 6
@@ -51,7 +51,7 @@ pub spec fn is_switchable(
   output < drawn.size
     and scope.has(output)
     and drawn[output].current <= limit
-    and not is_held(drawn, may_be_welded, output)
+    and not is_held_back_spec(drawn, may_be_welded, output)
 }
 
 fn switchable(
@@ -98,7 +98,7 @@ pub fn plan(
 
   claim every round in result {
     every output in round {
-      scope.has(output) and not is_held(drawn, may_be_welded, output)
+      scope.has(output) and not is_held_back_spec(drawn, may_be_welded, output)
     }
   }
 

@@ -2,9 +2,10 @@
 import tasks
 import ./diagnosis { Evidence, Findings }
 import ./drawing { Drawing, Milliamps }
+import ./levels { Level }
 import ./rig { Rig }
 import ./safety { can_overlap }
-import ./scanner { Interrupted, Level }
+import ./scanner { Interrupted }
 import ./welds
 
 // How long a relay may be late in dropping out before it counts as stuck.
@@ -85,7 +86,7 @@ pub fn Probe.read_rest(edit self, settle: Duration) {
     }
   }
 
-  @may_be_welded = welds.doubtful_outputs(@drawing, @at_rest)
+  @may_be_welded = welds.outputs_that_look_welded(@drawing, @at_rest)
 }
 
 // Takes the inputs that a retest confirmed. A relay that moves a steady one isn't welded.

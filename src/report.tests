@@ -1,6 +1,6 @@
 import ./diagnosis { Evidence, Findings }
+import ./levels { Level }
 import ./samples { drawing_with, plain_drawing }
-import ./scanner { Level }
 
 fn report_of(wires: [(Evidence, Level)], ending: worker.Ending = :finished) -> Text {
   findings = Findings {

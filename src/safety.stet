@@ -15,13 +15,16 @@ pub spec fn is_safe(drawn: [Output], limit: Int, outputs: [Size]) -> Bool {
 
 pub fn can_switch(output: Output, limit: Milliamps) -> Bool { output.current <= limit }
 
-// Either output declares that it's never on with the other.
-pub spec fn clash(drawn: [Output], one: Size, other: Size) -> Bool {
+// Either output declares that it's never on with the other. This is for claims, and is kept apart
+// from the code below, so that one slip can't change both.
+pub spec fn are_incompatible_spec(drawn: [Output], one: Size, other: Size) -> Bool {
   (one < drawn.size and drawn[one].never_with.has(other))
     or (other < drawn.size and drawn[other].never_with.has(one))
 }
 
 pub fn are_incompatible(drawn: [Output], one: Size, other: Size) -> Bool {
+  claim result == are_incompatible_spec(drawn, one, other)
+
   drawn[one].never_with.has(other) or drawn[other].never_with.has(one)
 }
 

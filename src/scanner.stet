@@ -1,5 +1,6 @@
 // Samples every input in a task of its own, and filters out flicker.
 import tasks
+import ./levels { Level }
 import ./rig { Rig }
 
 const scan_period = 2ms
@@ -7,7 +8,6 @@ const window_size = 16  // A window is a u16, with a bit for each of an input's 
 const tolerated_glitches = 4
 const windows_per_reading = 4
 
-pub type Level = off | on | flickering
 pub data Interrupted {}
 
 fn filter(window: u16) -> Level {

@@ -3,15 +3,15 @@ import ./samples { drawing_with }
 
 test "an output may be welded if any of its inputs is steadily at the wrong level" {
   drawing = drawing_with("NO NC NO+NC")
-  expect doubtful_outputs(drawing, [:off, :on, :off, :on]).is_empty()
-  expect doubtful_outputs(drawing, [:on, :off, :on, :off]) == [0, 1, 2]
-  expect doubtful_outputs(drawing, [:flickering, :flickering, :flickering, :off]) == [2]
+  expect outputs_that_look_welded(drawing, [:off, :on, :off, :on]).is_empty()
+  expect outputs_that_look_welded(drawing, [:on, :off, :on, :off]) == [0, 1, 2]
+  expect outputs_that_look_welded(drawing, [:flickering, :flickering, :flickering, :off]) == [2]
 }
 
 test "the outputs are in the order of their first rows" {
   var drawing = drawing_with("NO NO")
   drawing.wires.push(Wire { output: 0, input: "I2", contact: :normally_closed })
-  expect doubtful_outputs(drawing, [:off, :on, :off]) == [0, 1]
+  expect outputs_that_look_welded(drawing, [:off, :on, :off]) == [0, 1]
 }
 
 test "an output is held by each rival that may be welded, whichever side declares it" {

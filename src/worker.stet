@@ -6,6 +6,7 @@
 // and a loop by its invariants. That's why the steps and loops that pulse repeat these facts:
 // - `may_switch_on`: every pulse is safe.
 // - `has_tracked_inputs`: the probe forgets nothing that counts against an input.
+// - `has_tracked_welds`, around retests: only they can show that an output isn't welded.
 // - `is_all_off`: everything is off again, which the next pulse relies on.
 part worker_terms
 
@@ -16,11 +17,11 @@ import ./drawing { Drawing, Milliamps, Output }
 import ./patterns { Round }
 import ./probe { Probe, Stuck }
 import ./rig { Rig }
-import ./safety { can_switch, clash, is_safe }
+import ./safety { are_incompatible_spec, can_switch, is_safe }
 import ./scanner { History, Interrupted, Scans }
 import ./scope { Scope }
 import ./screening
-import ./welds { is_held, looks_welded }
+import ./welds { is_held_back_spec, looks_welded }
 
 const max_pulses_per_retest = 4
 
@@ -165,9 +166,9 @@ fn gather_evidence(job: Job, edit probe: Probe, edit evidence: List<Evidence>) {
 
   // A left-out relay may still be dropping out too, and every input is read.
   probe.read_rest(slowest(job.drawing.outputs.map(output => output.settle)) + job.grace)
-  spec doubted = probe.may_be_welded
+  spec looked_welded = probe.may_be_welded
   prove every output: Size {
-    doubted.has(output) == looks_welded(job.drawing, probe.at_rest, output)
+    looked_welded.has(output) == looks_welded(job.drawing, probe.at_rest, output)
   }
 
   early = retest_holders(job, edit probe)
@@ -194,7 +195,7 @@ fn retest_holders(job: Job, edit probe: Probe) -> List<(Size, Evidence)> {
     every (output, filed) in result { job.scope.has(output) and filed is not :left_out }
   }
 
-  claim has_tracked_inputs(old probe, probe) and has_kept_doubts(old probe, probe)
+  claim has_tracked_inputs(old probe, probe) and has_tracked_welds(old probe, probe)
   claim before Rig.switch_on(outputs) {
     avoids_welds(job.drawing.outputs, (old probe).may_be_welded, outputs)
   }
@@ -206,12 +207,12 @@ fn retest_holders(job: Job, edit probe: Probe) -> List<(Size, Evidence)> {
 
   drawn = job.drawing.outputs
   holders = interruptibly(() => welds.worth_retesting(drawn, job.limit, probe.may_be_welded))
-  prove every output in holders { not is_held(drawn, probe.may_be_welded, output) }
+  prove every output in holders { not is_held_back_spec(drawn, probe.may_be_welded, output) }
 
   var found = List<(Size, Evidence)>()
   for output in holders {
     invariant has_tracked_inputs(old probe, probe)
-      and has_kept_doubts(old probe, probe)
+      and has_tracked_welds(old probe, probe)
       and is_all_off()
     invariant every (tested, filed) in found { job.scope.has(tested) and filed is not :left_out }
     invariant every (tested, filed) in found {
@@ -224,13 +225,13 @@ fn retest_holders(job: Job, edit probe: Probe) -> List<(Size, Evidence)> {
   found
 }
 
-// Runs the coded rounds, and clears each output that they cast no doubt on.
+// Runs the coded rounds, and clears each output that took part and isn't a suspect.
 fn screen(job: Job, edit probe: Probe) -> List<Evidence> {
   claim before Rig.switch_on(outputs) { may_switch_on(job, outputs) }
   claim if succeeds { leaves_out_the_rest(job, result) }
   claim before Rig.switch_on(outputs) {
     every output in outputs {
-      not is_held(job.drawing.outputs, (old probe).may_be_welded, output)
+      not is_held_back_spec(job.drawing.outputs, (old probe).may_be_welded, output)
     }
   }
 
@@ -256,7 +257,7 @@ fn screen(job: Job, edit probe: Probe) -> List<Evidence> {
   // The claims on calls don't look inside `interruptibly`, so these steps repeat the plan's claims.
   prove every round in rounds {
     is_safe(drawn, job.limit, round) and every output in round {
-      job.scope.has(output) and not is_held(drawn, probe.may_be_welded, output)
+      job.scope.has(output) and not is_held_back_spec(drawn, probe.may_be_welded, output)
     }
   }
 
@@ -317,8 +318,8 @@ fn judge_rounds(
   holders = welds.holders(job.drawing.outputs, may_be_welded)
   List.filled_by(job.drawing.outputs.size, output => {
     evidence = initial_evidence(job, output)
-    is_in_doubt = suspects.has(output) or not holders[output].is_empty()
-    if evidence is :pending and not is_in_doubt { :cleared } else { evidence }
+    has_passed_rounds = holders[output].is_empty() and not suspects.has(output)
+    if evidence is :pending and has_passed_rounds { :cleared } else { evidence }
   })
 }
 
@@ -327,7 +328,7 @@ fn retest_suspects(job: Job, edit probe: Probe, edit evidence: List<Evidence>) {
   proved require leaves_out_the_rest(job, evidence)
   claim before Rig.switch_on(outputs) { may_switch_on(job, outputs) }
   claim leaves_out_the_rest(job, evidence)
-  claim has_tracked_inputs(old probe, probe) and has_kept_doubts(old probe, probe)
+  claim has_tracked_inputs(old probe, probe) and has_tracked_welds(old probe, probe)
   claim before Rig.switch_on(outputs) {
     avoids_welds(job.drawing.outputs, (old probe).may_be_welded, outputs)
   }
@@ -335,7 +336,7 @@ fn retest_suspects(job: Job, edit probe: Probe, edit evidence: List<Evidence>) {
   claim has_only_added_retests(old evidence, evidence)
 
   loop {
-    invariant has_tracked_inputs(old probe, probe) and has_kept_doubts(old probe, probe)
+    invariant has_tracked_inputs(old probe, probe) and has_tracked_welds(old probe, probe)
 
     // Only retests add to the evidence, and each ends with everything off.
     invariant has_only_added_retests(old evidence, evidence) and is_all_off()

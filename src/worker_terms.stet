@@ -67,27 +67,30 @@ spec fn is_freed(output: Size) -> Bool {
   any retest(probe, tested, _) returned found { tested == output and shows_movement(probe, found) }
 }
 
+// It looked welded before anything was switched, and no retest has freed it.
 spec fn may_be_welded(drawing: Drawing, output: Size) -> Bool {
   not is_freed(output)
     and any Probe.read_rest(probe, _) returned _ { looks_welded(drawing, probe.at_rest, output) }
 }
 
+// None of these outputs is incompatible with one that may be welded.
 spec fn is_clear_of_welds(drawing: Drawing, outputs: [Size]) -> Bool {
   Probe.read_rest returned _ and every other: Size {
     if may_be_welded(drawing, other) {
-      every output in outputs { not clash(drawing.outputs, other, output) }
+      every output in outputs { not are_incompatible_spec(drawing.outputs, other, output) }
     }
   }
 }
 
-spec fn avoids_welds(drawn: [Output], doubted: [Size], outputs: [Size]) -> Bool {
-  every other in doubted {
-    is_freed(other) or every output in outputs { not clash(drawn, other, output) }
+// The same, for a step that hasn't read the inputs at rest itself, and is told what may be welded.
+spec fn avoids_welds(drawn: [Output], listed: [Size], outputs: [Size]) -> Bool {
+  every other in listed {
+    is_freed(other) or every output in outputs { not are_incompatible_spec(drawn, other, output) }
   }
 }
 
-// The probe doubts the outputs that it did before, apart from those that these retests freed.
-spec fn has_kept_doubts(earlier: Probe, probe: Probe) -> Bool {
+// The same outputs may be welded as before, apart from those that these retests freed.
+spec fn has_tracked_welds(earlier: Probe, probe: Probe) -> Bool {
   every output: Size {
     probe.may_be_welded.has(output) == (earlier.may_be_welded.has(output) and not is_freed(output))
   }

@@ -201,3 +201,48 @@ test "CONTACT is refused even beside contact, and a heading that's only like it 
   other = each("Contacts", "Contact no")
   expect parse(text.replace("CONTACT", other)).wires[0].contact == :normally_open
 }
+
+// A list for each rank of mistake. Each mistake has two rows that make it, and part of its message.
+const ranked_mistakes: List<List<(Text, Text)>> = [
+  [("A1,X1,1,1,,\",\nA2,X2,1,1,,\",", "swallowed")],
+  [("B1,X3,1,1,,,\nB2,X4,1,soon,,,", "settle_ms")],
+  [
+    ("C1,X5,1,1,,,\nC2,X6,1,1,,,shut", "has to be NO or NC"),
+    ("D1,X7,1,1,,,\nD1,X8,1,1,,,", "output D1 is drawn twice"),
+    ("E1,X9,1,1,,,\nE1,X10,2,1,,,NC", "differ in current_ma"),
+    ("F1,X11,1,1,,,\nF2,X11,1,1,,,", "input X11 is drawn twice"),
+  ],
+  [
+    ("G1,X12,1,1,,,\nG2,X13,1,1,G2,,", "incompatible with itself"),
+    ("H1,X14,1,1,,,\nH2,X15,1,1,H3,,", "there's no output H3"),
+    ("I1,X16,1,1,,,\nI2,X17,1,1,I1,I1,", "a comma may have cut"),
+  ],
+]
+
+const full_heading = "output,input,current_ma,settle_ms,never_with,note,contact\n"
+
+test "of two mistakes, that of the earlier rank is reported, or else that on the earlier line" {
+  (upper_rank, lower_rank) = (each(0..4), each(0..4))
+  (upper, lower) = (each(ranked_mistakes[upper_rank]), each(ranked_mistakes[lower_rank]))
+  if upper == lower { return }
+
+  reported = if upper_rank <= lower_rank { upper } else { lower }
+  expect refusal("{full_heading}{upper.0}\n{lower.0}").contains(reported.1)
+}
+
+test "of several mistakes in one row, the same one is always reported" {
+  first = full_heading + "K1,X1,5,8,,,NO\nK2,X2,5,8,,,\n"
+  expect refusal(first + "K1,X1,6,9,K1,K2,shut").contains("has to be NO or NC")
+  expect refusal(first + "K1,X1,6,9,K1,K2,NO").contains("output K1 is drawn twice")
+  expect refusal(first + "K1,X1,6,9,K1,K2,NC").contains("differ in current_ma")
+  expect refusal(first + "K1,X1,5,9,K1,K2,NC").contains("differ in settle_ms")
+  expect refusal(first + "K1,X1,5,8,K1,K2,NC").contains("input X1 is drawn twice")
+  expect refusal(first + "K1,X3,5,8,K1,K2,NC").contains("incompatible with itself")
+  expect refusal(first + "K1,X3,5,8,K9,K2,NC").contains("there's no output K9")
+}
+
+test "a heading's slip is reported after a swallowed row, and before any other mistake" {
+  slipped = full_heading.replace("contact", "Contact")
+  expect refusal(slipped + ranked_mistakes[0][0].0).contains("swallowed")
+  expect refusal(slipped + each("", ranked_mistakes[1][0].0)).contains("the heading Contact")
+}

@@ -1,5 +1,7 @@
 // The drawing, which says how the cabinet should be wired. The other modules name an output by its
 // position among the outputs, and a wire and its input by the wire's position among the wires.
+part slips
+
 import csv
 
 pub type Milliamps = Int where it >= 0, "can't be negative"
@@ -84,92 +86,82 @@ data Row {
 
 Row is csv.Csv
 
-const padding = ascii_set(" \t")  // This is what `trim_cells` removes.
+// A row as it was found in the file. The note is blank unless an ignored column is in that place.
+data Entry { line: Int, row: Row, note_after_never_with: Text }
 
-fn column_name(title: Str) -> Str { title.trim_chars(padding) }
+// Each output's position, by its name.
+type Positions = Map<Text, Size>
 
-// The other columns are required, so a slip in their headings is refused anyway.
-fn check_headings(titles: [Text], line: Int) {
-  for title in titles {
-    name = column_name(title)
-    if name != "contact" and name.equals_no_case_ascii("contact") {
-      fail Mistake { line, problem: "the heading {name} has to be written as contact" }
-    }
+// Each step goes through all the rows, so their order decides which mistake is reported first.
+pub fn parse(text: Str) -> Drawing {
+  entries = read_entries(text)
+  if entries.is_empty() {
+    fail Mistake { line: 1, problem: "the drawing has no wires" }
   }
-}
 
-// Where a comma in `never_with` would put the rest of that cell, if that column is ignored.
-fn find_overflow_column(titles: [Text]) -> Size? {
-  at = try titles.find_where(title => column_name(title) == "never_with")
-  next = column_name(try titles.get(at + 1))
-  if csv.column_names<Row>().has(next) { none } else { at + 1 }
-}
-
-// Two ditto marks quote all that's between them. This is a pass of its own, so that it also sees
-// the headings, and a row that they've left with too few cells. It leaves invalid CSV to the next.
-fn check_quotes(text: Str, column_count: Size) {
-  var reader = csv.reader(text, ',')
-  while (reader.next() catch _ { false }) {
-    if reader.row.any(cell => cell.has('\n') and cell.count(",") >= column_count - 1) {
-      fail Mistake { line: reader.line, problem: "a quote may have swallowed a row" }
-    }
+  var (outputs, positions) = number_outputs(entries)
+  wires = read_wires(entries, outputs, positions)
+  for wire, entry in entries {
+    outputs[wires[wire].output].never_with.add_all(entry.parse_never_with(positions))
+    check_comma(entry, positions)
   }
+
+  Drawing { outputs, wires }
 }
 
-// Returns each row with the number of its line, and with its cell in any overflow column.
-fn read_rows(text: Str) -> List<(Int, Row, Text)> {
-  var reader = csv.named_reader(text, ','), rows = List<(Int, Row, Text)>()
+fn read_entries(text: Str) -> List<Entry> {
+  var reader = csv.named_reader(text, ','), entries = List<Entry>()
   check_quotes(text, reader.names.size)
   check_headings(reader.names, reader.line)
 
   options = csv.RecordOptions { trim_cells: true, allow_missing: ["contact"] }
-  overflow_column = find_overflow_column(reader.names)
+  note_column = find_note_after_never_with(reader.names)
   while reader.next() {
-    overflow = if overflow_column is some(at) { reader.row[at] } else { "" }
-    rows.push((reader.line, reader.decode<Row>(options), overflow))
+    note = if note_column is some(at) { reader.row[at] } else { "" }
+    entries.push(Entry {
+      line: reader.line,
+      row: reader.decode<Row>(options),
+      note_after_never_with: note,
+    })
   }
 
-  rows
+  entries
 }
 
-pub fn parse(text: Str) -> Drawing {
-  rows = read_rows(text)
-  if rows.is_empty() {
-    fail Mistake { line: 1, problem: "the drawing has no wires" }
+// Takes each output from its first row, with nothing incompatible yet.
+fn number_outputs(entries: [Entry]) -> (List<Output>, Positions) {
+  var outputs = List<Output>(), positions = Positions()
+  for entry in entries {
+    if not positions.has(entry.row.output) {
+      positions[entry.row.output] = outputs.size
+      outputs.push(entry.row.to_output())
+    }
   }
 
-  var outputs = List<Output>(), wires = List<Wire>()
-  var positions = Map<Text, Size>(), contacts = Set<(Size, Contact)>(), inputs = Set<Text>()
-  for (line, row, _) in rows {
-    if not positions.has(row.output) {
-      positions[row.output] = outputs.size
-      outputs.push(row.to_output())
-    }
+  (outputs, positions)
+}
 
-    output = positions.get(row.output) else panic("the output was just added")
-    contact = row.parse_contact(line)
+// Makes a wire of each row, and refuses one that repeats or contradicts an earlier row.
+fn read_wires(entries: [Entry], outputs: [Output], positions: Positions) -> List<Wire> {
+  var wires = List<Wire>(), contacts = Set<(Size, Contact)>(), inputs = Set<Text>()
+  for entry in entries {
+    row = entry.row
+    output = positions.get(row.output) else panic("every row's output has been numbered")
+    contact = entry.parse_contact()
     if not contacts.add((output, contact)) {
       kind = if row.contact is none { "" } else { " as {contact.label}" }
-      fail Mistake { line, problem: "output {row.output} is drawn twice{kind}" }
+      fail entry.mistake("output {row.output} is drawn twice{kind}")
     }
 
     if row.column_differing_from(outputs[output]) is some(column) {
-      fail Mistake { line, problem: "the rows of output {row.output} differ in {column}" }
+      fail entry.mistake("the rows of output {row.output} differ in {column}")
     }
 
-    if not inputs.add(row.input) {
-      fail Mistake { line, problem: "input {row.input} is drawn twice" }
-    }
-
+    if not inputs.add(row.input) { fail entry.mistake("input {row.input} is drawn twice") }
     wires.push(Wire { output, input: row.input, contact })
   }
 
-  for wire, (line, row, overflow) in rows {
-    outputs[wires[wire].output].never_with.add_all(row.parse_never_with(line, positions))
-    row.check_overflow(overflow, line, positions)
-  }
-
-  Drawing { outputs, wires }
+  wires
 }
 
 fn Row.to_output(self) -> Output {
@@ -182,31 +174,21 @@ fn Row.column_differing_from(self, first: Output) -> Text? {
   if output.settle != first.settle { "settle_ms" } else { none }
 }
 
-fn Row.parse_never_with(self, line: Int, positions: Map<Text, Size>) -> Set<Size> {
-  var never_with = Set<Size>()
-  for name in @never_with.words() {
-    if name == @output {
-      fail Mistake { line, problem: "{name} is incompatible with itself" }
-    }
+fn Entry.parse_contact(self) -> Contact {
+  word = @row.contact else return :normally_open
+  Contact.from_label(word)
+    else fail @mistake("the contact of output {@row.output} has to be NO or NC")
+}
 
-    other = positions.get(name) else fail Mistake { line, problem: "there's no output {name}" }
+fn Entry.parse_never_with(self, positions: Positions) -> Set<Size> {
+  var never_with = Set<Size>()
+  for name in @row.never_with.words() {
+    if name == @row.output { fail @mistake("{name} is incompatible with itself") }
+    other = positions.get(name) else fail @mistake("there's no output {name}")
     never_with.add(other)
   }
 
   never_with
 }
 
-fn Row.check_overflow(self, overflow: Str, line: Int, positions: Map<Text, Size>) {
-  names = overflow.words().list()
-  if @never_with.is_blank() or names.is_empty() { return }
-  if names.all(name => name != @output and positions.has(name)) {
-    problem = "a comma may have cut these outputs off from never_with: {names.join(" ")}"
-    fail Mistake { line, problem }
-  }
-}
-
-fn Row.parse_contact(self, line: Int) -> Contact {
-  word = @contact else return :normally_open
-  Contact.from_label(word)
-    else fail Mistake { line, problem: "the contact of output {@output} has to be NO or NC" }
-}
+fn Entry.mistake(self, take problem: Text) -> Mistake { Mistake { line: @line, problem } }

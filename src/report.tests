@@ -1,29 +1,51 @@
 import ./diagnosis { Evidence, Findings }
 import ./levels { Level }
-import ./samples { drawing_with, plain_drawing }
+import ./samples { drawing_with, job_for, only, plain_drawing }
+import ./worker { Ending }
 
-fn report_of(wires: [(Evidence, Level)], ending: worker.Ending = :finished) -> Text {
-  findings = Findings {
-    drawing: plain_drawing(wires.size),
-    evidence: wires.map(wire => wire.0),
-    at_rest: wires.map(wire => wire.1),
+fn scope_of(evidence: [Evidence]) -> Scope {
+  var named = List<Size>()
+  for output, filed in evidence {
+    if filed is not :left_out { named.push(output) }
   }
 
-  render(
-    Job { drawing: plain_drawing(wires.size), limit: 50, grace: 0s },
-    Outcome { findings, ending },
-  )
+  if named.size == evidence.size { :whole } else { only(named) }
+}
+
+// Reports on outputs with this evidence, and on inputs with these levels at rest. Without
+// `contacts`, every wire is NO.
+fn report_of(
+  evidence: [Evidence],
+  at_rest: [Level],
+  contacts: Str = "",
+  erratic: [Size] = [],
+  may_be_welded: [Size] = [],
+  ending: Ending = :finished,
+) -> Text {
+  drawing = if contacts.is_empty() { plain_drawing(at_rest.size) } else { drawing_with(contacts) }
+  findings = Findings {
+    drawing,
+    evidence: copy evidence,
+    at_rest: copy at_rest,
+    erratic: Set.of(erratic),
+    may_be_welded: copy may_be_welded,
+  }
+
+  render(job_for(drawing, 50, scope_of(evidence)), Outcome { findings, ending })
 }
 
 test "lists each repair" {
-  report = report_of([
-    (:confirmed([]), :on),
-    (:confirmed([2]), :off),
-    (:confirmed([1]), :on),
-    (:confirmed([3, 4]), :off),
-    (:confirmed([4]), :off),
-    (:cleared, :off),
-  ])
+  report = report_of(
+    [
+      :confirmed([]),
+      :confirmed([2]),
+      :confirmed([1]),
+      :confirmed([3, 4]),
+      :confirmed([4]),
+      :cleared,
+    ],
+    [:on, :off, :on, :off, :off, :off],
+  )
   expect report == """
     Repairs
     stuck on  Q0 -> I0  I0 stays on
@@ -38,7 +60,7 @@ test "lists each repair" {
 }
 
 test "says what flicker leaves in doubt" {
-  expect report_of([(:confirmed([1]), :flickering), (:confirmed([]), :off)]) == """
+  expect report_of([:confirmed([1]), :confirmed([])], [:flickering, :off]) == """
     Repairs
     swapped or bridged  Q0 -> I0  reaches I1, and I0 flickers
     open or swapped     Q1 -> I1  no steady input answers
@@ -49,8 +71,9 @@ test "says what flicker leaves in doubt" {
 
 test "says why each wire is untested, and why the run stopped" {
   report = report_of(
-    [(:over_limit, :off), (:confirmed([]), :flickering), (:inconsistent, :off), (:pending, :off)],
-    :stuck([3]),
+    [:over_limit, :confirmed([]), :inconsistent, :pending],
+    [:off, :flickering, :off, :off],
+    ending: :stuck([3]),
   )
   expect report == """
     Untested
@@ -66,59 +89,39 @@ test "says why each wire is untested, and why the run stopped" {
 
 test "says when an input moved without its output" {
   (contact, rest, moved): (Str, Level, Str) = each(("NO", :off, "on"), ("NC", :on, "off"))
-  drawing = drawing_with(contact)
-  findings = Findings { drawing, evidence: [:cleared], at_rest: [rest], erratic: Set.of([0]) }
-  expect render(Job { drawing, limit: 100, grace: 0s }, Outcome { findings, ending: :finished })
+  expect report_of([:cleared], [rest], contact, erratic: [0])
     .starts_with("Untested\nQ0 -> I0  I0 was also {moved} while Q0 was off\n")
 }
 
 test "says which way an NC wire's inverted input moves" {
-  drawing = drawing_with("NC")
-  findings = Findings { drawing, evidence: [:confirmed([0])], at_rest: [:off] }
-  expect render(Job { drawing, limit: 100, grace: 0s }, Outcome { findings, ending: :finished })
+  expect report_of([:confirmed([0])], [:off], "NC")
     .starts_with("Repairs\ninverted  Q0 -> I0  I0 is off at rest, and goes on\n")
 }
 
 test "the outputs that may be welded come just above the summary" {
-  drawing = plain_drawing(2)
-  findings = Findings {
-    drawing,
-    evidence: [:pending, :pending],
-    at_rest: [:on, :on],
-    may_be_welded: [0, 1],
-  }
-
-  expect render(Job { drawing, limit: 100, grace: 0s }, Outcome { findings, ending: :interrupted })
+  expect report_of([:pending, :pending], [:on, :on], may_be_welded: [0, 1], ending: :interrupted)
     .ends_with(
       "\nInterrupted.\nMay be welded: Q0, Q1.\n2 wires: 0 good, 0 to repair, 2 untested.\n"
     )
 }
 
 test "left-out wires are only counted, however the run ends" {
-  drawing = plain_drawing(1001)
-  findings = Findings {
-    drawing,
-    evidence: List.filled(1000, Evidence.left_out) + [Evidence.cleared],
-    at_rest: List.filled(1001, Level.off),
-  }
-
-  job = Job { drawing, limit: 100, grace: 0s, scope: :only(Set.of([1000])) }
+  evidence = List.filled(1000, Evidence.left_out) + [Evidence.cleared]
+  at_rest = List.filled(1001, Level.off)
   summary_line = "1,001 wires: 1 good, 0 to repair, 0 untested, 1,000 left out.\n"
-  expect render(job, Outcome { findings, ending: :finished }) == summary_line
-  expect render(job, Outcome { findings, ending: :interrupted }) == "Interrupted.\n{summary_line}"
+  expect report_of(evidence, at_rest) == summary_line
+  expect report_of(evidence, at_rest, ending: :interrupted) == "Interrupted.\n{summary_line}"
 }
 
 test "left-out inputs that flicker come between the ending and the possible welds" {
-  drawing = drawing_with("NO+NC NO NO")
-  findings = Findings {
-    drawing,
-    evidence: [:left_out, :pending, :left_out],
-    at_rest: [:on, :flickering, :flickering, :flickering],
+  report = report_of(
+    [:left_out, :pending, :left_out],
+    [:on, :flickering, :flickering, :flickering],
+    "NO+NC NO NO",
     may_be_welded: [0],
-  }
-
-  job = Job { drawing, limit: 100, grace: 0s, scope: :only(Set.of([1])) }
-  expect render(job, Outcome { findings, ending: :stuck([2]) }) == """
+    ending: :stuck([2]),
+  )
+  expect report == """
     Untested
     Q1 -> I2  the run ended first
 

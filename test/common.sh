@@ -1,14 +1,17 @@
-# For the scripts beside this one: a faulty cabinet of 600 wires, the command that checks it in "$@",
-# and an audit of the commands that the rig received.
+# Helpers for the scripts beside this one. A script writes its cabinet to drawing.csv and defects.
 
 limit=5000
-awk 'BEGIN {
-  print "output,input,current_ma,settle_ms,never_with"
-  for (n = 1; n <= 600; n++)
-    print "Q" n ",I" n "," 20 + n % 7 * 10 "," (n % 100 ? 5 : 60) "," (n % 2 ? "Q" n + 1 : "")
-}' > drawing.csv
+arguments="drawing.csv --limit-ma $limit --defects defects --trace"
 
-cat > defects <<END
+# 600 wires, with most kinds of defect.
+write_faulty_cabinet() {
+  awk 'BEGIN {
+    print "output,input,current_ma,settle_ms,never_with"
+    for (n = 1; n <= 600; n++)
+      print "Q" n ",I" n "," 20 + n % 7 * 10 "," (n % 100 ? 5 : 60) "," (n % 2 ? "Q" n + 1 : "")
+  }' > drawing.csv
+
+  cat > defects <<END
 open Q17
 swap Q101 Q102
 invert I250
@@ -18,6 +21,7 @@ sticky Q420 300
 flicker I450 5
 flicker I500 50
 END
+}
 
 # Each round starts from all off, keeps to the limit and has no incompatible pair, and the last
 # command is all off.
@@ -40,4 +44,12 @@ audit_trace() {
     }' drawing.csv trace
 }
 
-set -- "$PROGRAM" drawing.csv --limit-ma "$limit" --defects defects --trace
+# Checks the cabinet with any further options, and leaves the rig's commands in the file trace.
+# Expects exit code 1, a trace that passes the audit, and the report that's on standard input.
+expect_repairs() {
+  code=0
+  "$PROGRAM" $arguments "$@" < /dev/null > report 2> trace || code=$?
+  test "$code" = 1
+  audit_trace
+  diff - report
+}

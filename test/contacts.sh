@@ -16,16 +16,7 @@ open K201/NC
 invert B450
 END
 
-code=0
-"$@" > report 2> trace || code=$?
-test "$code" = 1
-audit_trace
-if grep -qw K8 trace; then
-  echo "K8 was switched, though K7 is welded"
-  exit 1
-fi
-
-diff - report <<END
+expect_repairs <<END
 Repairs
 stuck on  K7 -> A7      A7 stays on
 swapped   K100 -> A100  reaches B100 instead
@@ -41,3 +32,8 @@ K8 -> B8  can't be on with K7
 May be welded: K7.
 900 wires: 892 good, 6 to repair, 2 untested.
 END
+
+if grep -qw K8 trace; then
+  echo "K8 was switched, though K7 is welded"
+  exit 1
+fi

@@ -3,11 +3,8 @@
 set -e
 . "$(dirname "$0")/common.sh"
 
-code=0
-"$@" > report 2> trace || code=$?
-test "$code" = 1
-audit_trace
-diff - report <<END
+write_faulty_cabinet
+expect_repairs <<END
 Repairs
 open or swapped  Q17 -> I17    no steady input answers
 swapped          Q101 -> I101  reaches I102 instead

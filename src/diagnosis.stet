@@ -53,6 +53,10 @@ pub fn Findings.verdicts(self) -> List<Verdict> {
 
 // The left-out wires' inputs that flicker. A named wire may be bridged to one of them unseen.
 pub fn Findings.flickering_left_out(self) -> List<Size> {
+  claim every input in result {
+    input < @drawing.wires.size and @at_rest.get(input) is some(:flickering)
+  }
+
   claim every input in 0..@drawing.wires.size {
     result.has(input) == (@evidence_on(input) is :left_out and @at_rest[input] == :flickering)
   }
@@ -63,6 +67,30 @@ pub fn Findings.flickering_left_out(self) -> List<Size> {
   }
 
   inputs
+}
+
+// A run passes just if each wire that it checks is good, and no input at all was found to flicker.
+pub fn passes(verdicts: [Verdict], at_rest: [Level]) -> Bool {
+  claim result == every wire, verdict in verdicts {
+    verdict is :good | :left_out and at_rest.get(wire) is not some(:flickering)
+  }
+
+  for wire, verdict in verdicts {
+    if verdict is not :good | :left_out or at_rest[wire] == :flickering { return false }
+  }
+
+  true
+}
+
+// A wire whose input flickers is never good. So if flicker alone fails a run, it's at a left-out
+// input, and those are the only ones that the report has to name apart from the verdicts.
+pub proof fn only_left_out_flicker_needs_naming(findings: Findings) {
+  claim if findings.verdicts() returns verdicts
+      and findings.flickering_left_out() returns inputs
+      and passes(verdicts, findings.at_rest) returns has_passed
+      and verdicts.all(verdict => verdict is :good | :left_out) {
+    has_passed == inputs.is_empty()
+  }
 }
 
 fn Findings.holders(self) -> List<Set<Size>> { welds.holders(@drawing.outputs, @may_be_welded) }

@@ -106,3 +106,9 @@ test "a shared input names the other output, and not its wire" {
   expect verdicts([:confirmed([0, 1]), :confirmed([0, 2])], [:off, :on, :off], "NO+NC NO")
     == [:faulty([:shares_input([1])]), :good, :faulty([:bridged([0, 2])])]
 }
+
+test "a run passes if every wire is good or left out, and no input flickers" {
+  expect passes([:good, :left_out], [:off, :on])
+  expect not passes([:good, :left_out], [:off, :flickering])
+  expect not passes([:good, each(:faulty([:open]), :untested(:over_limit))], [:off, :off])
+}

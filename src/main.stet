@@ -5,6 +5,7 @@ import system
 import tasks
 import unix { SignalKind }
 import ./cabinet { Cabinet, Defect }
+import ./diagnosis
 import ./drawing { Drawing, Milliamps }
 import ./report
 import ./rig { Rig, SimulatedRig }
@@ -167,7 +168,7 @@ fn run(options: Options) -> Exit {
 }
 
 fn print_report(job: Job, outcome: Outcome) -> Exit {
-  // A run passes just if each wire that it checks is good, and no input was found to flicker.
+  // It exits with 0 just if each checked wire is good, and no input was found to flicker.
   claim if succeeds {
     (result.code == 0) == every wire in 0..outcome.findings.drawing.wires.size {
       outcome.findings.verdict(wire) is :good | :left_out
@@ -175,16 +176,12 @@ fn print_report(job: Job, outcome: Outcome) -> Exit {
     }
   }
 
-  io.write_stdout(report.render(job, outcome)) catch e {
+  verdicts = outcome.findings.verdicts()
+  io.write_stdout(report.render(outcome, verdicts, job.limit, job.scope)) catch e {
     fail Failure { exit: :no_report, message: "the report was lost: {e}" }
   }
 
-  if outcome.findings.verdicts().all(verdict => verdict is :good | :left_out)
-      and outcome.findings.flickering_left_out().is_empty() {
-    :all_good
-  } else {
-    :needs_attention
-  }
+  if diagnosis.passes(verdicts, outcome.findings.at_rest) { :all_good } else { :needs_attention }
 }
 
 fn main() -> u8 {

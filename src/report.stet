@@ -1,32 +1,35 @@
 // The repair list and the rig's trace, in the names that the drawing uses.
 import unicode
 import ./diagnosis { Fault, Reason, Verdict }
-import ./drawing { Drawing, Wire }
+import ./drawing { Drawing, Milliamps, Wire }
 import ./rig { Received }
 import ./scope { Scope }
-import ./worker { Job, Outcome }
+import ./worker { Outcome }
 
-pub fn render(job: Job, outcome: Outcome) -> Text {
-  verdicts = outcome.findings.verdicts()
+// It's given the outcome's verdicts, so that they're worked out once for it and for the exit code.
+pub fn render(outcome: Outcome, verdicts: [Verdict], limit: Milliamps, scope: Scope) -> Text {
+  proved require verdicts == outcome.findings.verdicts()
+
+  drawing = outcome.findings.drawing
   var repairs = List<List<Text>>(), untested = List<List<Text>>()
   for at, verdict in verdicts {
-    wire = job.drawing.wires[at]
-    drawn = "{job.drawing.outputs[wire.output].name} -> {wire.input}"
+    wire = drawing.wires[at]
+    drawn = "{drawing.outputs[wire.output].name} -> {wire.input}"
     match verdict {
       :good | :left_out => {}
       :faulty(faults) => for fault in faults {
-        repairs.push([kind(fault), drawn, describe(fault, at, job.drawing)])
+        repairs.push([kind(fault), drawn, describe(fault, at, drawing)])
       }
-      :untested(reason) => untested.push([drawn, explain(reason, wire, job)])
+      :untested(reason) => untested.push([drawn, explain(reason, wire, drawing, limit)])
     }
   }
 
   section("Repairs", repairs)
     + section("Untested", untested)
-    + ending_line(job.drawing, outcome.ending)
-    + flicker_line(job.drawing, outcome.findings.flickering_left_out())
-    + welds_line(job.drawing, outcome.findings.may_be_welded)
-    + summary(verdicts, job.scope)
+    + ending_line(drawing, outcome.ending)
+    + flicker_line(drawing, outcome.findings.flickering_left_out())
+    + welds_line(drawing, outcome.findings.may_be_welded)
+    + summary(verdicts, scope)
 }
 
 fn section(title: Str, rows: [List<Text>]) -> Text {
@@ -60,11 +63,11 @@ fn describe(fault: Fault, wire: Size, drawing: Drawing) -> Text {
   }
 }
 
-fn explain(reason: Reason, wire: Wire, job: Job) -> Text {
-  output = job.drawing.outputs[wire.output]
+fn explain(reason: Reason, wire: Wire, drawing: Drawing, limit: Milliamps) -> Text {
+  output = drawing.outputs[wire.output]
   match reason {
-    :over_limit => "needs {output.current} mA, and the limit is {job.limit} mA"
-    :held_back(outputs) => "can't be on with {output_names(job.drawing, outputs)}"
+    :over_limit => "needs {output.current} mA, and the limit is {limit} mA"
+    :held_back(outputs) => "can't be on with {output_names(drawing, outputs)}"
     :flickering => "{wire.input} flickers too much to read"
     :erratic => match wire.contact {
       :normally_open => "{wire.input} was also on while {output.name} was off"

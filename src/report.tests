@@ -1,6 +1,6 @@
 import ./diagnosis { Evidence, Findings }
 import ./levels { Level }
-import ./samples { drawing_with, job_for, only, plain_drawing }
+import ./samples { drawing_with, only, plain_drawing }
 import ./worker { Ending }
 
 fn scope_of(evidence: [Evidence]) -> Scope {
@@ -31,7 +31,7 @@ fn report_of(
     may_be_welded: copy may_be_welded,
   }
 
-  render(job_for(drawing, 50, scope_of(evidence)), Outcome { findings, ending })
+  render(Outcome { findings, ending }, findings.verdicts(), 50, scope_of(evidence))
 }
 
 test "lists each repair" {

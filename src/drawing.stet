@@ -92,21 +92,33 @@ data Entry { line: Int, row: Row, note_after_never_with: Text }
 // Each output's position, by its name.
 type Positions = Map<Text, Size>
 
-// Each step goes through all the rows, so their order decides which mistake is reported first.
+// The drawing so far, and what its rows have used.
+data Draft {
+  outputs: List<Output> = [],
+  wires: List<Wire> = [],
+  positions: Positions = Map(),
+  contacts: Set<(Size, Contact)> = Set(),
+  inputs: Set<Text> = Set(),
+}
+
+// It makes three passes over the rows, and their order decides which mistake is reported first.
 pub fn parse(text: Str) -> Drawing {
   entries = read_entries(text)
   if entries.is_empty() {
     fail Mistake { line: 1, problem: "the drawing has no wires" }
   }
 
-  var (outputs, positions) = number_outputs(entries)
-  wires = read_wires(entries, outputs, positions)
+  var draft = Draft {}
+  for entry in entries { draft.add_wire(entry) }
+
+  // A row may name an output of a later row, so these wait until all are numbered.
   for wire, entry in entries {
-    outputs[wires[wire].output].never_with.add_all(entry.parse_never_with(positions))
-    check_comma(entry, positions)
+    never_with = entry.parse_never_with(draft.positions)
+    check_comma(entry, draft.positions)
+    draft.outputs[draft.wires[wire].output].never_with.add_all(never_with)
   }
 
-  Drawing { outputs, wires }
+  Drawing { outputs: take draft.outputs, wires: take draft.wires }
 }
 
 fn read_entries(text: Str) -> List<Entry> {
@@ -128,40 +140,31 @@ fn read_entries(text: Str) -> List<Entry> {
   entries
 }
 
-// Takes each output from its first row, with nothing incompatible yet.
-fn number_outputs(entries: [Entry]) -> (List<Output>, Positions) {
-  var outputs = List<Output>(), positions = Positions()
-  for entry in entries {
-    if not positions.has(entry.row.output) {
-      positions[entry.row.output] = outputs.size
-      outputs.push(entry.row.to_output())
-    }
+// Refuses a row that repeats or contradicts an earlier one.
+fn Draft.add_wire(edit self, entry: Entry) {
+  row = entry.row
+  output = @number_output(row)
+  contact = entry.parse_contact()
+  if not @contacts.add((output, contact)) {
+    kind = if row.contact is none { "" } else { " as {contact.label}" }
+    fail entry.mistake("output {row.output} is drawn twice{kind}")
   }
 
-  (outputs, positions)
+  if row.column_differing_from(@outputs[output]) is some(column) {
+    fail entry.mistake("the rows of output {row.output} differ in {column}")
+  }
+
+  if not @inputs.add(row.input) { fail entry.mistake("input {row.input} is drawn twice") }
+  @wires.push(Wire { output, input: row.input, contact })
 }
 
-// Makes a wire of each row, and refuses one that repeats or contradicts an earlier row.
-fn read_wires(entries: [Entry], outputs: [Output], positions: Positions) -> List<Wire> {
-  var wires = List<Wire>(), contacts = Set<(Size, Contact)>(), inputs = Set<Text>()
-  for entry in entries {
-    row = entry.row
-    output = positions.get(row.output) else panic("every row's output has been numbered")
-    contact = entry.parse_contact()
-    if not contacts.add((output, contact)) {
-      kind = if row.contact is none { "" } else { " as {contact.label}" }
-      fail entry.mistake("output {row.output} is drawn twice{kind}")
-    }
-
-    if row.column_differing_from(outputs[output]) is some(column) {
-      fail entry.mistake("the rows of output {row.output} differ in {column}")
-    }
-
-    if not inputs.add(row.input) { fail entry.mistake("input {row.input} is drawn twice") }
-    wires.push(Wire { output, input: row.input, contact })
-  }
-
-  wires
+// Returns the position of the row's output, which is added if this is its first row.
+fn Draft.number_output(edit self, row: Row) -> Size {
+  if @positions.get(row.output) is some(position) { return position }
+  position = @outputs.size
+  @positions[row.output] = position
+  @outputs.push(row.to_output())
+  position
 }
 
 fn Row.to_output(self) -> Output {

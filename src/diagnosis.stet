@@ -51,15 +51,15 @@ pub fn Findings.verdicts(self) -> List<Verdict> {
   List.filled_by(@drawing.wires.size, wire => @judge(wire, holders))
 }
 
+spec fn Findings.is_flickering_left_out(self, input: Size) -> Bool {
+  @drawing.wires.get(input) is some(wire)
+    and @evidence.get(wire.output) is some(:left_out)
+    and @at_rest.get(input) is some(:flickering)
+}
+
 // The left-out wires' inputs that flicker. A named wire may be bridged to one of them unseen.
 pub fn Findings.flickering_left_out(self) -> List<Size> {
-  claim every input in result {
-    input < @drawing.wires.size and @at_rest.get(input) is some(:flickering)
-  }
-
-  claim every input in 0..@drawing.wires.size {
-    result.has(input) == (@evidence_on(input) is :left_out and @at_rest[input] == :flickering)
-  }
+  claim every input: Size { result.has(input) == @is_flickering_left_out(input) }
 
   var inputs = List<Size>()
   for input in 0..@drawing.wires.size {

@@ -178,7 +178,6 @@ fn gather_evidence(job: Job, edit probe: Probe, edit evidence: List<Evidence>) {
   prove is_all_off()
   spec screened = evidence
   for (output, found) in early {
-    invariant every at, filed in evidence { is_from_retest(at, filed) }
     invariant has_only_added_retests(screened, evidence)
     invariant leaves_out_the_rest(job, evidence)
 
@@ -228,7 +227,10 @@ fn retest_holders(job: Job, edit probe: Probe) -> List<(Size, Evidence)> {
 // Runs the coded rounds, and clears each output that took part and isn't a suspect.
 fn screen(job: Job, edit probe: Probe) -> List<Evidence> {
   claim before Rig.switch_on(outputs) { may_switch_on(job, outputs) }
-  claim if succeeds { leaves_out_the_rest(job, result) }
+  claim if succeeds {
+    leaves_out_the_rest(job, result) and every filed in result { filed is not :confirmed(_) }
+  }
+
   claim before Rig.switch_on(outputs) {
     every output in outputs {
       not is_held_back_spec(job.drawing.outputs, (old probe).may_be_welded, output)

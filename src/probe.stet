@@ -79,11 +79,7 @@ pub fn Probe.read_rest(edit self, settle: Duration) {
   for _ in 1..readings_at_rest {
     invariant @has_noted_flicker()
 
-    for input in @changed_inputs() {
-      invariant @has_noted_flicker()
-
-      @at_rest[input] = :flickering
-    }
+    for input in @changed_inputs() { @at_rest[input] = :flickering }
   }
 
   @may_be_welded = welds.outputs_that_look_welded(@drawing, @at_rest)

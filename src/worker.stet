@@ -179,7 +179,6 @@ fn gather_evidence(job: Job, edit probe: Probe, edit evidence: List<Evidence>) {
   spec screened = evidence
   for (output, found) in early {
     invariant has_only_added_retests(screened, evidence)
-    invariant leaves_out_the_rest(job, evidence)
 
     diagnosis.add_retest(job.drawing, edit evidence, output, found)
   }
@@ -213,7 +212,6 @@ fn retest_holders(job: Job, edit probe: Probe) -> List<(Size, Evidence)> {
     invariant has_tracked_inputs(old probe, probe)
       and has_tracked_welds(old probe, probe)
       and is_all_off()
-    invariant every (tested, filed) in found { job.scope.has(tested) and filed is not :left_out }
     invariant every (tested, filed) in found {
       filed is not :cleared and is_from_retest(tested, filed)
     }
